@@ -1,0 +1,60 @@
+// What a caller passes in, and the check that it makes sense.
+
+// Lengths are whole numbers, in any unit, so that "level" can mean exactly equal.
+pub type Length = Int where it >= 0
+pub type Weight = Int where it >= 0
+
+// A passage, and the gap above it. `gap` is the space that's always there. `stretch` is the gap's
+// share of any padding that's needed, and a gap whose stretch is 0 allows none.
+pub data Block { height: Length, gap: Length = 0, stretch: Weight = 1 }
+
+// Says that block `left` of `column` corresponds to block `right` of the next column. Columns and
+// blocks are counted from 0.
+pub data Link { column: Int = 0, left: Int, right: Int, weight: Weight = 1 }
+
+// no_such_block holds the position of the link in the caller's list.
+pub type Problem = no_such_block(Size) | too_tall | too_much_stretch | too_much_weight
+
+Problem is Shown {
+  fn text(self) -> Text {
+    match self {
+      :no_such_block(link) => "link {link} names a column or a block that doesn't exist"
+      :too_tall => "the heights and gaps add up to more than 2^60"
+      :too_much_stretch => "the stretches add up to more than 2^60"
+      :too_much_weight => "the weights add up to more than 2^60"
+    }
+  }
+}
+
+// This leaves room in an Int to add a few totals together.
+const max_total = 1 << 60
+
+pub fn Link.is_within(self, columns: [List<Block>]) -> Bool {
+  0 <= @column < columns.size - 1
+    and 0 <= @left < columns[@column].size
+    and 0 <= @right < columns[@column + 1].size
+}
+
+pub fn check(columns: [List<Block>], links: [Link]) fails Problem {
+  if links.find_where(link => not link.is_within(columns)) is some(index) {
+    fail :no_such_block(index)
+  }
+
+  var length = 0, stretch = 0, weight = 0
+  for blocks in columns {
+    for block in blocks {
+      length = add_to_total(length, block.gap) else fail :too_tall
+      length = add_to_total(length, block.height) else fail :too_tall
+      stretch = add_to_total(stretch, block.stretch) else fail :too_much_stretch
+    }
+  }
+
+  for link in links {
+    weight = add_to_total(weight, link.weight) else fail :too_much_weight
+  }
+}
+
+fn add_to_total(total: Int, amount: Int) -> Int? {
+  sum = try total.checked_add(amount)
+  if sum <= max_total { sum } else { none }
+}
