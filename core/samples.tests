@@ -1,0 +1,39 @@
+// Columns and links for the tests.
+
+import random
+import ./input { Block, Link }
+
+pub data Sample { columns: List<List<Block>>, links: List<Link> }
+
+pub fn column(heights: [Int]) -> List<Block> { heights.map(height => Block { height }) }
+
+// A block whose gap allows no padding.
+pub fn fixed(height: Int) -> Block { Block { height, stretch: 0 } }
+
+// Up to five short columns, some of them empty. Sizes are small, so that ties and exact fits are
+// common. Each column has its own share of gaps that allow no padding, from none to all.
+pub fn sample(seed: u64) -> Sample {
+  var rng = random.new(seed), columns = List<List<Block>>(), links = List<Link>()
+  for _ in 0..1 + rng.below(5) {
+    fixed_in_four = max(rng.below(7) - 2, 0)
+    var blocks = List<Block>()
+    for _ in 0..rng.below(10) {
+      stretch = if rng.below(4) < fixed_in_four { 0 } else { 1 + rng.below(3) }
+      blocks.push(Block { height: rng.below(4) * rng.below(8), gap: rng.below(2), stretch })
+    }
+
+    columns.push(blocks)
+  }
+
+  for pair in 0..columns.size - 1 {
+    (lefts, rights) = (columns[pair].size, columns[pair + 1].size)
+    if lefts == 0 or rights == 0 { continue }
+    for _ in 0..rng.below(13) {
+      (left, right) = (rng.below(lefts), rng.below(rights))
+      links.push(Link { column: pair, left, right, weight: rng.below(6) })
+    }
+  }
+
+  rng.shuffle(edit links)
+  Sample { columns, links }
+}
