@@ -1,0 +1,113 @@
+// What a caller gets back: where the blocks are, and what became of each link.
+
+import ./chains
+import ./input { Block, Link }
+
+pub data Span { top: Int, bottom: Int }
+
+// The connector for a kept link, from its block in `column` to its block in the next one. `link` is
+// its position in the caller's list.
+pub data Band { link: Size, column: Int, left: Span, right: Span }
+
+// crosses and shares_block hold the position of a kept link that's in the way. no_room means that
+// leveling the link would take padding in a gap that allows none.
+pub type Reason = crosses(Size) | shares_block(Size) | no_room
+
+Reason is Shown {
+  fn text(self) -> Text {
+    match self {
+      :crosses(other) => "it crosses link {other}"
+      :shares_block(other) => "it shares a block with link {other}"
+      :no_room => "it needs padding in a gap that allows none"
+    }
+  }
+}
+
+pub data Discard { link: Size, reason: Reason }
+
+// `tops[column][block]` is where a block starts, and `height` is where the longest column ends.
+// Bands and discarded links are in the order of the caller's list.
+pub data Layout { tops: List<List<Int>>, height: Int, bands: List<Band>, discarded: List<Discard> }
+
+// Each link has one band or is discarded once, and nothing else is listed.
+pub spec fn Layout.accounts_for(self, links: [Link]) -> Bool {
+  every id: Int {
+    @bands.count(band => band.link == id) + @discarded.count(each => each.link == id)
+      == if 0 <= id < links.size { 1 } else { 0 }
+  }
+}
+
+// Each band covers the two blocks that its link names.
+pub spec fn Layout.has_true_bands(self, columns: [List<Block>], links: [Link]) -> Bool {
+  every band in @bands {
+    band.link < links.size and band.fits(columns, @tops, links[band.link])
+  }
+}
+
+spec fn Band.fits(self, columns: [List<Block>], tops: [List<Int>], link: Link) -> Bool {
+  @column == link.column
+    and @left.covers(columns, tops, link.column, link.left)
+    and @right.covers(columns, tops, link.column + 1, link.right)
+}
+
+spec fn Span.covers(
+  self,
+  columns: [List<Block>],
+  tops: [List<Int>],
+  column: Int,
+  block: Int,
+) -> Bool {
+  0 <= column < min(columns.size, tops.size)
+    and 0 <= block < min(columns[column].size, tops[column].size)
+    and @top == tops[column][block]
+    and @bottom - @top == columns[column][block].height
+}
+
+// `kept` is a chain, and any other link that it isn't in the way of had no room.
+pub fn describe(
+  columns: [List<Block>],
+  links: [Link],
+  kept: [Size],
+  take tops: List<List<Int>>,
+) -> Layout {
+  claim result.tops == old tops
+  claim result.accounts_for(links)
+  claim result.has_true_bands(columns, links)
+
+  var is_kept = List.filled(links.size, false)
+  for id in kept { is_kept[id] = true }
+
+  var bands = List<Band>(), discarded = List<Discard>()
+  for id, link in links {
+    if is_kept[id] {
+      left = span(columns[link.column], tops[link.column], link.left)
+      right = span(columns[link.column + 1], tops[link.column + 1], link.right)
+      bands.push(Band { link: id, column: link.column, left, right })
+    } else {
+      discarded.push(Discard { link: id, reason: reason(links, kept, link) })
+    }
+  }
+
+  var height = 0
+  for column, blocks in columns { height = max(height, bottom(blocks, tops[column])) }
+  Layout { tops, height, bands, discarded }
+}
+
+// Where a column ends.
+pub fn bottom(blocks: [Block], tops: [Int]) -> Int {
+  if blocks.is_empty() { 0 } else { span(blocks, tops, blocks.size - 1).bottom }
+}
+
+fn span(blocks: [Block], tops: [Int], block: Int) -> Span {
+  Span { top: tops[block], bottom: tops[block] + blocks[block].height }
+}
+
+fn reason(links: [Link], kept: [Size], link: Link) -> Reason {
+  id = chains.rival(links, kept, link) else return :no_room
+  rival = links[id]
+  if rival.left == link.left or rival.right == link.right {
+    :shares_block(id)
+  } else {
+    :crosses(id)
+  }
+}
