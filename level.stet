@@ -4,9 +4,35 @@
 pub module
 
 import ./core/input
+import ./core/layout
+import ./core/padding
 
 pub type Length = input.Length
 pub type Weight = input.Weight
 pub type Block = input.Block
 pub type Link = input.Link
 pub type Problem = input.Problem
+pub type Layout = layout.Layout
+pub type Band = layout.Band
+pub type Span = layout.Span
+pub type Discard = layout.Discard
+pub type Reason = layout.Reason
+
+// Lays the columns out for print. It keeps the heaviest links that don't cross, and pads the gaps
+// so that the two blocks of each start at the same height, with no column longer than it has to be.
+pub fn pad(columns: [List<Block>], links: [Link]) -> Layout fails Problem {
+  claim if succeeds { padding.are_stacked(columns, result.tops) }
+  claim if succeeds {
+    result.accounts_for(links) and result.has_true_bands(columns, links)
+  }
+
+  claim if succeeds {
+    every band in result.bands {
+      link = links[band.link]
+      result.tops[link.column][link.left] == result.tops[link.column + 1][link.right]
+    }
+  }
+
+  input.check(columns, links)
+  padding.lay_out(columns, links)
+}

@@ -1,0 +1,32 @@
+// Lays columns out for print.
+
+import ./input { Block, Link }
+import ./layout { Layout }
+import ./leveling
+import ./sheet { Sheet }
+import ./spread
+
+// Every column has its blocks in order, with padding only in the gaps that allow it.
+pub spec fn are_stacked(columns: [List<Block>], tops: [List<Int>]) -> Bool {
+  tops.size == columns.size
+    and every column in 0..columns.size { spread.is_stacked(columns[column], tops[column]) }
+}
+
+// The input must have been checked.
+pub fn lay_out(columns: [List<Block>], links: [Link]) -> Layout {
+  claim are_stacked(columns, result.tops)
+  claim result.accounts_for(links) and result.has_true_bands(columns, links)
+  claim every band in result.bands { band.left.top == band.right.top }
+
+  sheet = Sheet(columns)
+  leveled = leveling.level(sheet, links)
+  var tops = List<List<Int>>()
+  for column, blocks in columns {
+    first = sheet.node(column, 0)
+    tops.push(spread.place(blocks, leveled.tops[first..first + blocks.size]))
+  }
+
+  padded = layout.describe(columns, links, leveled.kept, tops)
+  if padded.bands.any(band => band.left.top != band.right.top) { panic("a kept link isn't level") }
+  padded
+}

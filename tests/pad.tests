@@ -1,0 +1,108 @@
+import level { Block, Discard, Layout, Link }
+import ../core/model
+import ../core/samples { Sample, column, fixed, sample }
+
+fn kept(layout: Layout) -> List<Size> { layout.bands.map(band => band.link) }
+
+test "linked blocks start level, and the shorter column is padded" {
+  columns = [column([20, 20, 20]), column([90, 10])]
+  layout = level.pad(columns, [Link { left: 0, right: 0 }, Link { left: 2, right: 1 }])
+  expect layout.tops == [[0, 45, 90], [0, 90]]
+  expect layout.height == 110 and kept(layout) == [0, 1] and layout.discarded.is_empty()
+}
+
+test "padding passes through a middle column in both directions" {
+  columns = [column([50, 10, 10]), column([10, 10, 10]), column([10, 40, 10])]
+  links = [0, 1].flat_map(pair => [0, 1, 2].map(at => Link { column: pair, left: at, right: at }))
+  expect level.pad(columns, links).tops == [[0, 50, 90], [0, 50, 90], [0, 50, 90]]
+}
+
+test "the lighter of two crossing links is reported" {
+  links = [Link { left: 0, right: 1 }, Link { left: 1, right: 0, weight: 2 }]
+  layout = level.pad([column([10, 10]), column([10, 10])], links)
+  expect layout.tops == [[0, 10], [10, 20]]
+  expect layout.discarded == [Discard { link: 0, reason: :crosses(1) }]
+}
+
+test "padding for a paragraph goes above the heading that it's kept with" {
+  columns = [[Block { height: 10 }, Block { height: 5 }, fixed(10)], column([50, 10])]
+  links = [Link { left: 0, right: 0 }, Link { left: 2, right: 1 }]
+  expect level.pad(columns, links).tops == [[0, 45, 50], [0, 50]]
+}
+
+test "of two links that a closed gap keeps from both being level, the lighter or lower gives way" {
+  columns = [[Block { height: 10 }, fixed(10)], column([30, 10])]
+  (weight, loser) = each((0, 1), (1, 1), (2, 0))
+  layout = level.pad(columns, [Link { left: 0, right: 0 }, Link { left: 1, right: 1, weight }])
+  expect layout.discarded == [Discard { link: loser, reason: :no_room }]
+}
+
+test "closed gaps in one column can leave no room in a pair that it isn't part of" {
+  columns = [[fixed(10), fixed(10)], column([5, 5]), column([30, 5])]
+  links = [Link { left: 1, right: 1, weight: 2 }, Link { column: 1, left: 1, right: 1 }]
+  expect level.pad(columns, links).discarded == [Discard { link: 1, reason: :no_room }]
+}
+
+test "no columns, one column and empty columns need nothing" {
+  expect level.pad([], []) == Layout { tops: [], height: 0, bands: [], discarded: [] }
+  expect level.pad([column([3, 4])], []).tops == [[0, 3]]
+  expect level.pad([[], column([3]), []], []).tops == [[], [0], []]
+}
+
+test "a link to a block that isn't there is refused" {
+  expect level.pad([column([1]), []], [Link { left: 0, right: 0 }]) fails :no_such_block(0)
+}
+
+test "the largest lengths and weights don't overflow" {
+  half = 1 << 59
+  columns = [[Block { height: 0 }, fixed(0), Block { height: half }], column([half, 0, 0])]
+  links = [Link { left: 0, right: 0, weight: half }, Link { left: 2, right: 1, weight: half }]
+  expect level.pad(columns, links).tops == [[0, 0, half], [0, half, half]]
+}
+
+test "if every gap allows padding, the heaviest set is kept" {
+  for seed in 0..u64(2000) {
+    drawn = sample(seed)
+    columns = drawn.columns.map(blocks => blocks.map(block => Block { ..block, stretch: 1 }))
+    layout = level.pad(columns, drawn.links)
+    for pair in 0..columns.size {
+      weight =
+        layout.bands.filter(band => band.column == pair).sum(band => drawn.links[band.link].weight)
+      expect weight == model.greatest_weight(drawn.links.filter(link => link.column == pair))
+    }
+  }
+}
+
+test "kept links are level and never cross, and no column is longer than it has to be" {
+  for seed in 0..u64(2000) {
+    Sample { columns, links } = sample(seed)
+    layout = level.pad(columns, links)
+    leveled = kept(layout).map(id => links[id])
+    for link in leveled {
+      expect layout.tops[link.column][link.left] == layout.tops[link.column + 1][link.right]
+      expect leveled.count(other => model.clash(link, other)) == 1
+    }
+
+    highest = model.highest_tops(columns, leveled) else panic("they were leveled")
+    expect layout.tops.map(tops => tops.last() else 0) == highest.map(tops => tops.last() else 0)
+  }
+}
+
+test "where no links cross, they get room in order of weight" {
+  for seed in 0..u64(2000) {
+    drawn = sample(seed)
+    var links = List<Link>()
+    for link in drawn.links {
+      if not links.any(other => model.clash(link, other)) {
+        links.push(Link { ..link, weight: 100 - links.size })
+      }
+    }
+
+    var fitting = List<Link>()
+    for link in links {
+      if model.highest_tops(drawn.columns, fitting + [link]) is not none { fitting.push(link) }
+    }
+
+    expect kept(level.pad(drawn.columns, links)).map(id => links[id]) == fitting
+  }
+}
