@@ -106,3 +106,30 @@ test "where no links cross, they get room in order of weight" {
     expect kept(level.pad(drawn.columns, links)).map(id => links[id]) == fitting
   }
 }
+
+test "a link that only lost to one with no room is kept after all" {
+  columns = [[fixed(10), fixed(10)], column([5, 30, 10])]
+  links = [Link { left: 1, right: 2, weight: 9 }, Link { left: 1, right: 1 }]
+  layout = level.pad(columns, links)
+  expect layout.tops == [[0, 10], [2, 10, 40]]
+  expect layout.discarded == [Discard { link: 0, reason: :shares_block(1) }]
+}
+
+test "the reason for discarding a link is true, so none could have been kept as well" {
+  for seed in 0..u64(2000) {
+    Sample { columns, links } = sample(seed)
+    layout = level.pad(columns, links)
+    leveled = kept(layout).map(id => links[id])
+    for discard in layout.discarded {
+      link = links[discard.link]
+      match discard.reason {
+        :crosses(id) | :shares_block(id) => {
+          expect kept(layout).has(id) and model.clash(link, links[id])
+          is_shared = link.left == links[id].left or link.right == links[id].right
+          expect is_shared == (discard.reason is :shares_block(_))
+        }
+        :no_room => expect model.highest_tops(columns, leveled + [link]) is none
+      }
+    }
+  }
+}
