@@ -1,5 +1,6 @@
 // Lays columns out for print.
 
+import ./easing
 import ./input { Block, Link }
 import ./layout { Layout }
 import ./leveling
@@ -20,10 +21,10 @@ pub fn lay_out(columns: [List<Block>], links: [Link]) -> Layout {
 
   sheet = Sheet(columns)
   leveled = leveling.level(sheet, links)
+  anchors = easing.ease(sheet, links, leveled)
   var tops = List<List<Int>>()
   for column, blocks in columns {
-    first = sheet.node(column, 0)
-    tops.push(spread.place(blocks, leveled.tops[first..first + blocks.size]))
+    tops.push(spread.place(blocks, anchors[sheet.node(column, 0)..sheet.end(column)]))
   }
 
   padded = layout.describe(columns, links, leveled.kept, tops)

@@ -28,6 +28,9 @@ pub fn Sheet.size(self) -> Size { @nodes.size }
 pub fn Sheet.is_head(self, node: Size) -> Bool { @nodes[node].is_head }
 pub fn Sheet.node(self, column: Int, block: Int) -> Size { @heads[column] + 1 + block }
 
+// The number after a column's last node.
+pub fn Sheet.end(self, column: Int) -> Size { @heads.get(column + 1) else @nodes.size }
+
 // The nodes that a link joins, left and right.
 pub fn Sheet.ends(self, link: Link) -> (Size, Size) {
   (@node(link.column, link.left), @node(link.column + 1, link.right))

@@ -133,3 +133,21 @@ test "the reason for discarding a link is true, so none could have been kept as 
     }
   }
 }
+
+// A text and its translation, linked block by block, beside a note that spans all but the last.
+fn tops_beside_note(text: List<Block>, note_height: Int) -> List<Int> {
+  var links = List.filled_by(text.size, at => Link { left: at, right: at })
+  links.push(Link { column: 1, left: 0, right: 0 })
+  links.push(Link { column: 1, left: text.size - 1, right: 1 })
+  level.pad([text, text, column([note_height, 10])], links).tops[0]
+}
+
+test "padding for a long note is spread over the linked verses beside it" {
+  expect tops_beside_note(column([10, 10, 10, 10, 10]), 100) == [0, 25, 50, 75, 100]
+}
+
+test "linked verses share padding by their stretches, and those kept together move as one" {
+  verse = Block { height: 10 }
+  text = [verse, Block { ..verse, stretch: 4 }, fixed(10), verse, verse]
+  expect tops_beside_note(text, 100) == [0, 50, 60, 80, 100]
+}
