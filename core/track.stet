@@ -1,0 +1,80 @@
+// How one column scrolls as a position that all the columns share goes from 0 to its end.
+
+// At positions[i] the column is scrolled by offsets[i], and it moves evenly in between.
+pub type Track { positions: List<Int>, offsets: List<Int> }
+  where positions.size == offsets.size, rises_from_zero(positions), rises_from_zero(offsets)
+
+fn rises_from_zero(values: [Int]) -> Bool {
+  values.size > 0 and values[0] == 0 and values.is_sorted()
+}
+
+pub data Stop { position: Int, offset: Int }
+
+// The stops have to be in order, and between the start and the end.
+pub fn Track.new(stops: [Stop], end: Stop) -> Track {
+  claim result.last_position() == end.position and result.last_offset() == end.offset
+
+  all = [Stop { position: 0, offset: 0 }] + stops + [end]
+  Track { positions: all.map(stop => stop.position), offsets: all.map(stop => stop.offset) }
+}
+
+pub fn Track.last_position(self) -> Int { @positions[@positions.size - 1] }
+pub fn Track.last_offset(self) -> Int { @offsets[@offsets.size - 1] }
+
+pub fn Track.offset_at(self, position: Int) -> Int {
+  claim 0 <= result <= @last_offset()
+  claim if position <= 0 {
+    result == 0
+  } else if position >= @last_position() {
+    result == @last_offset()
+  }
+
+  follow(@positions, @offsets, position, :floor)
+}
+
+// This rounds the other way, so that offset_at gives the same offset back.
+pub fn Track.position_of(self, offset: Int) -> Int {
+  claim 0 <= result <= @last_position()
+  claim if offset <= 0 {
+    result == 0
+  } else if offset >= @last_offset() {
+    result == @last_position()
+  }
+
+  follow(@offsets, @positions, offset, :ceiling)
+}
+
+// Reads the line through the points (xs[i], ys[i]), which is flat beyond its ends.
+fn follow(xs: [Int], ys: [Int], x: Int, rounding: Round) -> Int {
+  if x <= 0 { return 0 }
+  if x >= xs[xs.size - 1] { return ys[ys.size - 1] }
+  next = xs.partition_point(each => each < x)
+  rise = (ys[next] - ys[next - 1]).mul_div(x - xs[next - 1], xs[next] - xs[next - 1], rounding)
+  ys[next - 1] + (rise else panic("a part of the rise fits"))
+}
+
+pub proof fn never_goes_back(track: Track, earlier: Int, later: Int) {
+  require earlier <= later
+
+  claim track.offset_at(earlier) <= track.offset_at(later)
+  claim track.position_of(earlier) <= track.position_of(later)
+
+  line_rises(track.positions, track.offsets, earlier, later, :floor)
+  line_rises(track.offsets, track.positions, earlier, later, :ceiling)
+}
+
+proof fn line_rises(xs: List<Int>, ys: List<Int>, a: Int, b: Int, rounding: Round) {
+  require xs.size == ys.size, rises_from_zero(xs), rises_from_zero(ys)
+  require a <= b, rounding is :floor | :ceiling
+
+  claim follow(xs, ys, a, rounding) <= follow(xs, ys, b, rounding)
+
+  if 0 < a and b < xs[xs.size - 1] {
+    after_a = xs.partition_point(each => each < a)
+    after_b = xs.partition_point(each => each < b)
+    prove 0 < after_a <= after_b < xs.size
+    prove follow(xs, ys, a, rounding) <= ys[after_a]
+    prove ys[after_b - 1] <= follow(xs, ys, b, rounding)
+    prove follow(xs, ys, a, rounding) <= follow(xs, ys, b, rounding) by { cases after_a == after_b }
+  }
+}
