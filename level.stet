@@ -6,6 +6,7 @@ pub module
 import ./core/input
 import ./core/layout
 import ./core/padding
+import ./core/scrolling
 
 pub type Length = input.Length
 pub type Weight = input.Weight
@@ -17,6 +18,8 @@ pub type Band = layout.Band
 pub type Span = layout.Span
 pub type Discard = layout.Discard
 pub type Reason = layout.Reason
+pub type Viewport = scrolling.Viewport
+pub type ScrollMap = scrolling.ScrollMap
 
 // Lays the columns out for print. It keeps the heaviest links that don't cross, and pads the gaps
 // so that the two blocks of each start at the same height, with no column longer than it has to be.
@@ -35,4 +38,16 @@ pub fn pad(columns: [List<Block>], links: [Link]) -> Layout fails Problem {
 
   input.check(columns, links)
   padding.lay_out(columns, links)
+}
+
+// Returns a mapping that lets the columns scroll together on a screen, with no padding. It keeps
+// the heaviest links that don't cross, whatever the gaps allow.
+pub fn scroll(columns: [List<Block>], links: [Link], viewport: Viewport) -> ScrollMap
+    fails Problem {
+  claim if succeeds {
+    result.layout.accounts_for(links) and result.layout.has_true_bands(columns, links)
+  }
+
+  input.check(columns, links)
+  scrolling.map_columns(columns, links, viewport)
 }

@@ -1,0 +1,163 @@
+// Scrolls unpadded columns together.
+//
+// The columns are padded as if for print, and a height on that page is the position that they all
+// share. Each column maps it to an offset of its own. So a column that's too short to scroll still
+// carries its neighbors' links across, and rounding doesn't build up from one column to the next.
+
+import ./easing
+import ./input { Block, Length, Link }
+import ./layout { Layout }
+import ./leveling
+import ./sheet { Sheet }
+import ./track { Stop, Track }
+
+// What a column shows at a time. Linked blocks are level as they pass the reading line, which is
+// measured from the top of the viewport.
+pub data Viewport { height: Length, reading_line: Length = 0 }
+  where reading_line <= height, "the reading line must be inside the viewport"
+
+// An offset is how far a column is scrolled, from 0 up to its item of `ends`. A position is how far
+// they're all scrolled, from 0 up to `length`, as a shared scroll bar would show it.
+pub type ScrollMap {
+  pub readonly layout: Layout,
+  pub readonly ends: List<Int>,
+  pub readonly length: Int,
+  tracks: List<Track>,
+}
+  claim @ends.size == @tracks.size
+  claim every column, each in @tracks {
+    each.last_position() == @length and each.last_offset() == @ends[column] <= @length
+  }
+
+// The input must have been checked.
+pub fn map_columns(columns: [List<Block>], links: [Link], viewport: Viewport) -> ScrollMap {
+  claim result.layout.accounts_for(links) and result.layout.has_true_bands(columns, links)
+
+  sheet = Sheet(columns.map(blocks => opened(blocks)))
+  all_links = links + foot_links(columns)
+  leveled = leveling.level(sheet, all_links)
+  positions = easing.ease(sheet, all_links, leveled)
+  length = shared_length(sheet, positions)
+
+  var tops = List<List<Int>>(), ends = List<Int>(), tracks = List<Track>()
+  for column, blocks in columns {
+    first = sheet.node(column, 0)
+    tops.push(List.filled_by(blocks.size, at => sheet.distance(sheet.heads[column], first + at)))
+    end = max(layout.bottom(blocks, tops[column]) - viewport.height, 0)
+    if end > length { panic("padding never shortens a column") }
+    stops = find_stops(tops[column], positions[first..], viewport, end)
+    ends.push(end)
+    tracks.push(Track(stops, Stop { position: length, offset: end }))
+  }
+
+  kept = leveled.kept.filter(id => id < links.size)
+  ScrollMap { layout: layout.describe(columns, links, kept, tops), ends, length, tracks }
+}
+
+// Nothing is really padded, so every gap is open. Each stretches with the block above it, to keep
+// the column's pace even. A last block with no height, the foot, marks where the column ends.
+fn opened(blocks: [Block]) -> List<Block> {
+  var open = List<Block>(), height_above = 0
+  for block in blocks + [Block { height: 0 }] {
+    open.push(Block { ..block, stretch: max(height_above + block.gap, 1) })
+    height_above = block.height
+  }
+
+  open
+}
+
+// These are below all the caller's links, so they're always kept.
+fn foot_links(columns: [List<Block>]) -> List<Link> {
+  List.filled_by(max(columns.size - 1, 0), column => {
+    Link { column, left: columns[column].size, right: columns[column + 1].size, weight: 0 }
+  })
+}
+
+// The position of the feet. A lone column's foot has no link, and so isn't an anchor.
+fn shared_length(sheet: Sheet, positions: [Int?]) -> Int {
+  if sheet.heads.is_empty() { return 0 }
+  foot = sheet.end(0) - 1
+  positions[foot] else sheet.distance(sheet.heads[0], foot)
+}
+
+// A stop puts a linked block on the reading line. There's none for a block that the column can't
+// bring there, or only at one of its ends, since it has to leave and reach those with the others.
+fn find_stops(tops: [Int], positions: [Int?], viewport: Viewport, end: Int) -> List<Stop> {
+  var stops = List<Stop>()
+  for block, top in tops {
+    offset = top - viewport.reading_line
+    if positions[block] is some(position) and 0 < offset < end {
+      stops.push(Stop { position, offset })
+    }
+  }
+
+  stops
+}
+
+// Returns every column's offset when this one is scrolled to `offset`. An offset past one of the
+// column's ends, as in a bounce, counts as that end.
+pub fn ScrollMap.offsets(self, column: Int, offset: Int) -> List<Int> {
+  require 0 <= column < @ends.size
+  claim result.size == @ends.size
+  claim every other, each in result { 0 <= each <= @ends[other] }
+  claim if offset <= 0 {
+    result.all(each => each == 0)
+  } else if offset >= @ends[column] {
+    result == @ends
+  }
+
+  @offsets_at(@position_of(column, offset))
+}
+
+// Returns the shared position at which this column is scrolled to `offset`.
+pub fn ScrollMap.position_of(self, column: Int, offset: Int) -> Int {
+  require 0 <= column < @ends.size
+
+  @tracks[column].position_of(offset)
+}
+
+// Returns every column's offset at a shared position.
+pub fn ScrollMap.offsets_at(self, position: Int) -> List<Int> {
+  claim result.size == @ends.size
+  claim every column, each in result { each == @tracks[column].offset_at(position) }
+  claim if position <= 0 {
+    result.all(each => each == 0)
+  } else if position >= @length {
+    result == @ends
+  }
+
+  @tracks.map(each => each.offset_at(position))
+}
+
+pub proof fn shared_scrolling_never_goes_back(
+  map: ScrollMap,
+  earlier: Int,
+  later: Int,
+  column: Int,
+) {
+  require earlier <= later, 0 <= column < map.ends.size
+
+  claim map.offsets_at(earlier)[column] <= map.offsets_at(later)[column]
+
+  track.never_goes_back(map.tracks[column], earlier, later)
+}
+
+pub proof fn scrolling_never_moves_another_back(
+  map: ScrollMap,
+  scrolled: Int,
+  other: Int,
+  earlier: Int,
+  later: Int,
+) {
+  require earlier <= later, 0 <= scrolled < map.ends.size, 0 <= other < map.ends.size
+
+  claim map.offsets(scrolled, earlier)[other] <= map.offsets(scrolled, later)[other]
+
+  track.never_goes_back(map.tracks[scrolled], earlier, later)
+  shared_scrolling_never_goes_back(
+    map,
+    map.position_of(scrolled, earlier),
+    map.position_of(scrolled, later),
+    other,
+  )
+}

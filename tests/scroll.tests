@@ -1,0 +1,131 @@
+import level { Block, Link, ScrollMap, Span, Viewport }
+import ../core/samples { Sample, column, fixed, sample }
+
+fn diagonal(pair: Int, blocks: [Int]) -> List<Link> {
+  blocks.map(at => Link { column: pair, left: at, right: at })
+}
+
+test "linked blocks reach the top together, whichever column is scrolled" {
+  columns = [column([100, 100, 300]), column([300, 100, 200])]
+  map = level.scroll(columns, diagonal(0, [1, 2]), Viewport { height: 100 })
+  expect map.ends == [400, 500]
+  expect map.offsets(0, 50) == [50, 150] and map.offsets(0, 100) == [100, 300]
+  expect map.offsets(1, 400) == [200, 400] and map.offsets(1, 450) == [300, 450]
+
+  // Passages of the same height move at the same pace.
+  for offset in 100..200 { expect map.offsets(0, offset) == [offset, offset + 200] }
+}
+
+test "the layout has no padding, and its bands slant" {
+  columns = [[fixed(10), Block { height: 10, gap: 2, stretch: 0 }], column([30, 5])]
+  layout = level.scroll(columns, diagonal(0, [0, 1]), Viewport { height: 5 }).layout
+  expect layout.tops == [[0, 12], [0, 30]] and layout.height == 35 and layout.discarded.is_empty()
+  expect layout.bands[1].left == Span { top: 12, bottom: 22 }
+  expect layout.bands[1].right == Span { top: 30, bottom: 35 }
+}
+
+test "a middle column that's too short to scroll still carries links across" {
+  columns = [column([100, 400]), column([10, 10]), column([300, 400])]
+  map = level.scroll(columns, diagonal(0, [1]) + diagonal(1, [1]), Viewport {
+    height: 50,
+    reading_line: 20,
+  })
+
+  expect map.offsets(0, 80) == [80, 0, 280]
+  expect map.offsets(0, 450) == [450, 0, 650]
+}
+
+test "a column with no links keeps an even pace beside two that have them" {
+  verses = column([100, 100, 100, 100])
+  map = level.scroll([verses, verses, column([1200])], diagonal(0, [0, 1, 2, 3]), Viewport {
+    height: 0,
+  })
+
+  for offset in 0..=400 {
+    expect map.offsets(0, offset) == [offset, offset, 3 * offset]
+  }
+}
+
+test "no columns, one column and empty columns can be scrolled" {
+  viewport = Viewport { height: 10 }
+  expect level.scroll([], [], viewport).offsets_at(5).is_empty()
+  expect level.scroll([column([30])], [], viewport).offsets(0, 7) == [7]
+  expect level.scroll([[], column([30])], [], viewport).offsets(1, 7) == [0, 7]
+}
+
+test "a link to a block that isn't there is refused" {
+  links = [Link { left: 1, right: 1 }]
+  expect level.scroll([column([1]), column([1])], links, Viewport {
+    height: 1,
+  }) fails :no_such_block(0)
+}
+
+test "the largest lengths don't overflow" {
+  quarter = 1 << 58
+  columns = [column([1, 2 * quarter - 1]), column([2 * quarter - 1, 1])]
+  map = level.scroll(columns, diagonal(0, [1]), Viewport { height: 0 })
+  expect map.offsets(0, 1) == [1, 2 * quarter - 1] and map.offsets(1, Int.max_value()) == map.ends
+}
+
+fn viewport_for(seed: u64) -> Viewport {
+  height = Int(seed % 23)
+  Viewport { height, reading_line: Int(seed % 7) * height / 6 }
+}
+
+test "columns only go forward, the scrolled one stays where it's put, and none ends early" {
+  for seed in 0..u64(1000) {
+    Sample { columns, links } = sample(seed)
+    viewport = viewport_for(seed)
+    map = level.scroll(columns, links, viewport)
+    heights = columns.map(blocks => blocks.sum(block => block.gap + block.height))
+    expect map.ends == heights.map(height => max(height - viewport.height, 0))
+    for scrolled, end in map.ends {
+      var before = map.offsets(scrolled, 0)
+      for offset in 1..=end {
+        now = map.offsets(scrolled, offset)
+        expect now[scrolled] == offset
+        for other, other_end in map.ends {
+          expect before[other] <= now[other]
+          expect (now[other] == other_end) == (offset == end or other_end == 0)
+        }
+
+        before = now
+      }
+    }
+  }
+}
+
+// The offset that puts a block on the reading line, if that's between the column's ends and the
+// column has no other block that starts at the same height.
+fn offset_for(map: ScrollMap, viewport: Viewport, at: Int, span: Span) -> Int? {
+  offset = span.top - viewport.reading_line
+  is_alone = map.layout.tops[at].count(top => top == span.top) == 1
+  if is_alone and 0 < offset < map.ends[at] { offset } else { none }
+}
+
+test "linked blocks pass the reading line together" {
+  var tried = 0
+  for seed in 0..u64(2000) {
+    Sample { columns, links } = sample(seed)
+    viewport = viewport_for(seed)
+    map = level.scroll(columns, links, viewport)
+    for band in map.layout.bands {
+      left = offset_for(map, viewport, band.column, band.left) else continue
+      right = offset_for(map, viewport, band.column + 1, band.right) else continue
+      expect map.offsets(band.column, left)[band.column + 1] == right
+      expect map.offsets(band.column + 1, right)[band.column] == left
+      tried += 1
+    }
+  }
+
+  expect tried > 500
+}
+
+test "it keeps the same links as print would if every gap allowed padding" {
+  for seed in 0..u64(1000) {
+    Sample { columns, links } = sample(seed)
+    open = columns.map(blocks => blocks.map(block => Block { ..block, stretch: 1 }))
+    scrolled = level.scroll(columns, links, viewport_for(seed)).layout
+    expect scrolled.discarded == level.pad(open, links).discarded
+  }
+}
