@@ -1,0 +1,84 @@
+// Runs documents of several books' size through the package, in the shapes that are hardest for it.
+
+import level { Block, Link, Viewport }
+import random { Rng }
+
+fn text(edit rng: Rng, size: Int, tallest: Int, percent_closed: Int) -> List<Block> {
+  List.filled_by(size, _ => {
+    stretch = if rng.below(100) < percent_closed { 0 } else { 1 }
+    Block { height: 1 + rng.below(tallest), gap: 4, stretch }
+  })
+}
+
+// Each block is linked to the one beside it, and to `strays` others nearby.
+fn links_for(edit rng: Rng, columns: [List<Block>], heaviest: Int, strays: Int) -> List<Link> {
+  var links = List<Link>()
+  for column in 0..columns.size - 1 {
+    size = columns[column].size
+    for left in 0..size {
+      links.push(Link { column, left, right: left, weight: 1 + rng.below(heaviest) })
+      for _ in 0..strays {
+        right = (left + rng.below(21) - 10).floor_mod(size)
+        links.push(Link { column, left, right, weight: 1 + rng.below(heaviest) })
+      }
+    }
+  }
+
+  links
+}
+
+fn run(name: Str, columns: [List<Block>], links: [Link]) {
+  start = Clock.monotonic()
+  padded = level.pad(columns, links)
+  padded_at = Clock.monotonic()
+  map = level.scroll(columns, links, Viewport { height: 800, reading_line: 200 })
+  mapped_at = Clock.monotonic()
+
+  var before = map.offsets(0, 0)
+  for step in 1..=100_000 {
+    now = map.offsets(0, map.ends[0] * step / 100_000)
+    for column, offset in now {
+      if offset < before[column] { panic("{name}: a column went backward") }
+    }
+
+    before = now
+  }
+
+  if before != map.ends { panic("{name}: the columns didn't end together") }
+  if padded.bands.is_empty() { panic("{name}: no link was kept") }
+  Console.print("{name}: kept {padded.bands.size} of {links.size} links")
+  Console.print(
+    "  pad {padded_at - start}, scroll {mapped_at - padded_at}, 100,000 lookups {Clock.monotonic() - mapped_at}"
+  )
+}
+
+fn main() {
+  var rng = random.new(1)
+  size = 30_000
+  for percent_closed in [0, 10, 50, 90] {
+    columns = List.filled_by(4, _ => text(edit rng, size, 100, percent_closed))
+    for heaviest in [1, 1000] {
+      name = "four columns, {percent_closed}% of gaps closed, weights up to {heaviest}"
+      run(name, columns, links_for(edit rng, columns, heaviest, 2))
+    }
+  }
+
+  for tallest in [50, 100, 200] {
+    columns = [text(edit rng, size, 100, 100), text(edit rng, size, tallest, 0)]
+    for heaviest in [1, 1000] {
+      name = "a closed column beside blocks up to {tallest} tall, weights up to {heaviest}"
+      run(name, columns, links_for(edit rng, columns, heaviest, 2))
+    }
+  }
+
+  for percent_closed in [0, 10, 100] {
+    columns = List.filled_by(2, _ => text(edit rng, 500, 100, percent_closed))
+    links = List.filled_by(500 * 500, at => Link {
+      left: at / 500,
+      right: at % 500,
+      weight: rng.below(1000),
+    })
+
+    run("every block linked to every other, {percent_closed}% of gaps closed", columns, links)
+  }
+}
