@@ -24,6 +24,7 @@ pub type ScrollMap = scrolling.ScrollMap
 // Lays the columns out for print. It keeps the heaviest links that don't cross, and pads the gaps
 // so that the two blocks of each start at the same height, with no column longer than it has to be.
 pub fn pad(columns: [List<Block>], links: [Link]) -> Layout fails Problem {
+  claim succeeds == input.is_valid(columns, links)
   claim if succeeds { padding.are_stacked(columns, result.tops) }
   claim if succeeds {
     result.accounts_for(links) and result.has_true_bands(columns, links)
@@ -44,6 +45,7 @@ pub fn pad(columns: [List<Block>], links: [Link]) -> Layout fails Problem {
 // the heaviest links that don't cross, whatever the gaps allow.
 pub fn scroll(columns: [List<Block>], links: [Link], viewport: Viewport) -> ScrollMap
     fails Problem {
+  claim succeeds == input.is_valid(columns, links)
   claim if succeeds {
     result.layout.accounts_for(links) and result.layout.has_true_bands(columns, links)
   }

@@ -29,20 +29,55 @@ Problem is Shown {
 // This leaves room in an Int to add a few totals together.
 const max_total = 1 << 60
 
-pub fn Link.is_within(self, columns: [List<Block>]) -> Bool {
+fn Link.is_within(self, columns: [List<Block>]) -> Bool {
   0 <= @column < columns.size - 1
     and 0 <= @left < columns[@column].size
     and 0 <= @right < columns[@column + 1].size
 }
 
+pub spec fn is_valid(columns: [List<Block>], links: [Link]) -> Bool {
+  links.all(link => link.is_within(columns))
+    and columns.sum(blocks => length_of(blocks)) <= 1 << 60
+    and columns.sum(blocks => stretch_of(blocks)) <= 1 << 60
+    and links.sum(link => link.weight) <= 1 << 60
+}
+
+spec fn length_of(blocks: [Block]) -> Int {
+  claim result >= 0
+
+  blocks.sum(block => block.gap + block.height)
+}
+
+spec fn stretch_of(blocks: [Block]) -> Int {
+  claim result >= 0
+
+  blocks.sum(block => block.stretch)
+}
+
 pub fn check(columns: [List<Block>], links: [Link]) fails Problem {
+  claim succeeds == is_valid(columns, links)
+
   if links.find_where(link => not link.is_within(columns)) is some(index) {
     fail :no_such_block(index)
   }
 
   var length = 0, stretch = 0, weight = 0
-  for blocks in columns {
-    for block in blocks {
+  for column, blocks in columns {
+    invariant length == columns[..column].sum(each => length_of(each)) <= max_total
+    invariant stretch == columns[..column].sum(each => stretch_of(each)) <= max_total
+
+    prove columns[..column].sum(each => length_of(each)) + length_of(blocks)
+      <= columns.sum(each => length_of(each))
+    prove columns[..column].sum(each => stretch_of(each)) + stretch_of(blocks)
+      <= columns.sum(each => stretch_of(each))
+    for at, block in blocks {
+      invariant length
+        == columns[..column].sum(each => length_of(each)) + length_of(blocks[..at])
+        <= max_total
+      invariant stretch
+        == columns[..column].sum(each => stretch_of(each)) + stretch_of(blocks[..at])
+        <= max_total
+
       length = add_to_total(length, block.gap) else fail :too_tall
       length = add_to_total(length, block.height) else fail :too_tall
       stretch = add_to_total(stretch, block.stretch) else fail :too_much_stretch
