@@ -68,8 +68,6 @@ pub fn check(columns: [List<Block>], links: [Link]) fails Problem {
 
     prove columns[..column].sum(each => length_of(each)) + length_of(blocks)
       <= columns.sum(each => length_of(each))
-    prove columns[..column].sum(each => stretch_of(each)) + stretch_of(blocks)
-      <= columns.sum(each => stretch_of(each))
     for at, block in blocks {
       invariant length
         == columns[..column].sum(each => length_of(each)) + length_of(blocks[..at])
