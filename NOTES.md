@@ -11,3 +11,13 @@
 4. The links that are kept never cross, and if every gap allows padding, no set that doesn't cross is heavier.
 5. Scrolling one column forward never moves another backward.
 6. All columns start together, and reach their ends together.
+
+## Other rules
+- A link joins neighboring columns. To tie the first column to the third, link both to a block of the second.
+- Among sets of links that weigh the same, the one with more links wins, and then the one whose links are higher. Of two identical links, the first is kept. A link that weighs 0 is kept if nothing is in its way.
+- If two links of the same weight leave each other no room, the lower one is discarded.
+- The gap above a column's first block takes its share of padding like any other. Nothing is padded below a column's last link, so printed columns needn't end together.
+- Scrolling ignores `stretch`, so it never discards a link for lack of room.
+- Starting and ending together come before being level. A linked block that its column can't bring to the reading line, or only at its very start or end, keeps its band but may not pass the line with its partner.
+- If blocks with no height put several linked blocks at one offset, scrolling that column to it levels the first of them.
+- An offset past a column's start or end counts as that start or end. A column that fits in the viewport stays at 0, and can't lead the others: an offset of 0 or less sends them to their starts, and any other to their ends.
