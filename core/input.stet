@@ -36,10 +36,17 @@ fn Link.is_within(self, columns: [List<Block>]) -> Bool {
 }
 
 pub spec fn is_valid(columns: [List<Block>], links: [Link]) -> Bool {
-  links.all(link => link.is_within(columns))
+  links.all(link => names_blocks(link, columns))
     and columns.sum(blocks => length_of(blocks)) <= 1 << 60
     and columns.sum(blocks => stretch_of(blocks)) <= 1 << 60
     and links.sum(link => link.weight) <= 1 << 60
+}
+
+spec fn names_blocks(link: Link, columns: [List<Block>]) -> Bool {
+  columns.get(link.column) is some(lefts)
+    and columns.get(link.column + 1) is some(rights)
+    and lefts.get(link.left) is not none
+    and rights.get(link.right) is not none
 }
 
 spec fn length_of(blocks: [Block]) -> Int {
