@@ -44,3 +44,52 @@ pub fn highest_tops(columns: [List<Block>], links: [Link]) -> List<List<Int>>? {
 
   none
 }
+
+// The heaviest set of these links that don't clash, with ties settled as NOTES.md says.
+pub fn best_set(links: [Link], ids: [Size]) -> List<Size> {
+  from_top = ids.sorted_by(id => (links[id].left, links[id].right, id))
+  var best = List<Size>()
+  for _, pair in from_top.group_by(id => links[id].column) { best.append(best_of(links, pair)) }
+  best
+}
+
+// Tries the highest link both in and out, and keeps it unless that's worse.
+fn best_of(links: [Link], from_top: [Size]) -> List<Size> {
+  first = from_top.first() else return []
+  others = from_top[1..]
+  with_first = [first] + best_of(links, others.filter(id => not clash(links[first], links[id])))
+  without = best_of(links, others)
+  if worth(links, without) > worth(links, with_first) { without } else { with_first }
+}
+
+fn worth(links: [Link], ids: [Size]) -> (Int, Int) { (ids.sum(id => links[id].weight), ids.size) }
+
+// Whether print keeps just these links if it gives them their turns as NOTES.md says. That leaves a
+// choice between links of one weight if neither is above the other, so either may go first.
+pub fn may_keep(columns: [List<Block>], links: [Link], kept: [Size]) -> Bool {
+  var leveled = List<Link>(), open = List<Size>.filled_by(links.size, id => id)
+  while not open.is_empty() {
+    var waiting = best_set(links, open)
+    open.retain(id => not waiting.has(id))
+    while not waiting.is_empty() {
+      next = waiting.find_where(id => {
+        not waiting.any(other => goes_before(links[other], links[id]))
+          and kept.has(id) == (highest_tops(columns, leveled + [links[id]]) is not none)
+      })
+
+      id = waiting.remove(next else return false)
+      if kept.has(id) { leveled.push(links[id]) }
+    }
+
+    open.retain(id => not leveled.any(link => clash(link, links[id])))
+  }
+
+  leveled.size == kept.size
+}
+
+fn goes_before(a: Link, b: Link) -> Bool {
+  is_higher = (a.column == b.column and a.left < b.left)
+    or (a.column + 1 == b.column and a.right < b.left)
+    or (a.column == b.column + 1 and a.left < b.right)
+  a.weight > b.weight or (a.weight == b.weight and is_higher)
+}

@@ -115,6 +115,28 @@ test "a link that only lost to one with no room is kept after all" {
   expect layout.discarded == [Discard { link: 0, reason: :shares_block(1) }]
 }
 
+test "with closed gaps and crossing links, each link gets its turn in the order of the notes" {
+  var second_chances = 0
+  for seed in 0..u64(2000) {
+    Sample { columns, links } = sample(seed)
+    survivors = kept(level.pad(columns, links))
+    expect model.may_keep(columns, links, survivors)
+
+    first_round = model.best_set(links, List.filled_by(links.size, id => id))
+    if survivors.any(id => not first_round.has(id)) { second_chances += 1 }
+  }
+
+  expect second_chances > 200
+}
+
+test "links get their turns in that order when most of their weights tie" {
+  for seed in 0..u64(2000) {
+    drawn = sample(seed)
+    links = drawn.links.map(link => Link { ..link, weight: link.weight % (1 + Int(seed % 2)) })
+    expect model.may_keep(drawn.columns, links, kept(level.pad(drawn.columns, links)))
+  }
+}
+
 test "the reason for discarding a link is true, so none could have been kept as well" {
   for seed in 0..u64(2000) {
     Sample { columns, links } = sample(seed)
