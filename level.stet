@@ -50,6 +50,9 @@ pub fn scroll(columns: [List<Block>], links: [Link], viewport: Viewport) -> Scro
     result.layout.accounts_for(links) and result.layout.has_true_bands(columns, links)
   }
 
+  claim if succeeds { scrolling.are_unpadded(columns, result.layout.tops) }
+  claim if succeeds { scrolling.are_ends(columns, viewport, result.ends) }
+
   input.check(columns, links)
   scrolling.map_columns(columns, links, viewport)
 }

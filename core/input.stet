@@ -42,23 +42,28 @@ pub spec fn is_valid(columns: [List<Block>], links: [Link]) -> Bool {
     and links.sum(link => link.weight) <= 1 << 60
 }
 
-spec fn names_blocks(link: Link, columns: [List<Block>]) -> Bool {
+pub spec fn names_blocks(link: Link, columns: [List<Block>]) -> Bool {
   columns.get(link.column) is some(lefts)
     and columns.get(link.column + 1) is some(rights)
     and lefts.get(link.left) is not none
     and rights.get(link.right) is not none
 }
 
-spec fn length_of(blocks: [Block]) -> Int {
+pub spec fn length_of(blocks: [Block]) -> Int {
   claim result >= 0
 
   blocks.sum(block => block.gap + block.height)
 }
 
-spec fn stretch_of(blocks: [Block]) -> Int {
+pub spec fn stretch_of(blocks: [Block]) -> Int {
   claim result >= 0
 
   blocks.sum(block => block.stretch)
+}
+
+// Where a block starts if there's no padding above it.
+pub spec fn unpadded_top(blocks: [Block], at: Int) -> Int {
+  length_of(blocks[..at]) + blocks[at].gap
 }
 
 pub fn check(columns: [List<Block>], links: [Link]) fails Problem {

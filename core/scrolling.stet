@@ -29,11 +29,30 @@ pub type ScrollMap {
     each.last_position() == @length and each.last_offset() == @ends[column] <= @length
   }
 
+// Each block starts where the gaps and the blocks above it end.
+pub spec fn are_unpadded(columns: [List<Block>], tops: [List<Int>]) -> Bool {
+  tops.size == columns.size
+    and every column, blocks in columns { is_unpadded(blocks, tops[column]) }
+}
+
+spec fn is_unpadded(blocks: [Block], tops: [Int]) -> Bool {
+  tops.size == blocks.size and every at, top in tops { top == input.unpadded_top(blocks, at) }
+}
+
+// Each column scrolls until its bottom meets the viewport's, and not at all if it fits.
+pub spec fn are_ends(columns: [List<Block>], viewport: Viewport, ends: [Int]) -> Bool {
+  ends.size == columns.size and every column, blocks in columns {
+    ends[column] == max(input.length_of(blocks) - viewport.height, 0)
+  }
+}
+
 // The input must have been checked.
 pub fn map_columns(columns: [List<Block>], links: [Link], viewport: Viewport) -> ScrollMap {
   claim result.layout.accounts_for(links) and result.layout.has_true_bands(columns, links)
+  claim are_unpadded(columns, result.layout.tops) and are_ends(columns, viewport, result.ends)
 
-  sheet = Sheet(columns.map(blocks => opened(blocks)))
+  open = columns.map(blocks => opened(blocks))
+  sheet = Sheet(open)
   all_links = links + foot_links(columns)
   leveled = leveling.level(sheet, all_links)
   positions = easing.ease(sheet, all_links, leveled)
@@ -41,8 +60,12 @@ pub fn map_columns(columns: [List<Block>], links: [Link], viewport: Viewport) ->
 
   var tops = List<List<Int>>(), ends = List<Int>(), tracks = List<Track>()
   for column, blocks in columns {
+    invariant are_unpadded(columns[..column], tops) and are_ends(columns[..column], viewport, ends)
+
+    prove is_opened(blocks, open[column])
     first = sheet.node(column, 0)
-    tops.push(List.filled_by(blocks.size, at => sheet.distance(sheet.heads[column], first + at)))
+    tops.push(unpadded_tops(sheet, column, blocks))
+    prove layout.bottom(blocks, tops[column]) == input.length_of(blocks)
     end = max(layout.bottom(blocks, tops[column]) - viewport.height, 0)
     if end > length { panic("padding never shortens a column") }
     stops = find_stops(tops[column], positions[first..], viewport, end)
@@ -57,13 +80,47 @@ pub fn map_columns(columns: [List<Block>], links: [Link], viewport: Viewport) ->
 // Nothing is really padded, so every gap is open. Each stretches with the block above it, to keep
 // the column's pace even. A last block with no height, the foot, marks where the column ends.
 fn opened(blocks: [Block]) -> List<Block> {
+  claim is_opened(blocks, result)
+
   var open = List<Block>(), height_above = 0
-  for block in blocks + [Block { height: 0 }] {
+  footed = blocks + [Block { height: 0 }]
+  for at, block in footed {
+    invariant open.size == at and input.length_of(open) == input.length_of(footed[..at])
+    invariant every done in 0..at {
+      open[done].stretch > 0 and input.unpadded_top(open, done) == input.unpadded_top(footed, done)
+    }
+
     open.push(Block { ..block, stretch: max(height_above + block.gap, 1) })
     height_above = block.height
   }
 
   open
+}
+
+spec fn is_opened(blocks: [Block], open: [Block]) -> Bool {
+  open.size == blocks.size + 1
+    and open.all(block => block.stretch > 0)
+    and input.unpadded_top(open, blocks.size) == input.length_of(blocks)
+    and every at in 0..blocks.size {
+      input.unpadded_top(open, at) == input.unpadded_top(blocks, at)
+    }
+}
+
+// Where the blocks of an opened column start on the screen.
+fn unpadded_tops(sheet: Sheet, column: Int, blocks: [Block]) -> List<Int> {
+  proved require has_column(sheet, column, blocks)
+  claim is_unpadded(blocks, result)
+
+  first = sheet.node(column, 0)
+  List.filled_by(blocks.size, at => sheet.distance(sheet.heads[column], first + at))
+}
+
+spec fn has_column(sheet: Sheet, column: Int, blocks: [Block]) -> Bool {
+  0 <= column < sheet.heads.size
+    and sheet.heads[column] + blocks.size + 1 < sheet.count()
+    and every at in 0..blocks.size {
+      sheet.top_of(sheet.heads[column] + 1 + at) == input.unpadded_top(blocks, at)
+    }
 }
 
 // These are below all the caller's links, so they're always kept.

@@ -4,19 +4,79 @@
 import ./input { Block, Link }
 
 // `top` and `stretch` are totals, from the head of the column down to the top of the block.
-data Node { top: Int, stretch: Int, is_head: Bool = false }
+data Node { top: Int, stretch: Int, is_head: Bool = false, column: ProofOnly<Int> }
 
 pub type Sheet { pub readonly heads: List<Size>, nodes: List<Node> }
+  claim are_numbered(@heads, @nodes)
+
+// The nodes go column by column, each from its head down, and their totals never fall.
+spec fn are_numbered(heads: [Size], nodes: [Node]) -> Bool {
+  (every column, head in heads {
+    head < nodes.size
+      and nodes[head].column == column
+      and nodes[head].top == 0
+      and nodes[head].stretch == 0
+  })
+    and (every at, node in nodes {
+      0 <= node.column < heads.size
+        and heads[node.column] <= at
+        and node.is_head == (heads[node.column] == at)
+    })
+    and every b in 0..nodes.size {
+      every a in 0..b {
+        nodes[a].column <= nodes[b].column
+          and if nodes[a].column == nodes[b].column {
+            nodes[a].top <= nodes[b].top and nodes[a].stretch <= nodes[b].stretch
+          }
+      }
+    }
+}
+
+pub spec fn Sheet.count(self) -> Int { @nodes.size }
+pub spec fn Sheet.column_of(self, node: Int) -> Int { @nodes[node].column }
+pub spec fn Sheet.top_of(self, node: Int) -> Int { @nodes[node].top }
+pub spec fn Sheet.stretch_to(self, node: Int) -> Int { @nodes[node].stretch }
+
+// It has a node for each of these blocks, with that block's totals.
+pub spec fn Sheet.is_of(self, columns: [List<Block>]) -> Bool {
+  @heads.size == columns.size and every column, blocks in columns {
+    are_nodes_of(@nodes, @heads[column], blocks, column)
+      and @heads[column] + 1 + blocks.size == (@heads.get(column + 1) else @nodes.size)
+  }
+}
+
+spec fn are_nodes_of(nodes: [Node], head: Int, blocks: [Block], column: Int) -> Bool {
+  0 <= head and head + blocks.size < nodes.size and every node in head + 1..head + 1 + blocks.size {
+    nodes[node].column == column
+      and nodes[node].top == input.unpadded_top(blocks, node - head - 1)
+      and nodes[node].stretch == input.stretch_of(blocks[..node - head])
+  }
+}
 
 pub fn Sheet.new(columns: [List<Block>]) -> Sheet {
+  claim result.is_of(columns)
+
   var heads = List<Size>(), nodes = List<Node>()
-  for blocks in columns {
+  for column, blocks in columns {
+    invariant heads.size == column and are_numbered(heads, nodes)
+    invariant every done in 0..column {
+      are_nodes_of(nodes, heads[done], columns[done], done)
+        and heads[done] + 1 + columns[done].size == (heads.get(done + 1) else nodes.size)
+    }
+
     heads.push(nodes.size)
-    nodes.push(Node { top: 0, stretch: 0, is_head: true })
+    nodes.push(Node { top: 0, stretch: 0, is_head: true, column: proof_only(column) })
     var bottom = 0, stretch = 0
-    for block in blocks {
+    for at, block in blocks {
+      invariant are_numbered(heads, nodes) and nodes.size == heads[column] + 1 + at
+      invariant every done in 0..column { are_nodes_of(nodes, heads[done], columns[done], done) }
+      invariant are_nodes_of(nodes, heads[column], blocks[..at], column)
+      invariant bottom == input.length_of(blocks[..at])
+        and stretch == input.stretch_of(blocks[..at])
+      invariant nodes[nodes.size - 1].top <= bottom and nodes[nodes.size - 1].stretch <= stretch
+
       stretch += block.stretch
-      nodes.push(Node { top: bottom + block.gap, stretch })
+      nodes.push(Node { top: bottom + block.gap, stretch, column: proof_only(column) })
       bottom += block.gap + block.height
     }
   }
