@@ -12,6 +12,12 @@ pub data Block { height: Length, gap: Length = 0, stretch: Weight = 1 }
 // blocks are counted from 0.
 pub data Link { column: Int = 0, left: Int, right: Int, weight: Weight = 1 }
 
+// Whether two links cross, or would need one block to be level with two.
+pub spec fn clash(a: Link, b: Link) -> Bool {
+  a.column == b.column
+    and ((a.left <= b.left and a.right >= b.right) or (a.left >= b.left and a.right <= b.right))
+}
+
 // no_such_block holds the position of the link in the caller's list.
 pub type Problem = no_such_block(Size) | too_tall | too_much_stretch | too_much_weight
 

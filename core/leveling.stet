@@ -13,9 +13,13 @@ pub data Leveled { kept: List<Size>, tops: List<Int?> }
 // Each round offers the heaviest set of the links that are still open. A link that only lost to one
 // that turned out to have no room is still open, so if every gap allows padding there's one round.
 pub fn level(sheet: Sheet, links: [Link]) -> Leveled {
+  proved require links.all(link => sheet.has_link(link))
+
   var leveled = Leveled { kept: [], tops: Anchors(sheet).tops() }
   var open = List<Size>.filled_by(links.size, id => id)
   while not open.is_empty() {
+    invariant chains.are_candidates(links, open)
+
     offered = chains.heaviest(links, open)
     leveled = offer(sheet, links, leveled.kept, offered)
     tried = BitSet.of(offered)

@@ -13,8 +13,8 @@ pub spec fn are_stacked(columns: [List<Block>], tops: [List<Int>]) -> Bool {
     and every column in 0..columns.size { spread.is_stacked(columns[column], tops[column]) }
 }
 
-// The input must have been checked.
 pub fn lay_out(columns: [List<Block>], links: [Link]) -> Layout {
+  proved require input.is_valid(columns, links)
   claim are_stacked(columns, result.tops)
   claim result.accounts_for(links) and result.has_true_bands(columns, links)
   claim every band in result.bands { band.left.top == band.right.top }

@@ -46,8 +46,8 @@ pub spec fn are_ends(columns: [List<Block>], viewport: Viewport, ends: [Int]) ->
   }
 }
 
-// The input must have been checked.
 pub fn map_columns(columns: [List<Block>], links: [Link], viewport: Viewport) -> ScrollMap {
+  proved require input.is_valid(columns, links)
   claim result.layout.accounts_for(links) and result.layout.has_true_bands(columns, links)
   claim are_unpadded(columns, result.layout.tops) and are_ends(columns, viewport, result.ends)
 

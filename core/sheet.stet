@@ -37,6 +37,15 @@ pub spec fn Sheet.column_of(self, node: Int) -> Int { @nodes[node].column }
 pub spec fn Sheet.top_of(self, node: Int) -> Int { @nodes[node].top }
 pub spec fn Sheet.stretch_to(self, node: Int) -> Int { @nodes[node].stretch }
 
+pub spec fn Sheet.end_of(self, column: Int) -> Int { @heads.get(column + 1) else @nodes.size }
+
+// The blocks that this link names exist.
+pub spec fn Sheet.has_link(self, link: Link) -> Bool {
+  0 <= link.column < @heads.size - 1
+    and 0 <= link.left < @end_of(link.column) - @heads[link.column] - 1
+    and 0 <= link.right < @end_of(link.column + 1) - @heads[link.column + 1] - 1
+}
+
 // It has a node for each of these blocks, with that block's totals.
 pub spec fn Sheet.is_of(self, columns: [List<Block>]) -> Bool {
   @heads.size == columns.size and every column, blocks in columns {
