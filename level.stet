@@ -3,6 +3,7 @@
 
 pub module
 
+import ./core/chains
 import ./core/input
 import ./core/layout
 import ./core/padding
@@ -31,6 +32,10 @@ pub fn pad(columns: [List<Block>], links: [Link]) -> Layout fails Problem {
   }
 
   claim if succeeds {
+    chains.are_apart(links, result.kept()) and result.has_true_reasons(links)
+  }
+
+  claim if succeeds {
     every band in result.bands {
       link = links[band.link]
       result.tops[link.column][link.left] == result.tops[link.column + 1][link.right]
@@ -48,6 +53,10 @@ pub fn scroll(columns: [List<Block>], links: [Link], viewport: Viewport) -> Scro
   claim succeeds == input.is_valid(columns, links)
   claim if succeeds {
     result.layout.accounts_for(links) and result.layout.has_true_bands(columns, links)
+  }
+
+  claim if succeeds {
+    chains.are_apart(links, result.layout.kept()) and result.layout.has_true_reasons(links)
   }
 
   claim if succeeds { scrolling.are_unpadded(columns, result.layout.tops) }

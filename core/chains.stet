@@ -265,6 +265,13 @@ fn merit(links: [Link], start: Start) -> (Int, Int, Int, Int, Int) {
 
 // Returns a link of the chain that crosses this link or shares a block with it, if there is one.
 pub fn rival(links: [Link], chain: [Size], link: Link) -> Size? {
+  proved require is_chain(links, chain)
+  claim if result is some(id) {
+    chain.has(id) and clash(link, links[id])
+  } else {
+    chain.all(id => not clash(link, links[id]))
+  }
+
   at = chain.partition_point(id => (links[id].column, links[id].left) < (link.column, link.left))
 
   // If it fits between its two neighbors in the chain, it's clear of all the others.

@@ -1,7 +1,7 @@
 // What a caller gets back: where the blocks are, and what became of each link.
 
 import ./chains
-import ./input { Block, Link }
+import ./input { Block, Link, clash }
 
 pub data Span { top: Int, bottom: Int }
 
@@ -28,6 +28,34 @@ pub data Discard { link: Size, reason: Reason }
 // `tops[column][block]` is where a block starts, and `height` is where the longest column ends.
 // Bands and discarded links are in the order of the caller's list.
 pub data Layout { tops: List<List<Int>>, height: Int, bands: List<Band>, discarded: List<Discard> }
+
+// The links that have bands.
+pub spec fn Layout.kept(self) -> [Size] { @bands.map(band => band.link) }
+
+// The link that a reason names is kept, and really crosses the discarded one or shares its block.
+// If the reason is no_room, no kept link does either.
+pub spec fn Layout.has_true_reasons(self, links: [Link]) -> Bool {
+  every each in @discarded {
+    each.link < links.size and is_true(each.reason, links[each.link], links, @kept())
+  }
+}
+
+spec fn is_true(reason: Reason, link: Link, links: [Link], kept: [Size]) -> Bool {
+  match reason {
+    :crosses(id) => kept.has(id) and links.get(id) is some(other) and do_cross(link, other)
+    :shares_block(id) => kept.has(id) and links.get(id) is some(other) and share_block(link, other)
+    :no_room => kept.all(id => links.get(id) is some(other) and not clash(link, other))
+  }
+}
+
+spec fn do_cross(a: Link, b: Link) -> Bool {
+  a.column == b.column
+    and ((a.left < b.left and a.right > b.right) or (a.left > b.left and a.right < b.right))
+}
+
+spec fn share_block(a: Link, b: Link) -> Bool {
+  a.column == b.column and (a.left == b.left or a.right == b.right)
+}
 
 // Each link has one band or is discarded once, and nothing else is listed.
 pub spec fn Layout.accounts_for(self, links: [Link]) -> Bool {
@@ -70,15 +98,36 @@ pub fn describe(
   kept: [Size],
   take tops: List<List<Int>>,
 ) -> Layout {
+  proved require chains.is_chain(links, kept)
   claim result.tops == old tops
+  claim result.kept().all(id => kept.has(id)) and kept.all(id => result.kept().has(id))
+  claim chains.are_apart(links, result.kept())
+  claim result.has_true_reasons(links)
   claim result.accounts_for(links)
   claim result.has_true_bands(columns, links)
 
   var is_kept = List.filled(links.size, false)
-  for id in kept { is_kept[id] = true }
+  for at, id in kept {
+    invariant is_kept.size == links.size
+    invariant every each in 0..links.size { is_kept[each] == kept[..at].has(each) }
+
+    is_kept[id] = true
+  }
 
   var bands = List<Band>(), discarded = List<Discard>()
   for id, link in links {
+    spec listed = bands.map(band => band.link)
+
+    invariant listed.all(each => each < id and kept.has(each))
+    invariant every each in 0..id { not kept.has(each) or listed.has(each) }
+    invariant every j in 0..bands.size {
+      every i in 0..j { bands[i].link < bands[j].link }
+    }
+
+    invariant discarded.all(
+      each => each.link < id and is_true(each.reason, links[each.link], links, kept)
+    )
+
     if is_kept[id] {
       left = span(columns[link.column], tops[link.column], link.left)
       right = span(columns[link.column + 1], tops[link.column + 1], link.right)
@@ -103,6 +152,9 @@ fn span(blocks: [Block], tops: [Int], block: Int) -> Span {
 }
 
 fn reason(links: [Link], kept: [Size], link: Link) -> Reason {
+  proved require chains.is_chain(links, kept)
+  claim is_true(result, link, links, kept)
+
   id = chains.rival(links, kept, link) else return :no_room
   rival = links[id]
   if rival.left == link.left or rival.right == link.right {

@@ -3,7 +3,7 @@
 import bitset { BitSet }
 import ./anchors { Anchors }
 import ./chains
-import ./input { Link }
+import ./input { Link, clash }
 import ./sheet { Sheet }
 import ./tangles
 
@@ -14,30 +14,63 @@ pub data Leveled { kept: List<Size>, tops: List<Int?> }
 // that turned out to have no room is still open, so if every gap allows padding there's one round.
 pub fn level(sheet: Sheet, links: [Link]) -> Leveled {
   proved require links.all(link => sheet.has_link(link))
+  claim chains.is_chain(links, result.kept)
 
   var leveled = Leveled { kept: [], tops: Anchors(sheet).tops() }
   var open = List<Size>.filled_by(links.size, id => id)
   while not open.is_empty() {
-    invariant chains.are_candidates(links, open)
+    invariant chains.are_candidates(links, open) and chains.is_chain(links, leveled.kept)
+    invariant are_clear(links, open, leveled.kept)
 
     offered = chains.heaviest(links, open)
     leveled = offer(sheet, links, leveled.kept, offered)
-    tried = BitSet.of(offered)
-    open.retain(id => not tried.has(id) and chains.rival(links, leveled.kept, links[id]) is none)
+    open = still_open(links, open, offered, leveled.kept)
   }
 
   leveled
 }
 
+// The open links that haven't had their turn, and that no kept link is in the way of.
+fn still_open(links: [Link], open: [Size], offered: [Size], kept: [Size]) -> List<Size> {
+  proved require chains.are_candidates(links, open), chains.is_chain(links, kept)
+  claim chains.are_candidates(links, result) and are_clear(links, result, kept)
+
+  tried = BitSet.of(offered)
+  var untried = List<Size>()
+  for at, id in open {
+    invariant chains.are_candidates(links, untried) and are_clear(links, untried, kept)
+    invariant untried.all(each => open[..at].has(each))
+
+    if not tried.has(id) and chains.rival(links, kept, links[id]) is none { untried.push(id) }
+  }
+
+  untried
+}
+
+// None of these links is in the way of one of the others.
+spec fn are_clear(links: [Link], ids: [Size], others: [Size]) -> Bool {
+  every id in ids {
+    every other in others { not clash(links[id], links[other]) }
+  }
+}
+
 // Keeps the links that are already kept, and as many of the offered ones as have room.
 fn offer(sheet: Sheet, links: [Link], earlier: [Size], offered: [Size]) -> Leveled {
+  proved require chains.is_chain(links, earlier), chains.is_chain(links, offered)
+  proved require are_clear(links, offered, earlier)
+  claim chains.is_chain(links, result.kept)
+
   var anchors = Anchors(sheet), kept = List<Size>()
-  for id in in_turn(sheet, links, earlier, offered) {
+  turns = in_turn(sheet, links, earlier, offered)
+  for at, id in turns {
+    invariant chains.are_apart(links, kept) and are_clear(links, turns[at..], kept)
+
     (left, right) = sheet.ends(links[id])
     if anchors.join(sheet, left, right) { kept.push(id) }
   }
 
   kept.sort_by(id => (links[id].column, links[id].left))
+  prove chains.are_apart(links, kept)
   Leveled { kept, tops: anchors.tops() }
 }
 
@@ -47,6 +80,9 @@ fn offer(sheet: Sheet, links: [Link], earlier: [Size], offered: [Size]) -> Level
 // Only links in one tangle can leave each other without room. So taking the tangles from the top
 // down keeps the same links, and a push never has to move the rest of the document.
 fn in_turn(sheet: Sheet, links: [Link], earlier: [Size], offered: [Size]) -> List<Size> {
+  proved require chains.are_apart(links, earlier + offered)
+  claim chains.are_apart(links, result)
+
   chain = earlier + offered
   tangle = tangles.tangles(sheet, links, chain).labels
   row = tangles.rows(sheet, links, chain).labels

@@ -1,5 +1,6 @@
 // Lays columns out for print.
 
+import ./chains
 import ./easing
 import ./input { Block, Link }
 import ./layout { Layout }
@@ -17,6 +18,7 @@ pub fn lay_out(columns: [List<Block>], links: [Link]) -> Layout {
   proved require input.is_valid(columns, links)
   claim are_stacked(columns, result.tops)
   claim result.accounts_for(links) and result.has_true_bands(columns, links)
+  claim chains.are_apart(links, result.kept()) and result.has_true_reasons(links)
   claim every band in result.bands { band.left.top == band.right.top }
 
   sheet = Sheet(columns)

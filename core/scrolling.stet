@@ -4,6 +4,7 @@
 // share. Each column maps it to an offset of its own. So a column that's too short to scroll still
 // carries its neighbors' links across, and rounding doesn't build up from one column to the next.
 
+import ./chains
 import ./easing
 import ./input { Block, Length, Link }
 import ./layout { Layout }
@@ -49,6 +50,7 @@ pub spec fn are_ends(columns: [List<Block>], viewport: Viewport, ends: [Int]) ->
 pub fn map_columns(columns: [List<Block>], links: [Link], viewport: Viewport) -> ScrollMap {
   proved require input.is_valid(columns, links)
   claim result.layout.accounts_for(links) and result.layout.has_true_bands(columns, links)
+  claim chains.are_apart(links, result.layout.kept()) and result.layout.has_true_reasons(links)
   claim are_unpadded(columns, result.layout.tops) and are_ends(columns, viewport, result.ends)
 
   open = columns.map(blocks => opened(blocks))
