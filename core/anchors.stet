@@ -5,7 +5,9 @@
 // way to level two is to push the higher one down, and if that pushes the lower one too, or the top
 // of the page, they can't be leveled at all.
 
-import sorted { SortedSet }
+part proofs/anchors
+
+import sorted { SortedMap }
 import ./sheet { Sheet }
 
 // `above` and `below` are the nearest anchors in the column, and `left` and `right` are the linked
@@ -16,32 +18,64 @@ data Anchor {
   below: Size? = none,
   left: Size? = none,
   right: Size? = none,
+  is_member: Bool = false,
   is_queued: Bool = false,
 }
 
 // `nodes` has an item for each node of the sheet, which only counts if the node is a member.
-pub type Anchors { nodes: List<Anchor>, members: SortedSet<Size> }
+// `members` is a map because a SortedSet has no claims.
+pub type Anchors { nodes: List<Anchor>, members: SortedMap<Size, ()> }
+
+pub spec fn Anchors.is_valid(self, sheet: Sheet) -> Bool {
+  is_indexed(@members, @nodes) and are_at_rest(sheet, @nodes)
+}
+
+pub spec fn Anchors.left_of(self, node: Int) -> Size? { @nodes.get(node)?.left }
+pub spec fn Anchors.right_of(self, node: Int) -> Size? { @nodes.get(node)?.right }
 
 pub fn Anchors.new(sheet: Sheet) -> Anchors {
-  Anchors { nodes: List.filled(sheet.size(), Anchor {}), members: SortedSet.of(sheet.heads) }
+  claim result.is_valid(sheet)
+  claim every node, anchor in result.nodes {
+    anchor.left is none and anchor.right is none and anchor.is_member == sheet.starts_column(node)
+  }
+
+  var members = SortedMap<Size, ()>.new()
+  for at, head in sheet.heads {
+    invariant members.is_valid()
+      and every node: Size { members.has(node) == sheet.heads[..at].has(node) }
+
+    _ = members.put(head, ())
+  }
+
+  nodes = List.filled_by(sheet.size(), node => Anchor { is_member: sheet.is_head(node) })
+  Anchors { nodes, members }
 }
 
 // The top of each node that's an anchor.
 pub fn Anchors.tops(self) -> List<Int?> {
-  var tops = List<Int?>.filled(@nodes.size, none)
-  for node in @members.keys() { tops[node] = @nodes[node].top }
-  tops
+  @nodes.map(anchor => if anchor.is_member { some(anchor.top) } else { none })
 }
 
 // Makes two nodes of neighboring columns level for good. If they can't be, it returns false and
 // changes nothing. Neither may already be joined to the other's column.
 pub fn Anchors.join(edit self, sheet: Sheet, left: Size, right: Size) -> Bool {
+  proved require @is_valid(sheet), left < right < sheet.count()
+  proved require not sheet.starts_column(left), not sheet.starts_column(right)
+  proved require @right_of(left) is none, @left_of(right) is none
+  claim @is_valid(sheet)
+  claim every node in 0..sheet.count() {
+    @right_of(node)
+        == (if result and node == left { some(right) } else { (old self).right_of(node) })
+      and @left_of(node)
+        == (if result and node == right { some(left) } else { (old self).left_of(node) })
+  }
+
   @add(sheet, left)
   @add(sheet, right)
   (higher, lower) = if @nodes[left].top < @nodes[right].top { (left, right) } else { (right, left) }
   if not @push_down(sheet, higher, lower) {
-    @remove_if_unlinked(left)
-    @remove_if_unlinked(right)
+    @remove_if_unlinked(sheet, left)
+    @remove_if_unlinked(sheet, right)
     return false
   }
 
@@ -51,8 +85,18 @@ pub fn Anchors.join(edit self, sheet: Sheet, left: Size, right: Size) -> Bool {
 }
 
 fn Anchors.add(edit self, sheet: Sheet, node: Size) {
-  if not @members.add(node) { return }
-  above = @members.iter().less_than(node).descending().next() else panic("a column has a head")
+  proved require @is_valid(sheet), node < sheet.count()
+  claim @is_valid(sheet) and have_same_links(@nodes, old @nodes)
+  claim every at, anchor in @nodes {
+    anchor.is_member == (at == node or (old @nodes)[at].is_member)
+  }
+
+  if @nodes[node].is_member { return }
+  prove @members.has(sheet.heads[sheet.column_of(node)])
+  above = last_below(@members, node) else panic("a column has a head")
+  prove sheet.column_of(above) == sheet.column_of(node)
+  prove every between in above + 1..node { not @nodes[between].is_member }
+  _ = @members.put(node, ())
   below = @nodes[above].below
   top = if below is some(next) and sheet.is_rigid(node, next) {
     @nodes[next].top - sheet.distance(node, next)
@@ -60,15 +104,32 @@ fn Anchors.add(edit self, sheet: Sheet, node: Size) {
     @nodes[above].top + sheet.distance(above, node)
   }
 
-  @nodes[node] = Anchor { top, above, below }
+  @nodes[node] = Anchor { top, above, below, is_member: true }
   @nodes[above].below = node
   if below is some(next) { @nodes[next].above = node }
 }
 
-fn Anchors.remove_if_unlinked(edit self, node: Size) {
+// The greatest member that's less than this node.
+fn last_below(members: SortedMap<Size, ()>, node: Size) -> Size? {
+  proved require members.is_valid()
+  claim if result is some(found) { found < node and members.has(found) }
+  claim every other: Size {
+    if other < node and members.has(other) { result is some(found) and other <= found }
+  }
+
+  members.iter().less_than(node).descending().next()?.key
+}
+
+fn Anchors.remove_if_unlinked(edit self, sheet: Sheet, node: Size) {
+  proved require @is_valid(sheet), node < sheet.count()
+  proved require @nodes[node].is_member, not sheet.starts_column(node)
+  claim @is_valid(sheet) and have_same_links(@nodes, old @nodes)
+  claim every at, anchor in @nodes { at == node or anchor.is_member == (old @nodes)[at].is_member }
+
   anchor = @nodes[node]
   if anchor.left is not none or anchor.right is not none { return }
   _ = @members.remove(node)
+  @nodes[node].is_member = false
   if anchor.above is some(above) { @nodes[above].below = anchor.below }
   if anchor.below is some(below) { @nodes[below].above = anchor.above }
 }
@@ -78,6 +139,8 @@ data Move { node: Size, top: Int }
 // One attempt to level two anchors. `moved` has the tops that anchors had before they moved.
 type Push {
   goal: Size,
+  start: ProofOnly<Size>,
+  before: ProofOnly<List<Anchor>>,
   queue: Deque<Size> = Deque(),
   moved: List<Move> = [],
   is_stuck: Bool = false,
@@ -86,21 +149,63 @@ type Push {
 // Pushes an anchor down to the level of the goal, along with all that has to follow it. The search
 // is breadth first, since whatever makes that impossible is usually close by.
 fn Anchors.push_down(edit self, sheet: Sheet, start: Size, goal: Size) -> Bool {
-  var push = Push { goal }
+  proved require are_at_rest(sheet, @nodes), start < sheet.count(), goal < sheet.count()
+  proved require @nodes[start].is_member, @nodes[start].top <= @nodes[goal].top
+  claim are_at_rest(sheet, @nodes) and have_one_shape(@nodes, old @nodes)
+  claim identical(@members, old @members)
+  claim if result { @nodes[start].top == @nodes[goal].top } else { @nodes == old @nodes }
+
+  var push = Push { goal, start: proof_only(start), before: proof_only(@nodes) }
+  prove every at, node in @nodes { not node.is_member or pushes_nothing(sheet, @nodes, at) }
   @lower(sheet, edit push, start, @nodes[goal].top)
   while push.queue.pop_front() is some(node) {
+    invariant identical(@members, old @members)
+    invariant push.goal == goal and push.start == start and push.before == old @nodes
+    invariant push.is_under_way(sheet, @nodes)
+    invariant push.is_stuck or @nodes[start].top >= @nodes[goal].top
+    invariant push.is_stuck or every at, each in @nodes {
+      not each.is_member or each.is_queued or pushes_nothing(sheet, @nodes, at)
+    }
+
     @nodes[node].is_queued = false
     if not push.is_stuck { @lower_neighbors(sheet, edit push, node) }
   }
 
   if push.is_stuck {
-    for move in reverse push.moved { @nodes[move.node].top = move.top }
+    @undo(push.moved)
+    prove every at, node in @nodes { node == push.before[at] }
+    prove @nodes == push.before
+  } else {
+    proof comes_to_rest(sheet, @nodes, push.before)
   }
 
   not push.is_stuck
 }
 
+fn Anchors.undo(edit self, moved: [Move]) {
+  claim identical(@members, old @members) and have_one_shape(@nodes, old @nodes)
+  claim every at, node in @nodes {
+    node.is_queued == (old @nodes)[at].is_queued
+      and node.top == top_before(moved, at, (old @nodes)[at].top)
+  }
+
+  for done, move in reverse moved {
+    invariant have_one_shape(@nodes, old @nodes)
+    invariant every at, node in @nodes {
+      node.is_queued == (old @nodes)[at].is_queued
+        and top_before(moved[..done], at, node.top) == top_before(moved, at, (old @nodes)[at].top)
+    }
+
+    @nodes[move.node].top = move.top
+  }
+}
+
 fn Anchors.lower_neighbors(edit self, sheet: Sheet, edit push: Push, node: Size) {
+  proved require push.is_under_way(sheet, @nodes), node < @nodes.size, @nodes[node].is_member
+  claim identical(@members, old @members) and push.continues(old push)
+  claim push.is_under_way(sheet, @nodes) and are_queued_if_moved(@nodes, old @nodes)
+  claim push.is_stuck or @nodes[node].is_queued or pushes_nothing(sheet, @nodes, node)
+
   anchor = @nodes[node]
   if anchor.left is some(left) { @lower(sheet, edit push, left, anchor.top) }
   if anchor.right is some(right) { @lower(sheet, edit push, right, anchor.top) }
@@ -115,6 +220,12 @@ fn Anchors.lower_neighbors(edit self, sheet: Sheet, edit push: Push, node: Size)
 
 // Moves an anchor down to `top`, unless it's already that low.
 fn Anchors.lower(edit self, sheet: Sheet, edit push: Push, node: Size, top: Int) {
+  proved require push.is_under_way(sheet, @nodes), node < @nodes.size, @nodes[node].is_member
+  proved require push.may_lower(node, top)
+  claim identical(@members, old @members) and push.continues(old push)
+  claim push.is_under_way(sheet, @nodes) and are_queued_if_moved(@nodes, old @nodes)
+  claim push.is_stuck or @nodes[node].top >= top
+
   edit anchor = @nodes[node]
   if anchor.top >= top { return }
   if node == push.goal or sheet.is_head(node) {

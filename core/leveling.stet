@@ -10,17 +10,28 @@ import ./tangles
 // `kept` is a chain, and `tops` has the top of each node that's an anchor.
 pub data Leveled { kept: List<Size>, tops: List<Int?> }
 
+// The gaps allow these tops, and the two blocks of each kept link have the same one.
+pub spec fn are_level(sheet: Sheet, links: [Link], kept: [Size], tops: [Int?]) -> Bool {
+  sheet.fits(tops) and every id in kept {
+    links.get(id) is some(link)
+      and sheet.has_link(link)
+      and tops[sheet.left_of(link)] is not none
+      and tops[sheet.left_of(link)] == tops[sheet.right_of(link)]
+  }
+}
+
 // Each round offers the heaviest set of the links that are still open. A link that only lost to one
 // that turned out to have no room is still open, so if every gap allows padding there's one round.
 pub fn level(sheet: Sheet, links: [Link]) -> Leveled {
   proved require links.all(link => sheet.has_link(link))
-  claim chains.is_chain(links, result.kept)
+  claim chains.is_chain(links, result.kept) and are_level(sheet, links, result.kept, result.tops)
 
   var leveled = Leveled { kept: [], tops: Anchors(sheet).tops() }
   var open = List<Size>.filled_by(links.size, id => id)
   while not open.is_empty() {
     invariant chains.are_candidates(links, open) and chains.is_chain(links, leveled.kept)
     invariant are_clear(links, open, leveled.kept)
+    invariant are_level(sheet, links, leveled.kept, leveled.tops)
 
     offered = chains.heaviest(links, open)
     leveled = offer(sheet, links, leveled.kept, offered)
@@ -57,13 +68,22 @@ spec fn are_clear(links: [Link], ids: [Size], others: [Size]) -> Bool {
 // Keeps the links that are already kept, and as many of the offered ones as have room.
 fn offer(sheet: Sheet, links: [Link], earlier: [Size], offered: [Size]) -> Leveled {
   proved require chains.is_chain(links, earlier), chains.is_chain(links, offered)
-  proved require are_clear(links, offered, earlier)
-  claim chains.is_chain(links, result.kept)
+  proved require are_clear(links, offered, earlier), links.all(link => sheet.has_link(link))
+  claim chains.is_chain(links, result.kept) and are_level(sheet, links, result.kept, result.tops)
 
   var anchors = Anchors(sheet), kept = List<Size>()
   turns = in_turn(sheet, links, earlier, offered)
   for at, id in turns {
     invariant chains.are_apart(links, kept) and are_clear(links, turns[at..], kept)
+    invariant anchors.is_valid(sheet)
+    invariant every each in kept {
+      anchors.right_of(sheet.left_of(links[each])) == sheet.right_of(links[each])
+    }
+
+    invariant every later in at..turns.size {
+      anchors.right_of(sheet.left_of(links[turns[later]])) is none
+        and anchors.left_of(sheet.right_of(links[turns[later]])) is none
+    }
 
     (left, right) = sheet.ends(links[id])
     if anchors.join(sheet, left, right) { kept.push(id) }

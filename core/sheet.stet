@@ -34,16 +34,38 @@ spec fn are_numbered(heads: [Size], nodes: [Node]) -> Bool {
 
 pub spec fn Sheet.count(self) -> Int { @nodes.size }
 pub spec fn Sheet.column_of(self, node: Int) -> Int { @nodes[node].column }
+pub spec fn Sheet.starts_column(self, node: Int) -> Bool { @nodes[node].is_head }
 pub spec fn Sheet.top_of(self, node: Int) -> Int { @nodes[node].top }
 pub spec fn Sheet.stretch_to(self, node: Int) -> Int { @nodes[node].stretch }
 
 pub spec fn Sheet.end_of(self, column: Int) -> Int { @heads.get(column + 1) else @nodes.size }
+
+pub spec fn Sheet.left_of(self, link: Link) -> Int { @heads[link.column] + 1 + link.left }
+pub spec fn Sheet.right_of(self, link: Link) -> Int { @heads[link.column + 1] + 1 + link.right }
 
 // The blocks that this link names exist.
 pub spec fn Sheet.has_link(self, link: Link) -> Bool {
   0 <= link.column < @heads.size - 1
     and 0 <= link.left < @end_of(link.column) - @heads[link.column] - 1
     and 0 <= link.right < @end_of(link.column + 1) - @heads[link.column + 1] - 1
+}
+
+// Two nodes of a column can have these tops if they're no closer than they'd be with no padding,
+// and no further apart unless a gap between them is open.
+pub spec fn Sheet.allows(self, above: Int, above_top: Int, below: Int, below_top: Int) -> Bool {
+  padding = below_top - above_top - (@top_of(below) - @top_of(above))
+  @column_of(above) != @column_of(below)
+    or padding == 0
+    or (padding > 0 and @stretch_to(above) < @stretch_to(below))
+}
+
+// The nodes that have tops include the heads, which are at 0, and the gaps allow them all.
+pub spec fn Sheet.fits(self, tops: [Int?]) -> Bool {
+  tops.size == @count() and @heads.all(head => tops[head] == 0) and every b in 0..tops.size {
+    every a in 0..b {
+      if tops[a] is some(above) and tops[b] is some(below) { @allows(a, above, b, below) }
+    }
+  }
 }
 
 // It has a node for each of these blocks, with that block's totals.

@@ -1,0 +1,197 @@
+// What's true of the anchors between one call and the next, and during a push.
+
+part of anchors
+
+// The index has just the anchors.
+spec fn is_indexed(members: SortedMap<Size, ()>, nodes: [Anchor]) -> Bool {
+  members.is_valid() and every node: Size {
+    members.has(node) == (node < nodes.size and nodes[node].is_member)
+  }
+}
+
+// Every head is an anchor, and `above` and `below` name the nearest anchors in the column.
+spec fn are_listed(sheet: Sheet, nodes: [Anchor]) -> Bool {
+  nodes.size == sheet.count()
+    and sheet.heads.all(head => nodes[head].is_member)
+    and (every at, node in nodes {
+      if node.is_member {
+        if node.above is some(above) {
+          are_next(sheet, nodes, above, at)
+        } else {
+          sheet.starts_column(at)
+        }
+      }
+    })
+    and every at, node in nodes {
+      if node.is_member {
+        if node.below is some(below) {
+          are_next(sheet, nodes, at, below)
+        } else {
+          every later in at + 1..nodes.size {
+            not nodes[later].is_member or sheet.column_of(later) != sheet.column_of(at)
+          }
+        }
+      }
+    }
+}
+
+spec fn are_next(sheet: Sheet, nodes: [Anchor], above: Int, below: Int) -> Bool {
+  0 <= above < below < min(nodes.size, sheet.count())
+    and sheet.column_of(above) == sheet.column_of(below)
+    and nodes[above].is_member
+    and nodes[below].is_member
+    and every between in above + 1..below { not nodes[between].is_member }
+}
+
+// Links go both ways, between anchors that are level.
+spec fn are_paired(nodes: [Anchor]) -> Bool {
+  (every at, node in nodes {
+    if node.left is some(left) {
+      node.is_member
+        and left < nodes.size
+        and nodes[left].right == at
+        and nodes[left].top == node.top
+    }
+  })
+    and every at, node in nodes {
+      if node.right is some(right) {
+        node.is_member
+          and right < nodes.size
+          and nodes[right].left == at
+          and nodes[right].top == node.top
+      }
+    }
+}
+
+// Any two anchors of a column are as far apart as the gaps between them allow.
+spec fn are_spaced(sheet: Sheet, nodes: [Anchor]) -> Bool {
+  nodes.size == sheet.count()
+    and sheet.heads.all(head => nodes[head].top == 0)
+    and every b in 0..nodes.size {
+      every a in 0..b {
+        if nodes[a].is_member and nodes[b].is_member {
+          sheet.allows(a, nodes[a].top, b, nodes[b].top)
+        }
+      }
+    }
+}
+
+spec fn are_at_rest(sheet: Sheet, nodes: [Anchor]) -> Bool {
+  are_listed(sheet, nodes)
+    and are_paired(nodes)
+    and are_spaced(sheet, nodes)
+    and nodes.all(node => not node.is_queued)
+}
+
+// The same nodes are anchors, with the same neighbors.
+spec fn have_one_shape(nodes: [Anchor], before: [Anchor]) -> Bool {
+  nodes.size == before.size and every at, node in nodes {
+    node.is_member == before[at].is_member
+      and node.above == before[at].above
+      and node.below == before[at].below
+      and node.left == before[at].left
+      and node.right == before[at].right
+  }
+}
+
+spec fn have_same_links(nodes: [Anchor], before: [Anchor]) -> Bool {
+  nodes.size == before.size and every at, node in nodes {
+    node.left == before[at].left and node.right == before[at].right
+  }
+}
+
+// The anchors that `at` can push are all low enough.
+spec fn pushes_nothing(sheet: Sheet, nodes: [Anchor], at: Int) -> Bool {
+  node = nodes[at]
+  (if node.left is some(left) { left < nodes.size and nodes[left].top >= node.top })
+    and (if node.right is some(right) { right < nodes.size and nodes[right].top >= node.top })
+    and (if node.below is some(below) {
+      below < nodes.size and nodes[below].top - node.top >= sheet.top_of(below) - sheet.top_of(at)
+    })
+    and if node.above is some(above)
+        and above < at
+        and sheet.stretch_to(above) == sheet.stretch_to(at) {
+          node.top - nodes[above].top <= sheet.top_of(at) - sheet.top_of(above)
+        }
+}
+
+// Where a node that's now at `top` would be if these moves were undone.
+spec fn top_before(moved: [Move], node: Int, top: Int) -> Int {
+  move = moved.last() else return top
+  top_before(moved[..moved.size - 1], node, if move.node == node { move.top } else { top })
+}
+
+// The push began from anchors at rest, and has only changed their tops and the queue.
+spec fn Push.is_under_way(self, sheet: Sheet, nodes: [Anchor]) -> Bool {
+  are_at_rest(sheet, @before)
+    and have_one_shape(nodes, @before)
+    and @start < nodes.size
+    and @goal < nodes.size
+    and @queue.items().all(at => at < nodes.size and nodes[at].is_member)
+    and (every at, node in nodes { not node.is_queued or @queue.items().has(at) })
+    and (every at, node in nodes { top_before(@moved, at, node.top) == @before[at].top })
+    and (every at, node in nodes { @before[at].top <= node.top and @may_lower(at, node.top) })
+    and every at, node in nodes {
+      if at == @goal or sheet.starts_column(at) { node.top == @before[at].top }
+    }
+}
+
+spec fn Push.continues(self, earlier: Push) -> Bool {
+  @goal == earlier.goal
+    and @start == earlier.start
+    and @before == earlier.before
+    and (@is_stuck or not earlier.is_stuck)
+}
+
+// Nothing moves further than the start has to, so the start ends exactly level with the goal.
+spec fn Push.may_lower(self, node: Int, top: Int) -> Bool {
+  top - @before[node].top <= @before[@goal].top - @before[@start].top
+}
+
+// An anchor only moves down, and then it's queued.
+spec fn are_queued_if_moved(nodes: [Anchor], before: [Anchor]) -> Bool {
+  nodes.size == before.size and every at, node in nodes {
+    node.top >= before[at].top
+      and (node.is_queued or (node.top == before[at].top and not before[at].is_queued))
+  }
+}
+
+proof fn keeps_its_list(sheet: Sheet, nodes: [Anchor], before: [Anchor]) {
+  require are_listed(sheet, before), have_one_shape(nodes, before)
+  claim are_listed(sheet, nodes)
+}
+
+// What's true of each anchor and the next adds up to any two.
+proof fn spacing_adds_up(sheet: Sheet, nodes: [Anchor], a: Int, b: Int) {
+  require are_listed(sheet, nodes), 0 <= a < b < nodes.size, nodes[a].is_member, nodes[b].is_member
+  require every at, node in nodes { not node.is_member or pushes_nothing(sheet, nodes, at) }
+  decreases b
+  claim sheet.allows(a, nodes[a].top, b, nodes[b].top)
+
+  if sheet.column_of(a) == sheet.column_of(b) {
+    prove nodes[b].above is not none
+    above = nodes[b].above else 0
+    prove a <= above and nodes[above].below == b
+    prove pushes_nothing(sheet, nodes, above) and pushes_nothing(sheet, nodes, b)
+    if a < above { spacing_adds_up(sheet, nodes, a, above) }
+  }
+}
+
+proof fn comes_to_rest(sheet: Sheet, nodes: [Anchor], before: [Anchor]) {
+  require are_at_rest(sheet, before), have_one_shape(nodes, before)
+  require every at, node in nodes { not node.is_member or pushes_nothing(sheet, nodes, at) }
+  require sheet.heads.all(head => nodes[head].top == 0), nodes.all(node => not node.is_queued)
+  claim are_at_rest(sheet, nodes)
+
+  keeps_its_list(sheet, nodes, before)
+  prove are_paired(nodes)
+  prove every b in 0..nodes.size {
+    every a in 0..b {
+      if nodes[a].is_member and nodes[b].is_member {
+        sheet.allows(a, nodes[a].top, b, nodes[b].top)
+      }
+    }
+  } by {
+    spacing_adds_up(sheet, nodes, a, b)
+  }
+}
