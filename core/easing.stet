@@ -5,6 +5,8 @@
 // after the last verse. So anchors with room below them are moved down by their share of it.
 // Tangles move as a whole, and no column gets longer.
 
+part proofs/easing
+
 import ./input { Link }
 import ./leveling { Leveled }
 import ./sheet { Sheet }
@@ -20,14 +22,71 @@ const no_room = Room { length: 0, stretch: 0 }
 
 // Returns the new top of each anchor.
 pub fn ease(sheet: Sheet, links: [Link], leveled: Leveled) -> List<Int?> {
+  proved require leveling.are_level(sheet, links, leveled.kept, leveled.tops)
+  claim leveling.are_level(sheet, links, leveled.kept, result)
+  claim every node, top in result { (top is none) == (leveled.tops[node] is none) }
+
   tangled = tangles.tangles(sheet, links, leveled.kept)
   tangle = tangled.labels
+
+  // The graph library's search isn't proved. If it were wrong, the padding would be uneven, but the
+  // links would still be level.
+  if not tangles.check(sheet, links, leveled.kept, tangle) { return leveled.tops }
+
+  (springs, pinned) = find_springs(sheet, leveled.tops, tangle, proof_only(tangled.count))
+  drops = share_rooms(springs, find_rooms(tangled.count, springs, pinned))
+  eased =
+    List.filled_by(sheet.size(), node => leveled.tops[node].map(top => top + drops[tangle[node]]))
+  prove every head in sheet.heads { drops[tangle[head]] == 0 }
+  prove every b in 0..eased.size {
+    every a in 0..b {
+      if eased[a] is some(above) and eased[b] is some(below) { sheet.allows(a, above, b, below) }
+    }
+  } by {
+    if sheet.column_of(a) == sheet.column_of(b) {
+      drops_add_up(sheet, leveled.tops, tangle, springs, drops, a, b)
+    }
+  }
+
+  eased
+}
+
+// Returns the springs, and the tangles that are pinned, since they hold a column's head or its last
+// anchor.
+fn find_springs(
+  sheet: Sheet,
+  tops: [Int?],
+  tangle: [u32],
+  count: ProofOnly<Size>,
+) -> (List<Spring>, List<Size>) {
+  proved require sheet.fits(tops),
+    tangles.are_in_order(sheet, tangle),
+    tangle.all(label => label < count)
+  spec first = tangle.first() else 0
+  claim has_springs(sheet, tops, tangle, result.0, sheet.count())
+    and lead_down(result.0, first, count)
+  claim result.0.all(spring => is_held(result.0, result.1, spring.below))
+  claim result.1.all(label => label < count)
+
   var springs = List<Spring>(), pinned = List<Size>()
   for column, head in sheet.heads {
+    invariant has_springs(sheet, tops, tangle, springs, sheet.end_of(column - 1))
+    invariant lead_down(springs, first, count) and pinned.all(label => label < count)
+    invariant springs.all(spring => is_held(springs, pinned, spring.below))
+
     pinned.push(tangle[head])
     var above = head, above_top = 0
     for node in head + 1..sheet.end(column) {
-      top = leveled.tops[node] else continue
+      invariant has_springs(sheet, tops, tangle, springs, node)
+      invariant lead_down(springs, first, count)
+      invariant springs.all(
+        spring => spring.below == tangle[above] or is_held(springs, pinned, spring.below)
+      )
+      invariant head <= above < node and tops[above] == above_top
+      invariant every between in above + 1..node { tops[between] is none }
+
+      top = tops[node] else continue
+      prove sheet.column_of(above) == column and sheet.column_of(node) == column
       if tangle[above] != tangle[node] {
         springs.push(Spring {
           above: tangle[above],
@@ -43,15 +102,40 @@ pub fn ease(sheet: Sheet, links: [Link], leveled: Leveled) -> List<Int?> {
     pinned.push(tangle[above])
   }
 
-  drops = share_rooms(springs, find_rooms(tangled.count, springs, pinned))
-  List.filled_by(sheet.size(), node => leveled.tops[node].map(top => top + drops[tangle[node]]))
+  (springs, pinned)
 }
 
 // Goes from the bottom up. A tangle with no anchors has no room.
 fn find_rooms(tangle_count: Size, springs: [Spring], pinned: [Size]) -> List<Room> {
+  proved require lead_down(springs, 0, tangle_count)
+  proved require springs.all(spring => is_held(springs, pinned, spring.below))
+  claim result.size == tangle_count and are_rooms(springs, result)
+
   var rooms = List<Room?>.filled(tangle_count, none)
-  for tangle in pinned { rooms[tangle] = no_room }
-  for spring in springs.sorted_by(spring => -spring.above) {
+  for at, tangle in pinned {
+    invariant rooms.size == tangle_count and rooms.all(room => room is none or room == no_room)
+    invariant pinned[..at].all(each => each < tangle_count and rooms[each] is not none)
+
+    rooms[tangle] = no_room
+  }
+
+  from_bottom = springs.sorted_by(spring => -spring.above)
+  prove lead_down(from_bottom, 0, tangle_count) and springs.all(spring => from_bottom.has(spring))
+  prove from_bottom.all(spring => is_held(from_bottom, pinned, spring.below))
+  for at, spring in from_bottom {
+    invariant rooms.size == tangle_count
+      and pinned.all(each => each < tangle_count and rooms[each] is not none)
+    invariant every known in rooms {
+      if known is some(room) { room.length >= 0 and room.stretch >= 0 }
+    }
+
+    invariant every done in from_bottom[..at] {
+      rooms[done.above] is some(above)
+        and rooms[done.below] is some(below)
+        and above.length <= done.padding + below.length
+    }
+
+    prove rooms[spring.below] is not none
     beyond = rooms[spring.below] else panic("an anchor is pinned or has a spring below it")
     length = spring.padding + beyond.length
     if rooms[spring.above] is some(known) and known.length <= length { continue }
@@ -65,12 +149,29 @@ fn find_rooms(tangle_count: Size, springs: [Spring], pinned: [Size]) -> List<Roo
 // Goes from the top down, and returns how far each tangle moves. It goes as far as the ones above
 // push it, and then splits the room that's left between the gaps above it and those below.
 fn share_rooms(springs: [Spring], rooms: [Room]) -> List<Int> {
+  proved require lead_down(springs, 0, rooms.size), are_rooms(springs, rooms)
+  claim result.size == rooms.size and springs.all(spring => absorbs(spring, result))
+  claim every tangle, drop in result { drop == 0 or springs.any(spring => spring.below == tangle) }
+
   var drops = List.filled(rooms.size, 0)
   from_top = springs.sorted_by(spring => spring.below)
-  for into in from_top.chunks_by(spring => spring.below) {
+  runs = from_top.chunks_by(spring => spring.below)
+  proof splits_into_runs(from_top)
+  prove springs.all(spring => from_top.has(spring)) and from_top.all(spring => springs.has(spring))
+  for at, into in runs {
+    invariant drops.size == rooms.size
+      and every tangle, drop in drops { drop <= rooms[tangle].length }
+    invariant every tangle, drop in drops {
+      drop == 0 or springs.any(spring => spring.below == tangle)
+    }
+
+    invariant every done in 0..at { runs[done].all(spring => absorbs(spring, drops)) }
+
+    prove into.all(spring => springs.has(spring) and spring.below == into[0].below)
     tightest = into.max_by(spring => drops[spring.above] - spring.padding) else continue
     pushed = drops[tightest.above] - tightest.padding
     room = rooms[tightest.below]
+    prove pushed <= room.length
     share =
       (room.length - pushed).mul_div(tightest.stretch, tightest.stretch + room.stretch, :floor)
     drops[tightest.below] = pushed + (share else panic("a spring between tangles has stretch"))

@@ -8,12 +8,61 @@ import ./sheet { Sheet }
 // through closed gaps. Tangles are numbered from the top, so a node can only push nodes of its own
 // tangle or a later one. All the heads are in the first.
 pub fn tangles(sheet: Sheet, links: [Link], chain: [Size]) -> Components {
+  claim result.labels.size == sheet.count()
+
   var edges = row_edges(sheet, links, chain)
   for node in 0..sheet.size() {
     if not sheet.is_head(node) and sheet.is_rigid(node - 1, node) { edges.push((node - 1, node)) }
   }
 
   components(sheet, edges)
+}
+
+// Labels never fall down a column, and don't change across closed gaps. The heads share one.
+pub spec fn are_in_order(sheet: Sheet, labels: [u32]) -> Bool {
+  labels.size == sheet.count()
+    and sheet.heads.all(head => labels[head] == labels[0])
+    and every b in 0..labels.size {
+      every a in 0..b { is_in_order(sheet, labels, a, b) }
+    }
+}
+
+spec fn is_in_order(sheet: Sheet, labels: [u32], a: Int, b: Int) -> Bool {
+  sheet.column_of(a) != sheet.column_of(b)
+    or labels[a] == labels[b]
+    or (labels[a] < labels[b] and sheet.stretch_to(a) < sheet.stretch_to(b))
+}
+
+// Whether the nodes that have one label can move together, and only push those with later ones.
+pub fn check(sheet: Sheet, links: [Link], chain: [Size], labels: [u32]) -> Bool {
+  proved require labels.size == sheet.count()
+  proved require chain.all(id => id < links.size and sheet.has_link(links[id]))
+  claim if result { are_in_order(sheet, labels) }
+  claim if result {
+    chain.all(id => labels[sheet.left_of(links[id])] == labels[sheet.right_of(links[id])])
+  }
+
+  for node, label in labels {
+    invariant every b in 0..node { not sheet.starts_column(b) or labels[b] == labels[0] }
+    invariant every b in 0..node {
+      every a in 0..b { is_in_order(sheet, labels, a, b) }
+    }
+
+    is_right = if sheet.is_head(node) {
+      label == labels[0]
+    } else if sheet.is_rigid(node - 1, node) {
+      label == labels[node - 1]
+    } else {
+      label >= labels[node - 1]
+    }
+
+    if not is_right { return false }
+  }
+
+  chain.all(id => {
+    (left, right) = sheet.ends(links[id])
+    labels[left] == labels[right]
+  })
 }
 
 // A row is a set of nodes that the chain's links join. Rows are numbered from the top too.

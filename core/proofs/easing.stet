@@ -1,0 +1,119 @@
+// Why easing keeps links level and gaps within what they allow.
+
+part of easing
+
+// Two anchors of a column, with none between them.
+spec fn are_next(sheet: Sheet, tops: [Int?], above: Int, below: Int) -> Bool {
+  0 <= above < below < min(tops.size, sheet.count())
+    and sheet.column_of(above) == sheet.column_of(below)
+    and tops[above] is not none
+    and tops[below] is not none
+    and every between in above + 1..below { tops[between] is none }
+}
+
+// Up to `end`, an anchor is in the same tangle as the next, or there's a spring between them.
+spec fn has_springs(
+  sheet: Sheet,
+  tops: [Int?],
+  tangle: [u32],
+  springs: [Spring],
+  end: Int,
+) -> Bool {
+  tangle.size == sheet.count() and every below in 0..end {
+    every above in 0..below {
+      if are_next(sheet, tops, above, below) and tangle[above] != tangle[below] {
+        padding =
+          (tops[below] else 0) - (tops[above] else 0) - (sheet.top_of(below) - sheet.top_of(above))
+        springs.any(spring => {
+          spring.above == tangle[above]
+            and spring.below == tangle[below]
+            and spring.padding == padding
+        })
+      }
+    }
+  }
+}
+
+// Each spring leads down to a later tangle than the first, and can stretch.
+spec fn lead_down(springs: [Spring], first: Int, tangle_count: Int) -> Bool {
+  every spring in springs {
+    first <= spring.above < spring.below < tangle_count
+      and spring.padding >= 0
+      and spring.stretch > 0
+  }
+}
+
+// Whatever is below the tangle stops it somewhere.
+spec fn is_held(springs: [Spring], pinned: [Size], tangle: Int) -> Bool {
+  pinned.any(each => each == tangle) or springs.any(spring => spring.above == tangle)
+}
+
+// A tangle that takes all its room leaves those below it enough.
+spec fn are_rooms(springs: [Spring], rooms: [Room]) -> Bool {
+  rooms.all(room => room.length >= 0 and room.stretch >= 0) and every spring in springs {
+    spring.above < spring.below < rooms.size
+      and rooms[spring.above].length <= spring.padding + rooms[spring.below].length
+  }
+}
+
+// The spring has enough padding for the tangle above it to move this much further than the other.
+spec fn absorbs(spring: Spring, drops: [Int]) -> Bool {
+  spring.above < spring.below < drops.size
+    and drops[spring.above] - drops[spring.below] <= spring.padding
+}
+
+proof fn splits_into_runs(from_top: [Spring]) {
+  require every j in 0..from_top.size {
+    every i in 0..j { from_top[i].below <= from_top[j].below }
+  }
+
+  decreases from_top.size
+
+  spec runs = from_top.chunks_by(spring => spring.below)
+  claim every run in runs {
+    run.all(spring => spring.below == run[0].below and from_top.has(spring))
+  }
+
+  claim every j in 0..runs.size {
+    every i in 0..j { runs[i][0].below < runs[j][0].below }
+  }
+
+  claim every spring in from_top {
+    any run in runs { run.has(spring) }
+  }
+
+  if from_top.size > 0 {
+    rest = from_top[runs[0].size..]
+    prove runs[0] == from_top[..runs[0].size]
+      and runs[1..] == rest.chunks_by(spring => spring.below)
+    prove rest.size == 0 or from_top[0].below < rest[0].below
+    prove every spring in rest { from_top[0].below < spring.below }
+    splits_into_runs(rest)
+  }
+}
+
+// What the springs allow between each anchor and the next adds up to any two.
+proof fn drops_add_up(
+  sheet: Sheet,
+  tops: [Int?],
+  tangle: [u32],
+  springs: [Spring],
+  drops: [Int],
+  a: Int,
+  b: Int,
+) {
+  require sheet.fits(tops), has_springs(sheet, tops, tangle, springs, sheet.count())
+  require tangle.all(label => label < drops.size), springs.all(spring => absorbs(spring, drops))
+  require 0 <= a < b < tops.size, sheet.column_of(a) == sheet.column_of(b)
+  require tops[a] is not none, tops[b] is not none
+  decreases b - a
+  claim (tops[b] else 0) + drops[tangle[b]] - sheet.top_of(b)
+    >= (tops[a] else 0) + drops[tangle[a]] - sheet.top_of(a)
+
+  if tops[a + 1..b].find_where(top => top is not none) is some(at) {
+    drops_add_up(sheet, tops, tangle, springs, drops, a, a + 1 + at)
+    drops_add_up(sheet, tops, tangle, springs, drops, a + 1 + at, b)
+  } else {
+    prove are_next(sheet, tops, a, b)
+  }
+}

@@ -1,0 +1,21 @@
+import ./chains
+import ./samples { column, fixed, sample }
+
+test "the graph library's tangles pass the check, so easing isn't skipped" {
+  for seed in 0..u64(1000) {
+    drawn = sample(seed)
+    sheet = Sheet(drawn.columns)
+    chain = chains.heaviest(drawn.links, List.filled_by(drawn.links.size, id => id))
+    expect check(sheet, drawn.links, chain, tangles(sheet, drawn.links, chain).labels)
+  }
+}
+
+test "labels that split the heads, a closed gap or a link, or that fall, don't pass" {
+  sheet = Sheet([[fixed(1)], column([1, 1, 1])])
+  links = [Link { left: 0, right: 0 }]
+  expect check(sheet, links, [0], [0, 0, 0, 0, 1, 2])
+  expect not check(sheet, links, [], [0, 0, 1, 1, 1, 2])
+  expect not check(sheet, links, [], [0, 1, 0, 1, 1, 2])
+  expect not check(sheet, links, [0], [0, 0, 0, 1, 1, 2])
+  expect not check(sheet, links, [0], [0, 0, 0, 0, 2, 1])
+}
