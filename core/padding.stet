@@ -26,10 +26,30 @@ pub fn lay_out(columns: [List<Block>], links: [Link]) -> Layout {
   anchors = easing.ease(sheet, links, leveled)
   var tops = List<List<Int>>()
   for column, blocks in columns {
-    tops.push(spread.place(blocks, anchors[sheet.node(column, 0)..sheet.end(column)]))
+    invariant are_stacked(columns[..column], tops)
+    invariant every done in 0..column { has_anchors(sheet, anchors, done, tops[done]) }
+
+    tops.push(place_column(sheet, anchors, column, blocks))
   }
 
-  padded = layout.describe(columns, links, leveled.kept, tops)
-  if padded.bands.any(band => band.left.top != band.right.top) { panic("a kept link isn't level") }
-  padded
+  prove every id in leveled.kept {
+    link = links[id]
+    tops[link.column][link.left] == tops[link.column + 1][link.right]
+  }
+
+  layout.describe(columns, links, leveled.kept, tops)
+}
+
+fn place_column(sheet: Sheet, anchors: [Int?], column: Int, blocks: [Block]) -> List<Int> {
+  proved require sheet.fits(anchors), sheet.has_column(column, blocks)
+  claim spread.is_stacked(blocks, result) and has_anchors(sheet, anchors, column, result)
+
+  spread.place(blocks, anchors[sheet.node(column, 0)..sheet.end(column)])
+}
+
+// Each block of the column that's an anchor starts where that is.
+spec fn has_anchors(sheet: Sheet, anchors: [Int?], column: Int, tops: [Int]) -> Bool {
+  0 <= column < sheet.heads.size and every at, top in tops {
+    anchors.get(sheet.heads[column] + 1 + at) is some(anchor) and (anchor is none or anchor == top)
+  }
 }

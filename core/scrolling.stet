@@ -110,14 +110,14 @@ spec fn is_opened(blocks: [Block], open: [Block]) -> Bool {
 
 // Where the blocks of an opened column start on the screen.
 fn unpadded_tops(sheet: Sheet, column: Int, blocks: [Block]) -> List<Int> {
-  proved require has_column(sheet, column, blocks)
+  proved require has_tops(sheet, column, blocks)
   claim is_unpadded(blocks, result)
 
   first = sheet.node(column, 0)
   List.filled_by(blocks.size, at => sheet.distance(sheet.heads[column], first + at))
 }
 
-spec fn has_column(sheet: Sheet, column: Int, blocks: [Block]) -> Bool {
+spec fn has_tops(sheet: Sheet, column: Int, blocks: [Block]) -> Bool {
   0 <= column < sheet.heads.size
     and sheet.heads[column] + blocks.size + 1 < sheet.count()
     and every at in 0..blocks.size {

@@ -70,10 +70,13 @@ pub spec fn Sheet.fits(self, tops: [Int?]) -> Bool {
 
 // It has a node for each of these blocks, with that block's totals.
 pub spec fn Sheet.is_of(self, columns: [List<Block>]) -> Bool {
-  @heads.size == columns.size and every column, blocks in columns {
-    are_nodes_of(@nodes, @heads[column], blocks, column)
-      and @heads[column] + 1 + blocks.size == (@heads.get(column + 1) else @nodes.size)
-  }
+  @heads.size == columns.size and every column, blocks in columns { @has_column(column, blocks) }
+}
+
+pub spec fn Sheet.has_column(self, column: Int, blocks: [Block]) -> Bool {
+  0 <= column < @heads.size
+    and are_nodes_of(@nodes, @heads[column], blocks, column)
+    and @heads[column] + 1 + blocks.size == @end_of(column)
 }
 
 spec fn are_nodes_of(nodes: [Node], head: Int, blocks: [Block], column: Int) -> Bool {
