@@ -8,7 +8,7 @@
 part proofs/anchors
 
 import sorted { SortedMap }
-import ./sheet { Sheet }
+import ./sheet { Page, Sheet }
 
 // `above` and `below` are the nearest anchors in the column, and `left` and `right` are the linked
 // ones.
@@ -26,8 +26,18 @@ data Anchor {
 // `members` is a map because a SortedSet has no claims.
 pub type Anchors { nodes: List<Anchor>, members: SortedMap<Size, ()> }
 
+// Each anchor is a head or has a link, and is as high as it can be.
 pub spec fn Anchors.is_valid(self, sheet: Sheet) -> Bool {
+  @is_intact(sheet) and have_no_strays(sheet, @nodes) and are_highest(sheet, @nodes)
+}
+
+spec fn Anchors.is_intact(self, sheet: Sheet) -> Bool {
   is_indexed(@members, @nodes) and are_at_rest(sheet, @nodes)
+}
+
+// The page has all the links so far level too.
+pub spec fn Anchors.is_level_on(self, sheet: Sheet, page: Page) -> Bool {
+  are_level_on(sheet, @nodes, page)
 }
 
 pub spec fn Anchors.left_of(self, node: Int) -> Size? { @nodes.get(node)?.left }
@@ -63,6 +73,14 @@ pub fn Anchors.join(edit self, sheet: Sheet, left: Size, right: Size) -> Bool {
   proved require not sheet.starts_column(left), not sheet.starts_column(right)
   proved require @right_of(left) is none, @left_of(right) is none
   claim @is_valid(sheet)
+  claim every page: Page {
+    if (old self).is_level_on(sheet, page)
+        and page.tops[left] is not none
+        and page.tops[left] == page.tops[right] {
+      result
+    }
+  }
+
   claim every node in 0..sheet.count() {
     @right_of(node)
         == (if result and node == left { some(right) } else { (old self).right_of(node) })
@@ -73,9 +91,24 @@ pub fn Anchors.join(edit self, sheet: Sheet, left: Size, right: Size) -> Bool {
   @add(sheet, left)
   @add(sheet, right)
   (higher, lower) = if @nodes[left].top < @nodes[right].top { (left, right) } else { (right, left) }
+  prove every page: Page {
+    if are_level_on(sheet, old @nodes, page)
+        and page.tops[left] is not none
+        and page.tops[left] == page.tops[right] {
+      is_answer(sheet, @nodes, higher, lower, page)
+    }
+  } by {
+    prove are_level_on(sheet, @nodes, page) and are_placed_on(@nodes, page)
+  }
+
   if not @push_down(sheet, higher, lower) {
     @remove_if_unlinked(sheet, left)
     @remove_if_unlinked(sheet, right)
+    prove every at, node in @nodes {
+      node.is_member == (old @nodes)[at].is_member
+        and (not node.is_member or node.top == (old @nodes)[at].top)
+    }
+
     return false
   }
 
@@ -85,11 +118,15 @@ pub fn Anchors.join(edit self, sheet: Sheet, left: Size, right: Size) -> Bool {
 }
 
 fn Anchors.add(edit self, sheet: Sheet, node: Size) {
-  proved require @is_valid(sheet), node < sheet.count()
-  claim @is_valid(sheet) and have_same_links(@nodes, old @nodes)
+  proved require @is_intact(sheet), node < sheet.count()
+  claim @is_intact(sheet)
+    and have_same_links(@nodes, old @nodes)
+    and keep_their_tops(@nodes, old @nodes)
   claim every at, anchor in @nodes {
     anchor.is_member == (at == node or (old @nodes)[at].is_member)
   }
+
+  claim if are_highest(sheet, old @nodes) { are_highest(sheet, @nodes) }
 
   if @nodes[node].is_member { return }
   prove @members.has(sheet.heads[sheet.column_of(node)])
@@ -121,10 +158,16 @@ fn last_below(members: SortedMap<Size, ()>, node: Size) -> Size? {
 }
 
 fn Anchors.remove_if_unlinked(edit self, sheet: Sheet, node: Size) {
-  proved require @is_valid(sheet), node < sheet.count()
+  proved require @is_intact(sheet), node < sheet.count()
   proved require @nodes[node].is_member, not sheet.starts_column(node)
-  claim @is_valid(sheet) and have_same_links(@nodes, old @nodes)
-  claim every at, anchor in @nodes { at == node or anchor.is_member == (old @nodes)[at].is_member }
+  claim @is_intact(sheet)
+    and have_same_links(@nodes, old @nodes)
+    and keep_their_tops(@nodes, old @nodes)
+  claim every at, anchor in @nodes {
+    anchor.is_member
+      == ((old @nodes)[at].is_member
+        and (at != node or anchor.left is not none or anchor.right is not none))
+  }
 
   anchor = @nodes[node]
   if anchor.left is not none or anchor.right is not none { return }
@@ -150,10 +193,15 @@ type Push {
 // is breadth first, since whatever makes that impossible is usually close by.
 fn Anchors.push_down(edit self, sheet: Sheet, start: Size, goal: Size) -> Bool {
   proved require are_at_rest(sheet, @nodes), start < sheet.count(), goal < sheet.count()
-  proved require @nodes[start].is_member, @nodes[start].top <= @nodes[goal].top
+  proved require @nodes[start].is_member,
+    @nodes[goal].is_member,
+    @nodes[start].top <= @nodes[goal].top
   claim are_at_rest(sheet, @nodes) and have_one_shape(@nodes, old @nodes)
   claim identical(@members, old @members)
   claim if result { @nodes[start].top == @nodes[goal].top } else { @nodes == old @nodes }
+  claim every page: Page {
+    if is_answer(sheet, old @nodes, start, goal, page) { result and are_no_lower(@nodes, page) }
+  }
 
   var push = Push { goal, start: proof_only(start), before: proof_only(@nodes) }
   prove every at, node in @nodes { not node.is_member or pushes_nothing(sheet, @nodes, at) }
@@ -222,6 +270,10 @@ fn Anchors.lower_neighbors(edit self, sheet: Sheet, edit push: Push, node: Size)
 fn Anchors.lower(edit self, sheet: Sheet, edit push: Push, node: Size, top: Int) {
   proved require push.is_under_way(sheet, @nodes), node < @nodes.size, @nodes[node].is_member
   proved require push.may_lower(node, top)
+  proved require every page: Page {
+    if push.has_answer(sheet, page) { push.is_forced(page, node, top) }
+  }
+
   claim identical(@members, old @members) and push.continues(old push)
   claim push.is_under_way(sheet, @nodes) and are_queued_if_moved(@nodes, old @nodes)
   claim push.is_stuck or @nodes[node].top >= top

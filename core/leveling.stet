@@ -4,7 +4,7 @@ import bitset { BitSet }
 import ./anchors { Anchors }
 import ./chains
 import ./input { Link, clash }
-import ./sheet { Sheet }
+import ./sheet { Page, Sheet }
 import ./tangles
 
 // `kept` is a chain, and `tops` has the top of each node that's an anchor.
@@ -12,11 +12,21 @@ pub data Leveled { kept: List<Size>, tops: List<Int?> }
 
 // The gaps allow these tops, and the two blocks of each kept link have the same one.
 pub spec fn are_level(sheet: Sheet, links: [Link], kept: [Size], tops: [Int?]) -> Bool {
-  sheet.fits(tops) and every id in kept {
-    links.get(id) is some(link)
-      and sheet.has_link(link)
-      and tops[sheet.left_of(link)] is not none
-      and tops[sheet.left_of(link)] == tops[sheet.right_of(link)]
+  sheet.fits(tops) and kept.all(id => is_level(sheet, links, id, tops))
+}
+
+spec fn is_level(sheet: Sheet, links: [Link], id: Int, tops: [Int?]) -> Bool {
+  tops.size == sheet.count()
+    and links.get(id) is some(link)
+    and sheet.has_link(link)
+    and tops[sheet.left_of(link)] is not none
+    and tops[sheet.left_of(link)] == tops[sheet.right_of(link)]
+}
+
+// Nothing that the gaps allow has this link level as well as the kept ones.
+pub spec fn has_no_room(sheet: Sheet, links: [Link], kept: [Size], id: Int) -> Bool {
+  every page: Page {
+    not (are_level(sheet, links, kept, page.tops) and is_level(sheet, links, id, page.tops))
   }
 }
 
@@ -70,12 +80,18 @@ fn offer(sheet: Sheet, links: [Link], earlier: [Size], offered: [Size]) -> Level
   proved require chains.is_chain(links, earlier), chains.is_chain(links, offered)
   proved require are_clear(links, offered, earlier), links.all(link => sheet.has_link(link))
   claim chains.is_chain(links, result.kept) and are_level(sheet, links, result.kept, result.tops)
+  claim offered.all(id => result.kept.has(id) or has_no_room(sheet, links, result.kept, id))
 
   var anchors = Anchors(sheet), kept = List<Size>()
   turns = in_turn(sheet, links, earlier, offered)
   for at, id in turns {
     invariant chains.are_apart(links, kept) and are_clear(links, turns[at..], kept)
     invariant anchors.is_valid(sheet)
+    invariant every page: Page {
+      if are_level(sheet, links, kept, page.tops) { anchors.is_level_on(sheet, page) }
+    }
+
+    invariant turns[..at].all(done => kept.has(done) or has_no_room(sheet, links, kept, done))
     invariant every each in kept {
       anchors.right_of(sheet.left_of(links[each])) == sheet.right_of(links[each])
     }
@@ -101,7 +117,7 @@ fn offer(sheet: Sheet, links: [Link], earlier: [Size], offered: [Size]) -> Level
 // down keeps the same links, and a push never has to move the rest of the document.
 fn in_turn(sheet: Sheet, links: [Link], earlier: [Size], offered: [Size]) -> List<Size> {
   proved require chains.are_apart(links, earlier + offered)
-  claim chains.are_apart(links, result)
+  claim chains.are_apart(links, result) and is_permutation(result, earlier + offered)
 
   chain = earlier + offered
   tangle = tangles.tangles(sheet, links, chain).labels

@@ -68,6 +68,9 @@ pub spec fn Sheet.fits(self, tops: [Int?]) -> Bool {
   }
 }
 
+// Tops for some of the nodes, for claims about all the ways that they could be placed.
+pub spec data Page { tops: List<Int?> }
+
 // It has a node for each of these blocks, with that block's totals.
 pub spec fn Sheet.is_of(self, columns: [List<Block>]) -> Bool {
   @heads.size == columns.size and every column, blocks in columns { @has_column(column, blocks) }

@@ -83,6 +83,49 @@ spec fn are_at_rest(sheet: Sheet, nodes: [Anchor]) -> Bool {
     and nodes.all(node => not node.is_queued)
 }
 
+// Each anchor is a head or has a link.
+spec fn have_no_strays(sheet: Sheet, nodes: [Anchor]) -> Bool {
+  nodes.size == sheet.count() and every at, node in nodes {
+    not node.is_member or sheet.starts_column(at) or node.left is not none or node.right is not none
+  }
+}
+
+// The gaps allow this page, and it has the linked anchors level.
+spec fn are_level_on(sheet: Sheet, nodes: [Anchor], page: Page) -> Bool {
+  sheet.fits(page.tops) and nodes.size == page.tops.size and every at, node in nodes {
+    if node.right is some(right) {
+      right < nodes.size and page.tops[at] is not none and page.tops[at] == page.tops[right]
+    }
+  }
+}
+
+spec fn are_placed_on(nodes: [Anchor], page: Page) -> Bool {
+  nodes.size == page.tops.size
+    and every at, node in nodes { not node.is_member or page.tops[at] is not none }
+}
+
+spec fn are_no_lower(nodes: [Anchor], page: Page) -> Bool {
+  nodes.size == page.tops.size and every at, node in nodes {
+    not node.is_member or (page.tops[at] is some(top) and node.top <= top)
+  }
+}
+
+// Every anchor is as high as it can be.
+spec fn are_highest(sheet: Sheet, nodes: [Anchor]) -> Bool {
+  every page: Page {
+    if are_level_on(sheet, nodes, page) and are_placed_on(nodes, page) { are_no_lower(nodes, page) }
+  }
+}
+
+// The page shows that the start and the goal can be leveled as well.
+spec fn is_answer(sheet: Sheet, nodes: [Anchor], start: Size, goal: Size, page: Page) -> Bool {
+  are_level_on(sheet, nodes, page)
+    and are_no_lower(nodes, page)
+    and start < nodes.size
+    and goal < nodes.size
+    and page.tops[start] == page.tops[goal]
+}
+
 // The same nodes are anchors, with the same neighbors.
 spec fn have_one_shape(nodes: [Anchor], before: [Anchor]) -> Bool {
   nodes.size == before.size and every at, node in nodes {
@@ -98,6 +141,11 @@ spec fn have_same_links(nodes: [Anchor], before: [Anchor]) -> Bool {
   nodes.size == before.size and every at, node in nodes {
     node.left == before[at].left and node.right == before[at].right
   }
+}
+
+spec fn keep_their_tops(nodes: [Anchor], before: [Anchor]) -> Bool {
+  nodes.size == before.size
+    and every at, node in nodes { not before[at].is_member or node.top == before[at].top }
 }
 
 // The anchors that `at` can push are all low enough.
@@ -127,6 +175,12 @@ spec fn Push.is_under_way(self, sheet: Sheet, nodes: [Anchor]) -> Bool {
     and have_one_shape(nodes, @before)
     and @start < nodes.size
     and @goal < nodes.size
+    and @before[@goal].is_member
+    and (every page: Page {
+      if @has_answer(sheet, page) {
+        not @is_stuck and every at, node in nodes { @is_forced(page, at, node.top) }
+      }
+    })
     and @queue.items().all(at => at < nodes.size and nodes[at].is_member)
     and (every at, node in nodes { not node.is_queued or @queue.items().has(at) })
     and (every at, node in nodes { top_before(@moved, at, node.top) == @before[at].top })
@@ -141,6 +195,17 @@ spec fn Push.continues(self, earlier: Push) -> Bool {
     and @start == earlier.start
     and @before == earlier.before
     and (@is_stuck or not earlier.is_stuck)
+}
+
+spec fn Push.has_answer(self, sheet: Sheet, page: Page) -> Bool {
+  is_answer(sheet, @before, @start, @goal, page)
+}
+
+// A node that moves ends no further below the goal than it is on the page. So the goal itself is
+// never pushed, and nor is a head.
+spec fn Push.is_forced(self, page: Page, node: Int, top: Int) -> Bool {
+  top <= @before[node].top
+    or top - @before[@goal].top <= (page.tops[node] else 0) - (page.tops[@goal] else 0)
 }
 
 // Nothing moves further than the start has to, so the start ends exactly level with the goal.
