@@ -28,11 +28,6 @@ pub fn ease(sheet: Sheet, links: [Link], leveled: Leveled) -> List<Int?> {
 
   tangled = tangles.tangles(sheet, links, leveled.kept)
   tangle = tangled.labels
-
-  // The graph library's search isn't proved. If it were wrong, the padding would be uneven, but the
-  // links would still be level.
-  if not tangles.check(sheet, links, leveled.kept, tangle) { return leveled.tops }
-
   (springs, pinned) = find_springs(sheet, leveled.tops, tangle, proof_only(tangled.count))
   drops = share_rooms(springs, find_rooms(tangled.count, springs, pinned))
   eased =

@@ -1,5 +1,7 @@
 // Decides which links are kept, and where their blocks start.
 
+part proofs/leveling
+
 import bitset { BitSet }
 import ./anchors { Anchors }
 import ./chains
@@ -44,7 +46,7 @@ pub fn level(sheet: Sheet, links: [Link]) -> Leveled {
     invariant are_level(sheet, links, leveled.kept, leveled.tops)
 
     offered = chains.heaviest(links, open)
-    leveled = offer(sheet, links, leveled.kept, offered)
+    leveled = offer(sheet, links, leveled, offered)
     open = still_open(links, open, offered, leveled.kept)
   }
 
@@ -76,14 +78,17 @@ spec fn are_clear(links: [Link], ids: [Size], others: [Size]) -> Bool {
 }
 
 // Keeps the links that are already kept, and as many of the offered ones as have room.
-fn offer(sheet: Sheet, links: [Link], earlier: [Size], offered: [Size]) -> Leveled {
-  proved require chains.is_chain(links, earlier), chains.is_chain(links, offered)
-  proved require are_clear(links, offered, earlier), links.all(link => sheet.has_link(link))
+fn offer(sheet: Sheet, links: [Link], earlier: Leveled, offered: [Size]) -> Leveled {
+  proved require chains.is_chain(links, earlier.kept), chains.is_chain(links, offered)
+  proved require are_level(sheet, links, earlier.kept, earlier.tops)
+  proved require are_clear(links, offered, earlier.kept), links.all(link => sheet.has_link(link))
+  claim earlier.kept.all(id => result.kept.has(id))
   claim chains.is_chain(links, result.kept) and are_level(sheet, links, result.kept, result.tops)
   claim offered.all(id => result.kept.has(id) or has_no_room(sheet, links, result.kept, id))
 
   var anchors = Anchors(sheet), kept = List<Size>()
-  turns = in_turn(sheet, links, earlier, offered)
+  tangle = tangles.tangles(sheet, links, earlier.kept + offered).labels
+  turns = in_turn(sheet, links, tangle, earlier.kept, offered)
   for at, id in turns {
     invariant chains.are_apart(links, kept) and are_clear(links, turns[at..], kept)
     invariant anchors.is_valid(sheet)
@@ -92,6 +97,8 @@ fn offer(sheet: Sheet, links: [Link], earlier: [Size], offered: [Size]) -> Level
     }
 
     invariant turns[..at].all(done => kept.has(done) or has_no_room(sheet, links, kept, done))
+    invariant turns[..at].all(done => kept.has(done) or not earlier.kept.has(done))
+    invariant kept.all(each => turns[..at].has(each))
     invariant every each in kept {
       anchors.right_of(sheet.left_of(links[each])) == sheet.right_of(links[each])
     }
@@ -99,6 +106,10 @@ fn offer(sheet: Sheet, links: [Link], earlier: [Size], offered: [Size]) -> Level
     invariant every later in at..turns.size {
       anchors.right_of(sheet.left_of(links[turns[later]])) is none
         and anchors.left_of(sheet.right_of(links[turns[later]])) is none
+    }
+
+    prove if earlier.kept.has(id) { not has_no_room(sheet, links, kept, id) } by {
+      still_has_room(sheet, links, tangle, earlier, kept, anchors.tops(), id)
     }
 
     (left, right) = sheet.ends(links[id])
@@ -115,17 +126,28 @@ fn offer(sheet: Sheet, links: [Link], earlier: [Size], offered: [Size]) -> Level
 //
 // Only links in one tangle can leave each other without room. So taking the tangles from the top
 // down keeps the same links, and a push never has to move the rest of the document.
-fn in_turn(sheet: Sheet, links: [Link], earlier: [Size], offered: [Size]) -> List<Size> {
+fn in_turn(
+  sheet: Sheet,
+  links: [Link],
+  tangle: [u32],
+  earlier: [Size],
+  offered: [Size],
+) -> List<Size> {
   proved require chains.are_apart(links, earlier + offered)
+  proved require tangles.are_joined(sheet, links, earlier + offered, tangle)
   claim chains.are_apart(links, result) and is_permutation(result, earlier + offered)
+  claim every at, id in result {
+    if earlier.has(id) {
+      result[..at].all(before => is_harmless(sheet, links, tangle, earlier, before, id))
+    }
+  }
 
   chain = earlier + offered
-  tangle = tangles.tangles(sheet, links, chain).labels
   row = tangles.rows(sheet, links, chain).labels
   is_earlier = BitSet.of(earlier)
   chain.sorted_by(id => {
     (node, _) = sheet.ends(links[id])
-    priority = if is_earlier.has(id) { Int.max_value() } else { links[id].weight }
-    (tangle[node], -priority, row[node])
+    rank = if is_earlier.has(id) { Int.min_value() } else { -links[id].weight }
+    (tangle[node], rank, row[node])
   })
 }

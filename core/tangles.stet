@@ -4,10 +4,28 @@ import graph { Components, Graph }
 import ./input { Link }
 import ./sheet { Sheet }
 
+// `labels` has the number of each node's tangle.
+pub data Tangles { count: Size, labels: List<u32> }
+
 // A tangle is a set of nodes that can all push each other down, through the chain's links and
 // through closed gaps. Tangles are numbered from the top, so a node can only push nodes of its own
 // tangle or a later one. All the heads are in the first.
-pub fn tangles(sheet: Sheet, links: [Link], chain: [Size]) -> Components {
+pub fn tangles(sheet: Sheet, links: [Link], chain: [Size]) -> Tangles {
+  proved require chain.all(id => id < links.size and sheet.has_link(links[id]))
+  claim are_in_order(sheet, result.labels) and are_joined(sheet, links, chain, result.labels)
+  claim result.labels.all(label => label < result.count)
+
+  found = search(sheet, links, chain)
+  if check(sheet, links, chain, found.labels) {
+    return Tangles { count: found.count, labels: found.labels }
+  }
+
+  // The graph library's search isn't proved. If it were wrong, leveling would be slow and padding
+  // uneven, but the same rules would hold.
+  Tangles { count: 1, labels: List.filled(sheet.size(), 0) }
+}
+
+fn search(sheet: Sheet, links: [Link], chain: [Size]) -> Components {
   claim result.labels.size == sheet.count()
 
   var edges = row_edges(sheet, links, chain)
@@ -33,13 +51,21 @@ spec fn is_in_order(sheet: Sheet, labels: [u32], a: Int, b: Int) -> Bool {
     or (labels[a] < labels[b] and sheet.stretch_to(a) < sheet.stretch_to(b))
 }
 
+// The two blocks of each link have the same label.
+pub spec fn are_joined(sheet: Sheet, links: [Link], chain: [Size], labels: [u32]) -> Bool {
+  labels.size == sheet.count() and every id in chain {
+    links.get(id) is some(link)
+      and sheet.has_link(link)
+      and labels[sheet.left_of(link)] == labels[sheet.right_of(link)]
+  }
+}
+
 // Whether the nodes that have one label can move together, and only push those with later ones.
-pub fn check(sheet: Sheet, links: [Link], chain: [Size], labels: [u32]) -> Bool {
+fn check(sheet: Sheet, links: [Link], chain: [Size], labels: [u32]) -> Bool {
   proved require labels.size == sheet.count()
   proved require chain.all(id => id < links.size and sheet.has_link(links[id]))
-  claim if result { are_in_order(sheet, labels) }
   claim if result {
-    chain.all(id => labels[sheet.left_of(links[id])] == labels[sheet.right_of(links[id])])
+    are_in_order(sheet, labels) and are_joined(sheet, links, chain, labels)
   }
 
   for node, label in labels {

@@ -1,12 +1,12 @@
 import ./chains
 import ./samples { column, fixed, sample }
 
-test "the graph library's tangles pass the check, so easing isn't skipped" {
+test "the graph library's tangles pass the check, so they're used" {
   for seed in 0..u64(1000) {
     drawn = sample(seed)
     sheet = Sheet(drawn.columns)
     chain = chains.heaviest(drawn.links, List.filled_by(drawn.links.size, id => id))
-    expect check(sheet, drawn.links, chain, tangles(sheet, drawn.links, chain).labels)
+    expect check(sheet, drawn.links, chain, search(sheet, drawn.links, chain).labels)
   }
 }
 
