@@ -42,6 +42,14 @@ pub fn pad(columns: [List<Block>], links: [Link]) -> Layout fails Problem {
     }
   }
 
+  claim if succeeds {
+    every each in result.discarded {
+      if each.reason is :no_room {
+        padding.has_no_room(columns, links, result.kept(), links[each.link])
+      }
+    }
+  }
+
   input.check(columns, links)
   padding.lay_out(columns, links)
 }

@@ -32,11 +32,17 @@ pub spec fn has_no_room(sheet: Sheet, links: [Link], kept: [Size], id: Int) -> B
   }
 }
 
+// The link is kept, or a kept one is in its way, or it has no room.
+pub spec fn is_settled(sheet: Sheet, links: [Link], kept: [Size], id: Int) -> Bool {
+  kept.any(other => clash(links[id], links[other])) or has_no_room(sheet, links, kept, id)
+}
+
 // Each round offers the heaviest set of the links that are still open. A link that only lost to one
 // that turned out to have no room is still open, so if every gap allows padding there's one round.
 pub fn level(sheet: Sheet, links: [Link]) -> Leveled {
   proved require links.all(link => sheet.has_link(link))
   claim chains.is_chain(links, result.kept) and are_level(sheet, links, result.kept, result.tops)
+  claim every id in 0..links.size { is_settled(sheet, links, result.kept, id) }
 
   var leveled = Leveled { kept: [], tops: Anchors(sheet).tops() }
   var open = List<Size>.filled_by(links.size, id => id)
@@ -44,6 +50,9 @@ pub fn level(sheet: Sheet, links: [Link]) -> Leveled {
     invariant chains.are_candidates(links, open) and chains.is_chain(links, leveled.kept)
     invariant are_clear(links, open, leveled.kept)
     invariant are_level(sheet, links, leveled.kept, leveled.tops)
+    invariant every id in 0..links.size {
+      open.has(id) or is_settled(sheet, links, leveled.kept, id)
+    }
 
     offered = chains.heaviest(links, open)
     leveled = offer(sheet, links, leveled, offered)
@@ -57,12 +66,16 @@ pub fn level(sheet: Sheet, links: [Link]) -> Leveled {
 fn still_open(links: [Link], open: [Size], offered: [Size], kept: [Size]) -> List<Size> {
   proved require chains.are_candidates(links, open), chains.is_chain(links, kept)
   claim chains.are_candidates(links, result) and are_clear(links, result, kept)
+  claim open.all(id => result.has(id) or offered.has(id) or not are_clear(links, [id], kept))
 
   tried = BitSet.of(offered)
   var untried = List<Size>()
   for at, id in open {
     invariant chains.are_candidates(links, untried) and are_clear(links, untried, kept)
     invariant untried.all(each => open[..at].has(each))
+    invariant open[..at].all(
+      each => untried.has(each) or offered.has(each) or not are_clear(links, [each], kept)
+    )
 
     if not tried.has(id) and chains.rival(links, kept, links[id]) is none { untried.push(id) }
   }

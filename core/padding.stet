@@ -1,11 +1,13 @@
 // Lays columns out for print.
 
+part proofs/padding
+
 import ./chains
 import ./easing
 import ./input { Block, Link }
 import ./layout { Layout }
 import ./leveling
-import ./sheet { Sheet }
+import ./sheet { Page, Sheet }
 import ./spread
 
 // Every column has its blocks in order, with padding only in the gaps that allow it.
@@ -14,12 +16,32 @@ pub spec fn are_stacked(columns: [List<Block>], tops: [List<Int>]) -> Bool {
     and every column in 0..columns.size { spread.is_stacked(columns[column], tops[column]) }
 }
 
+// The two blocks of this link start at the same height.
+pub spec fn is_level(link: Link, tops: [List<Int>]) -> Bool {
+  tops.get(link.column) is some(lefts)
+    and tops.get(link.column + 1) is some(rights)
+    and lefts.get(link.left) is some(top)
+    and rights.get(link.right) == top
+}
+
+// No padding that the gaps allow would level this link as well as the kept ones.
+pub spec fn has_no_room(columns: [List<Block>], links: [Link], kept: [Size], link: Link) -> Bool {
+  every tops: List<List<Int>> {
+    if are_stacked(columns, tops) and kept.all(id => is_level(links[id], tops)) {
+      not is_level(link, tops)
+    }
+  }
+}
+
 pub fn lay_out(columns: [List<Block>], links: [Link]) -> Layout {
   proved require input.is_valid(columns, links)
   claim are_stacked(columns, result.tops)
   claim result.accounts_for(links) and result.has_true_bands(columns, links)
   claim chains.are_apart(links, result.kept()) and result.has_true_reasons(links)
   claim every band in result.bands { band.left.top == band.right.top }
+  claim every each in result.discarded {
+    if each.reason is :no_room { has_no_room(columns, links, result.kept(), links[each.link]) }
+  }
 
   sheet = Sheet(columns)
   leveled = leveling.level(sheet, links)
@@ -37,7 +59,16 @@ pub fn lay_out(columns: [List<Block>], links: [Link]) -> Layout {
     tops[link.column][link.left] == tops[link.column + 1][link.right]
   }
 
-  layout.describe(columns, links, leveled.kept, tops)
+  described = layout.describe(columns, links, leveled.kept, tops)
+  prove every each in described.discarded {
+    if each.reason is :no_room {
+      has_no_room(columns, links, described.kept(), links[each.link])
+    }
+  } by {
+    lacks_room(sheet, columns, links, described.kept(), each.link)
+  }
+
+  described
 }
 
 fn place_column(sheet: Sheet, anchors: [Int?], column: Int, blocks: [Block]) -> List<Int> {

@@ -1,0 +1,57 @@
+// Why what's true of every page of the sheet is true of every way to pad the columns.
+
+part of padding
+
+proof fn lacks_room(sheet: Sheet, columns: [List<Block>], links: [Link], kept: [Size], id: Size) {
+  require sheet.is_of(columns), links.all(link => input.names_blocks(link, columns))
+  require id < links.size, kept.all(each => each < links.size)
+  require leveling.has_no_room(sheet, links, kept, id)
+  claim has_no_room(columns, links, kept, links[id])
+
+  prove every tops: List<List<Int>> {
+    if are_stacked(columns, tops) and kept.all(each => is_level(links[each], tops)) {
+      not is_level(links[id], tops)
+    }
+  } by {
+    page = page_of(sheet, columns, tops)
+    page_fits(sheet, columns, tops)
+    prove leveling.are_level(sheet, links, kept, page.tops)
+  }
+}
+
+spec fn page_of(sheet: Sheet, columns: [List<Block>], tops: [List<Int>]) -> Page {
+  require sheet.is_of(columns), are_stacked(columns, tops)
+
+  Page {
+    tops: range_list(0, sheet.count()).map(node => {
+      column = sheet.column_of(node)
+      some(tops[column].get(node - sheet.heads[column] - 1) else 0)
+    }),
+  }
+}
+
+proof fn page_fits(sheet: Sheet, columns: [List<Block>], tops: [List<Int>]) {
+  require sheet.is_of(columns), are_stacked(columns, tops)
+  claim sheet.fits(page_of(sheet, columns, tops).tops)
+
+  page = page_of(sheet, columns, tops)
+  prove every b in 0..sheet.count() {
+    every a in 0..b { sheet.allows(a, page.tops[a] else 0, b, page.tops[b] else 0) }
+  } by {
+    gaps_add_up(sheet, columns, tops, a, b)
+  }
+}
+
+// What the gaps allow between each node and the next adds up to any two.
+proof fn gaps_add_up(sheet: Sheet, columns: [List<Block>], tops: [List<Int>], a: Int, b: Int) {
+  require sheet.is_of(columns), are_stacked(columns, tops), 0 <= a < b < sheet.count()
+  decreases b
+
+  spec page = page_of(sheet, columns, tops)
+  claim sheet.allows(a, page.tops[a] else 0, b, page.tops[b] else 0)
+
+  if sheet.column_of(a) == sheet.column_of(b) {
+    prove sheet.allows(b - 1, page.tops[b - 1] else 0, b, page.tops[b] else 0)
+    if a < b - 1 { gaps_add_up(sheet, columns, tops, a, b - 1) }
+  }
+}
