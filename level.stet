@@ -50,6 +50,8 @@ pub fn pad(columns: [List<Block>], links: [Link]) -> Layout fails Problem {
     }
   }
 
+  claim if succeeds and input.are_open(columns) { result.keeps_the_heaviest(links) }
+
   input.check(columns, links)
   padding.lay_out(columns, links)
 }

@@ -41,6 +41,13 @@ pub spec fn is_heaviest(links: [Link], ids: [Size]) -> Bool {
   every column: Int { none_outweighs(links, column, weight_in(links, ids, column)) }
 }
 
+// Each link is one of these, or one of these is in its way.
+pub spec fn is_full(links: [Link], ids: [Size]) -> Bool {
+  every link in links {
+    ids.any(id => links.get(id) is some(other) and clash(link, other))
+  }
+}
+
 pub spec fn are_candidates(links: [Link], ids: [Size]) -> Bool {
   ids.all(id => id < links.size) and every j in 0..ids.size {
     every i in 0..j { ids[i] != ids[j] }

@@ -55,6 +55,11 @@ pub spec fn names_blocks(link: Link, columns: [List<Block>]) -> Bool {
     and rights.get(link.right) is not none
 }
 
+// Every gap allows padding.
+pub spec fn are_open(columns: [List<Block>]) -> Bool {
+  columns.all(blocks => blocks.all(block => block.stretch > 0))
+}
+
 pub spec fn length_of(blocks: [Block]) -> Int {
   claim result >= 0
 

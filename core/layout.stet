@@ -32,6 +32,11 @@ pub data Layout { tops: List<List<Int>>, height: Int, bands: List<Band>, discard
 // The links that have bands.
 pub spec fn Layout.kept(self) -> [Size] { @bands.map(band => band.link) }
 
+// No links that don't cross weigh more, and a link is only discarded for one that's in its way.
+pub spec fn Layout.keeps_the_heaviest(self, links: [Link]) -> Bool {
+  chains.is_heaviest(links, @kept()) and @discarded.all(each => each.reason is not :no_room)
+}
+
 // The link that a reason names is kept, and really crosses the discarded one or shares its block.
 // If the reason is no_room, no kept link does either.
 pub spec fn Layout.has_true_reasons(self, links: [Link]) -> Bool {

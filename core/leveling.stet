@@ -1,6 +1,7 @@
 // Decides which links are kept, and where their blocks start.
 
 part proofs/leveling
+part proofs/room
 
 import bitset { BitSet }
 import ./anchors { Anchors }
@@ -43,6 +44,9 @@ pub fn level(sheet: Sheet, links: [Link]) -> Leveled {
   proved require links.all(link => sheet.has_link(link))
   claim chains.is_chain(links, result.kept) and are_level(sheet, links, result.kept, result.tops)
   claim every id in 0..links.size { is_settled(sheet, links, result.kept, id) }
+  claim if sheet.is_open() {
+    chains.is_heaviest(links, result.kept) and chains.is_full(links, result.kept)
+  }
 
   var leveled = Leveled { kept: [], tops: Anchors(sheet).tops() }
   var open = List<Size>.filled_by(links.size, id => id)
@@ -54,9 +58,34 @@ pub fn level(sheet: Sheet, links: [Link]) -> Leveled {
       open.has(id) or is_settled(sheet, links, leveled.kept, id)
     }
 
+    invariant if sheet.is_open() {
+      (every id in 0..links.size { open.has(id) }) or chains.is_heaviest(links, leveled.kept)
+    }
+
     offered = chains.heaviest(links, open)
+    spec earlier = leveled.kept
     leveled = offer(sheet, links, leveled, offered)
+    prove if sheet.is_open() { chains.is_heaviest(links, leveled.kept) } by {
+      if chains.is_heaviest(links, earlier) {
+        chains.stays_heaviest(links, earlier, leveled.kept)
+      } else {
+        prove every id in offered { leveled.kept.has(id) } by {
+          has_room(sheet, links, leveled.kept, id)
+        }
+
+        chains.stays_heaviest(links, offered, leveled.kept)
+      }
+    }
+
     open = still_open(links, open, offered, leveled.kept)
+  }
+
+  prove if sheet.is_open() { chains.is_full(links, leveled.kept) } by {
+    prove every id in 0..links.size {
+      leveled.kept.any(other => clash(links[id], links[other]))
+    } by {
+      has_room(sheet, links, leveled.kept, id)
+    }
   }
 
   leveled
@@ -96,6 +125,7 @@ fn offer(sheet: Sheet, links: [Link], earlier: Leveled, offered: [Size]) -> Leve
   proved require are_level(sheet, links, earlier.kept, earlier.tops)
   proved require are_clear(links, offered, earlier.kept), links.all(link => sheet.has_link(link))
   claim earlier.kept.all(id => result.kept.has(id))
+  claim result.kept.all(id => earlier.kept.has(id) or offered.has(id))
   claim chains.is_chain(links, result.kept) and are_level(sheet, links, result.kept, result.tops)
   claim offered.all(id => result.kept.has(id) or has_no_room(sheet, links, result.kept, id))
 

@@ -7,7 +7,7 @@ import ./easing
 import ./input { Block, Link }
 import ./layout { Layout }
 import ./leveling
-import ./sheet { Page, Sheet }
+import ./sheet { Page, Sheet, opens_with_its_gaps }
 import ./spread
 
 // Every column has its blocks in order, with padding only in the gaps that allow it.
@@ -43,6 +43,8 @@ pub fn lay_out(columns: [List<Block>], links: [Link]) -> Layout {
     if each.reason is :no_room { has_no_room(columns, links, result.kept(), links[each.link]) }
   }
 
+  claim if input.are_open(columns) { result.keeps_the_heaviest(links) }
+
   sheet = Sheet(columns)
   leveled = leveling.level(sheet, links)
   anchors = easing.ease(sheet, links, leveled)
@@ -66,6 +68,11 @@ pub fn lay_out(columns: [List<Block>], links: [Link]) -> Layout {
     }
   } by {
     lacks_room(sheet, columns, links, described.kept(), each.link)
+  }
+
+  prove if input.are_open(columns) { described.keeps_the_heaviest(links) } by {
+    opens_with_its_gaps(sheet, columns)
+    chains.stays_heaviest(links, leveled.kept, described.kept())
   }
 
   described

@@ -68,6 +68,15 @@ pub spec fn Sheet.fits(self, tops: [Int?]) -> Bool {
   }
 }
 
+// Every gap allows padding.
+pub spec fn Sheet.is_open(self) -> Bool {
+  every b in 0..@count() {
+    every a in 0..b {
+      @column_of(a) != @column_of(b) or @stretch_to(a) < @stretch_to(b)
+    }
+  }
+}
+
 // Tops for some of the nodes, for claims about all the ways that they could be placed.
 pub spec data Page { tops: List<Int?> }
 
@@ -87,6 +96,15 @@ spec fn are_nodes_of(nodes: [Node], head: Int, blocks: [Block], column: Int) -> 
     nodes[node].column == column
       and nodes[node].top == input.unpadded_top(blocks, node - head - 1)
       and nodes[node].stretch == input.stretch_of(blocks[..node - head])
+  }
+}
+
+pub proof fn opens_with_its_gaps(sheet: Sheet, columns: [List<Block>]) {
+  require sheet.is_of(columns), input.are_open(columns)
+  claim sheet.is_open()
+
+  prove every node in 1..sheet.count() {
+    sheet.starts_column(node) or sheet.stretch_to(node - 1) < sheet.stretch_to(node)
   }
 }
 

@@ -152,3 +152,24 @@ spec fn highest(links: [Link], ids: [Size], column: Int) -> Int? {
   is_higher = if other is some(at) { links[last].left < links[ids[at]].left } else { true }
   if links[last].column == column and is_higher { ids.size - 1 } else { other }
 }
+
+pub proof fn stays_heaviest(links: [Link], ids: [Size], more: [Size]) {
+  require is_heaviest(links, ids), are_apart(links, ids), ids.all(id => more.has(id))
+  claim is_heaviest(links, more)
+
+  prove every column: Int {
+    weight_in(links, ids, column) <= weight_in(links, more, column)
+  } by {
+    a_part_weighs_no_more(links, ids, more, column)
+  }
+}
+
+proof fn a_part_weighs_no_more(links: [Link], ids: [Size], more: [Size], column: Int) {
+  require are_candidates(links, ids), ids.all(id => more.has(id))
+  decreases ids.size
+  claim weight_in(links, ids, column) <= weight_in(links, more, column)
+
+  if ids.last() is some(last) and more.find(last) is some(at) {
+    a_part_weighs_no_more(links, ids[..ids.size - 1], more.without(at), column)
+  }
+}
