@@ -69,6 +69,7 @@ pub fn scroll(columns: [List<Block>], links: [Link], viewport: Viewport) -> Scro
     chains.are_apart(links, result.layout.kept()) and result.layout.has_true_reasons(links)
   }
 
+  claim if succeeds { result.layout.keeps_the_heaviest(links) }
   claim if succeeds { scrolling.are_unpadded(columns, result.layout.tops) }
   claim if succeeds { scrolling.are_ends(columns, viewport, result.ends) }
 

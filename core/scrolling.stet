@@ -4,12 +4,14 @@
 // share. Each column maps it to an offset of its own. So a column that's too short to scroll still
 // carries its neighbors' links across, and rounding doesn't build up from one column to the next.
 
+part proofs/scrolling
+
 import ./chains
 import ./easing
-import ./input { Block, Length, Link }
+import ./input { Block, Length, Link, clash }
 import ./layout { Layout }
 import ./leveling
-import ./sheet { Sheet }
+import ./sheet { Sheet, opens_with_its_gaps }
 import ./track { Stop, Track }
 
 // What a column shows at a time. Linked blocks are level as they pass the reading line, which is
@@ -52,9 +54,11 @@ pub fn map_columns(columns: [List<Block>], links: [Link], viewport: Viewport) ->
   claim result.layout.accounts_for(links) and result.layout.has_true_bands(columns, links)
   claim chains.are_apart(links, result.layout.kept()) and result.layout.has_true_reasons(links)
   claim are_unpadded(columns, result.layout.tops) and are_ends(columns, viewport, result.ends)
+  claim result.layout.keeps_the_heaviest(links)
 
   open = columns.map(blocks => opened(blocks))
   sheet = Sheet(open)
+  proof opens_with_its_gaps(sheet, open)
   all_links = links + foot_links(columns)
   leveled = leveling.level(sheet, all_links)
   positions = easing.ease(sheet, all_links, leveled)
@@ -76,7 +80,10 @@ pub fn map_columns(columns: [List<Block>], links: [Link], viewport: Viewport) ->
   }
 
   kept = leveled.kept.filter(id => id < links.size)
-  ScrollMap { layout: layout.describe(columns, links, kept, tops), ends, length, tracks }
+  proof feet_change_nothing(columns, links, all_links, leveled.kept)
+  described = layout.describe(columns, links, kept, tops)
+  proof chains.stays_heaviest(links, kept, described.kept())
+  ScrollMap { layout: described, ends, length, tracks }
 }
 
 // Nothing is really padded, so every gap is open. Each stretches with the block above it, to keep
