@@ -44,6 +44,7 @@ pub fn level(sheet: Sheet, links: [Link]) -> Leveled {
   proved require links.all(link => sheet.has_link(link))
   claim chains.is_chain(links, result.kept) and are_level(sheet, links, result.kept, result.tops)
   claim every id in 0..links.size { is_settled(sheet, links, result.kept, id) }
+  claim if links.is_empty() { sheet.has_only_heads(result.tops) }
   claim if sheet.is_open() {
     chains.is_heaviest(links, result.kept) and chains.is_full(links, result.kept)
   }
@@ -53,6 +54,7 @@ pub fn level(sheet: Sheet, links: [Link]) -> Leveled {
   while not open.is_empty() {
     invariant chains.are_candidates(links, open) and chains.is_chain(links, leveled.kept)
     invariant are_clear(links, open, leveled.kept)
+    invariant if links.is_empty() { sheet.has_only_heads(leveled.tops) }
     invariant are_level(sheet, links, leveled.kept, leveled.tops)
     invariant every id in 0..links.size {
       open.has(id) or is_settled(sheet, links, leveled.kept, id)

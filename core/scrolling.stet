@@ -62,6 +62,7 @@ pub fn map_columns(columns: [List<Block>], links: [Link], viewport: Viewport) ->
   all_links = links + foot_links(columns)
   leveled = leveling.level(sheet, all_links)
   positions = easing.ease(sheet, all_links, leveled)
+  proof feet_are_level(sheet, columns, links, all_links, leveled.kept, positions, columns.size - 1)
   length = shared_length(sheet, positions)
 
   var tops = List<List<Int>>(), ends = List<Int>(), tracks = List<Track>()
@@ -73,10 +74,10 @@ pub fn map_columns(columns: [List<Block>], links: [Link], viewport: Viewport) ->
     tops.push(unpadded_tops(sheet, column, blocks))
     prove layout.bottom(blocks, tops[column]) == input.length_of(blocks)
     end = max(layout.bottom(blocks, tops[column]) - viewport.height, 0)
-    if end > length { panic("padding never shortens a column") }
-    stops = find_stops(tops[column], positions[first..], viewport, end)
+    proof column_rises(sheet, positions, length, column, blocks, tops[column])
+    last = Stop { position: length, offset: end }
     ends.push(end)
-    tracks.push(Track(stops, Stop { position: length, offset: end }))
+    tracks.push(Track(find_stops(tops[column], positions[first..], viewport, last), last))
   }
 
   kept = leveled.kept.filter(id => id < links.size)
@@ -141,18 +142,44 @@ fn foot_links(columns: [List<Block>]) -> List<Link> {
 
 // The position of the feet. A lone column's foot has no link, and so isn't an anchor.
 fn shared_length(sheet: Sheet, positions: [Int?]) -> Int {
+  proved require sheet.fits(positions), end_together(sheet, positions, sheet.heads.size - 1)
+  proved require sheet.heads.size > 1 or sheet.has_only_heads(positions)
+  claim is_within(sheet, positions, result)
+
   if sheet.heads.is_empty() { return 0 }
   foot = sheet.end(0) - 1
-  positions[foot] else sheet.distance(sheet.heads[0], foot)
+  length = positions[foot] else sheet.distance(sheet.heads[0], foot)
+  prove every node, position in positions {
+    sheet.top_of(node) <= length and (position else 0) <= length
+  } by {
+    column = sheet.column_of(node)
+    own_foot = sheet.end_of(column) - 1
+    prove node <= own_foot and sheet.column_of(own_foot) == column
+    prove positions[own_foot] == positions[foot]
+    prove sheet.top_of(own_foot) <= length
+  }
+
+  length
 }
 
 // A stop puts a linked block on the reading line. There's none for a block that the column can't
 // bring there, or only at one of its ends, since it has to leave and reach those with the others.
-fn find_stops(tops: [Int], positions: [Int?], viewport: Viewport, end: Int) -> List<Stop> {
+fn find_stops(tops: [Int], positions: [Int?], viewport: Viewport, end: Stop) -> List<Stop> {
+  proved require are_rising(tops, positions, end.position), end.position >= 0, end.offset >= 0
+  claim track.lead_to(result, end)
+
   var stops = List<Stop>()
   for block, top in tops {
+    invariant track.lead_to(stops, end)
+    invariant every stop in stops {
+      every later in block..tops.size {
+        stop.offset <= tops[later] - viewport.reading_line
+          and stop.position <= (positions[later] else end.position)
+      }
+    }
+
     offset = top - viewport.reading_line
-    if positions[block] is some(position) and 0 < offset < end {
+    if positions[block] is some(position) and 0 < offset < end.offset {
       stops.push(Stop { position, offset })
     }
   }

@@ -68,6 +68,10 @@ pub spec fn Sheet.fits(self, tops: [Int?]) -> Bool {
   }
 }
 
+pub spec fn Sheet.has_only_heads(self, tops: [Int?]) -> Bool {
+  tops.size == @count() and every node, top in tops { top is none or @starts_column(node) }
+}
+
 // Every gap allows padding.
 pub spec fn Sheet.is_open(self) -> Bool {
   every b in 0..@count() {

@@ -2,16 +2,32 @@
 
 // At positions[i] the column is scrolled by offsets[i], and it moves evenly in between.
 pub type Track { positions: List<Int>, offsets: List<Int> }
-  where positions.size == offsets.size, rises_from_zero(positions), rises_from_zero(offsets)
+  claim @positions.size == @offsets.size
+    and rises_from_zero(@positions)
+    and rises_from_zero(@offsets)
 
-fn rises_from_zero(values: [Int]) -> Bool {
-  values.size > 0 and values[0] == 0 and values.is_sorted()
+spec fn rises_from_zero(values: [Int]) -> Bool {
+  values.size > 0 and values[0] == 0 and every j in 0..values.size {
+    every i in 0..j { values[i] <= values[j] }
+  }
 }
 
 pub data Stop { position: Int, offset: Int }
 
-// The stops have to be in order, and between the start and the end.
+// The stops are in order, and between the start and the end.
+pub spec fn lead_to(stops: [Stop], end: Stop) -> Bool {
+  end.position >= 0
+    and end.offset >= 0
+    and stops.all(stop => 0 <= stop.position <= end.position and 0 <= stop.offset <= end.offset)
+    and every j in 0..stops.size {
+      every i in 0..j {
+        stops[i].position <= stops[j].position and stops[i].offset <= stops[j].offset
+      }
+    }
+}
+
 pub fn Track.new(stops: [Stop], end: Stop) -> Track {
+  proved require lead_to(stops, end)
   claim result.last_position() == end.position and result.last_offset() == end.offset
 
   all = [Stop { position: 0, offset: 0 }] + stops + [end]

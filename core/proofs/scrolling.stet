@@ -1,4 +1,5 @@
-// Why the links between the feet change nothing for the caller's links.
+// Why the links between the feet change nothing for the caller's links, and why each column's
+// stops are in order.
 
 part of scrolling
 
@@ -60,4 +61,72 @@ proof fn feet_weigh_nothing(
   if ids.size > 0 {
     feet_weigh_nothing(columns, links, all_links, ids[..ids.size - 1], column)
   }
+}
+
+// The feet of the columns up to this one are anchors at one position, unless it's the first.
+spec fn end_together(sheet: Sheet, positions: [Int?], last: Int) -> Bool {
+  positions.size == sheet.count() and last < sheet.heads.size and every column in 1..last + 1 {
+    positions[sheet.end_of(column) - 1] is some(foot) and positions[sheet.end_of(0) - 1] == foot
+  }
+}
+
+// Nothing is in the way of a link between feet, so it's kept.
+proof fn feet_are_level(
+  sheet: Sheet,
+  columns: [List<Block>],
+  links: [Link],
+  all_links: [Link],
+  kept: [Size],
+  positions: [Int?],
+  last: Int,
+) {
+  require are_footed(columns, links, all_links), chains.is_full(all_links, kept)
+  require leveling.are_level(sheet, all_links, kept, positions), sheet.heads.size == columns.size
+  require every column, blocks in columns {
+    sheet.end_of(column) == sheet.heads[column] + blocks.size + 2
+  }
+
+  require last < columns.size
+  decreases max(last, 0)
+  claim end_together(sheet, positions, last)
+
+  if last > 0 {
+    feet_are_level(sheet, columns, links, all_links, kept, positions, last - 1)
+    foot_link = links.size + last - 1
+    prove every id in kept {
+      id == foot_link or not clash(all_links[foot_link], all_links[id])
+    }
+
+    prove kept.any(id => id == foot_link)
+  }
+}
+
+// No node is below this position, with padding or without.
+spec fn is_within(sheet: Sheet, positions: [Int?], length: Int) -> Bool {
+  length >= 0 and positions.size == sheet.count() and every node, position in positions {
+    sheet.top_of(node) <= length and (position else 0) <= length
+  }
+}
+
+// Neither the tops nor the positions of a column's blocks ever fall.
+spec fn are_rising(tops: [Int], positions: [Int?], length: Int) -> Bool {
+  tops.size <= positions.size and every b in 0..tops.size {
+    0 <= (positions[b] else 0) <= length and every a in 0..b {
+      tops[a] <= tops[b] and (positions[a] else 0) <= (positions[b] else length)
+    }
+  }
+}
+
+proof fn column_rises(
+  sheet: Sheet,
+  positions: [Int?],
+  length: Int,
+  column: Int,
+  blocks: [Block],
+  tops: [Int],
+) {
+  require sheet.fits(positions), is_within(sheet, positions, length)
+  require has_tops(sheet, column, blocks), is_unpadded(blocks, tops)
+  require sheet.heads[column] + blocks.size < sheet.end_of(column)
+  claim are_rising(tops, positions[sheet.heads[column] + 1..], length)
 }
