@@ -74,8 +74,8 @@ pub fn map_columns(columns: [List<Block>], links: [Link], viewport: Viewport) ->
     tops.push(unpadded_tops(sheet, column, blocks))
     prove layout.bottom(blocks, tops[column]) == input.length_of(blocks)
     end = max(layout.bottom(blocks, tops[column]) - viewport.height, 0)
-    proof column_rises(sheet, positions, length, column, blocks, tops[column])
     last = Stop { position: length, offset: end }
+    proof has_stops(sheet, positions, column, blocks, tops[column], viewport, last)
     ends.push(end)
     tracks.push(Track(find_stops(tops[column], positions[first..], viewport, last), last))
   }
@@ -165,7 +165,8 @@ fn shared_length(sheet: Sheet, positions: [Int?]) -> Int {
 // A stop puts a linked block on the reading line. There's none for a block that the column can't
 // bring there, or only at one of its ends, since it has to leave and reach those with the others.
 fn find_stops(tops: [Int], positions: [Int?], viewport: Viewport, end: Stop) -> List<Stop> {
-  proved require are_rising(tops, positions, end.position), end.position >= 0, end.offset >= 0
+  proved require are_rising(tops, positions, end.position), 0 <= end.offset <= end.position
+  proved require can_reach(tops, positions, viewport, end)
   claim track.lead_to(result, end)
 
   var stops = List<Stop>()
@@ -199,6 +200,8 @@ pub fn ScrollMap.offsets(self, column: Int, offset: Int) -> List<Int> {
     result == @ends
   }
 
+  claim if offset < @ends[column] { @is_under_way(result) }
+
   @offsets_at(@position_of(column, offset))
 }
 
@@ -219,7 +222,14 @@ pub fn ScrollMap.offsets_at(self, position: Int) -> List<Int> {
     result == @ends
   }
 
+  claim if position < @length { @is_under_way(result) }
+
   @tracks.map(each => each.offset_at(position))
+}
+
+// No column that can scroll is at its end yet.
+pub spec fn ScrollMap.is_under_way(self, offsets: [Int]) -> Bool {
+  offsets.size == @ends.size and every column, end in @ends { end == 0 or offsets[column] < end }
 }
 
 pub proof fn shared_scrolling_never_goes_back(

@@ -5,6 +5,15 @@ pub type Track { positions: List<Int>, offsets: List<Int> }
   claim @positions.size == @offsets.size
     and rises_from_zero(@positions)
     and rises_from_zero(@offsets)
+  claim ends_in_step(@positions, @offsets)
+
+// On its last leg the column moves, unless it can't scroll, and no faster than the position.
+spec fn ends_in_step(positions: [Int], offsets: [Int]) -> Bool {
+  last = offsets.size - 1
+  0 < last < positions.size
+    and (offsets[last - 1] < offsets[last] or offsets[last] == 0)
+    and offsets[last] - offsets[last - 1] <= positions[last] - positions[last - 1]
+}
 
 spec fn rises_from_zero(values: [Int]) -> Bool {
   values.size > 0 and values[0] == 0 and every j in 0..values.size {
@@ -14,11 +23,12 @@ spec fn rises_from_zero(values: [Int]) -> Bool {
 
 pub data Stop { position: Int, offset: Int }
 
-// The stops are in order, and between the start and the end.
+// The stops are in order, and between the start and the end. From each, the column has no further
+// to go than the position has.
 pub spec fn lead_to(stops: [Stop], end: Stop) -> Bool {
-  end.position >= 0
-    and end.offset >= 0
-    and stops.all(stop => 0 <= stop.position <= end.position and 0 <= stop.offset <= end.offset)
+  0 <= end.offset <= end.position
+    and stops.all(stop => stop.position >= 0 and 0 <= stop.offset < end.offset)
+    and stops.all(stop => end.offset - stop.offset <= end.position - stop.position)
     and every j in 0..stops.size {
       every i in 0..j {
         stops[i].position <= stops[j].position and stops[i].offset <= stops[j].offset
@@ -39,6 +49,7 @@ pub fn Track.last_offset(self) -> Int { @offsets[@offsets.size - 1] }
 
 pub fn Track.offset_at(self, position: Int) -> Int {
   claim 0 <= result <= @last_offset()
+  claim if position < @last_position() { result < @last_offset() or @last_offset() == 0 }
   claim if position <= 0 {
     result == 0
   } else if position >= @last_position() {
@@ -51,6 +62,7 @@ pub fn Track.offset_at(self, position: Int) -> Int {
 // This rounds the other way, so that offset_at gives the same offset back.
 pub fn Track.position_of(self, offset: Int) -> Int {
   claim 0 <= result <= @last_position()
+  claim if 0 <= offset < @last_offset() { result < @last_position() }
   claim if offset <= 0 {
     result == 0
   } else if offset >= @last_offset() {

@@ -117,16 +117,32 @@ spec fn are_rising(tops: [Int], positions: [Int?], length: Int) -> Bool {
   }
 }
 
-proof fn column_rises(
+// From each linked block, the column has no further to scroll than the position has to go.
+spec fn can_reach(tops: [Int], positions: [Int?], viewport: Viewport, end: Stop) -> Bool {
+  tops.size <= positions.size and every block, top in tops {
+    if positions[block] is some(position) and end.offset > 0 {
+      end.offset - (top - viewport.reading_line) <= end.position - position
+    }
+  }
+}
+
+proof fn has_stops(
   sheet: Sheet,
   positions: [Int?],
-  length: Int,
   column: Int,
   blocks: [Block],
   tops: [Int],
+  viewport: Viewport,
+  end: Stop,
 ) {
-  require sheet.fits(positions), is_within(sheet, positions, length)
+  require sheet.fits(positions), is_within(sheet, positions, end.position)
+  require end_together(sheet, positions, sheet.heads.size - 1)
+  require sheet.heads.size > 1 or sheet.has_only_heads(positions)
   require has_tops(sheet, column, blocks), is_unpadded(blocks, tops)
-  require sheet.heads[column] + blocks.size < sheet.end_of(column)
-  claim are_rising(tops, positions[sheet.heads[column] + 1..], length)
+  require sheet.end_of(column) == sheet.heads[column] + blocks.size + 2
+  require sheet.top_of(sheet.end_of(column) - 1) == input.length_of(blocks)
+  require end.offset == max(input.length_of(blocks) - viewport.height, 0)
+
+  spec own = positions[sheet.heads[column] + 1..]
+  claim are_rising(tops, own, end.position) and can_reach(tops, own, viewport, end)
 }
