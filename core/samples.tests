@@ -37,3 +37,23 @@ pub fn sample(seed: u64) -> Sample {
   rng.shuffle(edit links)
   Sample { columns, links }
 }
+
+// The same document, with its lengths, stretches and weights each multiplied until their total is
+// as near to the limit as it can be.
+pub fn Sample.magnified(self) -> Sample {
+  blocks = @columns.flatten()
+  length = factor(blocks.sum(block => block.gap + block.height))
+  stretch = factor(blocks.sum(block => block.stretch))
+  weight = factor(@links.sum(link => link.weight))
+  columns = @columns.map(each => each.map(block => {
+    Block {
+      height: block.height * length,
+      gap: block.gap * length,
+      stretch: block.stretch * stretch,
+    }
+  }))
+
+  Sample { columns, links: @links.map(link => Link { ..link, weight: link.weight * weight }) }
+}
+
+fn factor(total: Int) -> Int { (1 << 60) / max(total, 1) }

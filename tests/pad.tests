@@ -60,6 +60,15 @@ test "the largest lengths and weights don't overflow" {
   expect level.pad(columns, links).tops == [[0, 0, half], [0, half, half]]
 }
 
+test "a document that's magnified to the limits doesn't overflow, and keeps the same links" {
+  for seed in 0..u64(2000) {
+    small = sample(seed)
+    large = small.magnified()
+    expect level.pad(large.columns, large.links).discarded
+      == level.pad(small.columns, small.links).discarded
+  }
+}
+
 test "if every gap allows padding, the heaviest set is kept" {
   for seed in 0..u64(2000) {
     drawn = sample(seed)

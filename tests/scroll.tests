@@ -67,6 +67,20 @@ test "the largest lengths don't overflow" {
   expect map.offsets(0, 1) == [1, 2 * quarter - 1] and map.offsets(1, Int.max_value()) == map.ends
 }
 
+test "a document that's magnified to the limits can be scrolled without overflow" {
+  for seed in 0..u64(1000) {
+    Sample { columns, links } = sample(seed).magnified()
+    for height in [0, 1 << 56, Int.max_value()] {
+      map = level.scroll(columns, links, Viewport { height, reading_line: height / 3 })
+      for scrolled, end in map.ends {
+        for offset in [min(1, end), end / 3, max(end - 1, 0)] {
+          expect map.offsets(scrolled, offset)[scrolled] == offset
+        }
+      }
+    }
+  }
+}
+
 fn viewport_for(seed: u64) -> Viewport {
   height = Int(seed % 23)
   Viewport { height, reading_line: Int(seed % 7) * height / 6 }
