@@ -192,6 +192,7 @@ fn find_stops(tops: [Int], positions: [Int?], viewport: Viewport, end: Stop) -> 
 // column's ends, as in a bounce, counts as that end.
 pub fn ScrollMap.offsets(self, column: Int, offset: Int) -> List<Int> {
   require 0 <= column < @ends.size
+  claim never panics
   claim result.size == @ends.size
   claim every other, each in result { 0 <= each <= @ends[other] }
   claim if offset <= 0 {
@@ -208,12 +209,14 @@ pub fn ScrollMap.offsets(self, column: Int, offset: Int) -> List<Int> {
 // Returns the shared position at which this column is scrolled to `offset`.
 pub fn ScrollMap.position_of(self, column: Int, offset: Int) -> Int {
   require 0 <= column < @ends.size
+  claim never panics
 
   @tracks[column].position_of(offset)
 }
 
 // Returns every column's offset at a shared position.
 pub fn ScrollMap.offsets_at(self, position: Int) -> List<Int> {
+  claim never panics
   claim result.size == @ends.size
   claim every column, each in result { each == @tracks[column].offset_at(position) }
   claim if position <= 0 {
