@@ -36,10 +36,7 @@ pub fn pad(columns: [List<Block>], links: [Link]) -> Layout fails Problem {
   }
 
   claim if succeeds {
-    every band in result.bands {
-      link = links[band.link]
-      result.tops[link.column][link.left] == result.tops[link.column + 1][link.right]
-    }
+    result.bands.all(band => padding.is_level(links[band.link], result.tops))
   }
 
   claim if succeeds {
