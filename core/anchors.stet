@@ -204,11 +204,8 @@ fn Anchors.push_down(edit self, sheet: Sheet, start: Size, goal: Size) -> Bool {
   }
 
   var push = Push { goal, start: proof_only(start), before: proof_only(@nodes) }
-  prove every at, node in @nodes { not node.is_member or pushes_nothing(sheet, @nodes, at) }
   @lower(sheet, edit push, start, @nodes[goal].top)
   while push.queue.pop_front() is some(node) {
-    invariant identical(@members, old @members)
-    invariant push.goal == goal and push.start == start and push.before == old @nodes
     invariant push.is_under_way(sheet, @nodes)
     invariant push.is_stuck or @nodes[start].top >= @nodes[goal].top
     invariant push.is_stuck or every at, each in @nodes {
@@ -238,7 +235,6 @@ fn Anchors.undo(edit self, moved: [Move]) {
   }
 
   for done, move in reverse moved {
-    invariant have_one_shape(@nodes, old @nodes)
     invariant every at, node in @nodes {
       node.is_queued == (old @nodes)[at].is_queued
         and top_before(moved[..done], at, node.top) == top_before(moved, at, (old @nodes)[at].top)

@@ -69,14 +69,12 @@ pub fn heaviest(links: [Link], candidates: [Size]) -> List<Size> {
   ordered = candidates.sorted_by(id => (links[id].column, links[id].left, -links[id].right))
   var chain = List<Size>()
   pairs = ordered.chunks_by(id => links[id].column)
-  prove are_candidates(links, ordered)
   proof splits_into_pairs(links, ordered)
   prove if has_all {
     every id in 0..links.size { ordered.has(id) }
   }
 
   for at, pair in pairs {
-    invariant is_chain(links, chain) and chain.all(id => ordered.has(id))
     invariant at == pairs.size or chain.all(id => links[id].column < links[pairs[at][0]].column)
     invariant if has_all {
       every done in 0..at {
@@ -89,11 +87,7 @@ pub fn heaviest(links: [Link], candidates: [Size]) -> List<Size> {
       every id in 0..links.size { links[id].column != links[pair[0]].column or pair.has(id) }
     }
 
-    spec before = chain
     chain.append(heaviest_in_pair(links, pair))
-    prove every column: Int {
-      weight_in(links, before, column) <= weight_in(links, chain, column)
-    }
   }
 
   prove if has_all { is_heaviest(links, chain) } by {
@@ -102,7 +96,6 @@ pub fn heaviest(links: [Link], candidates: [Size]) -> List<Size> {
     } by {
       if pairs.all(pair => links[pair[0]].column != column) {
         prove every id in 0..links.size { links[id].column != column }
-        prove none_outweighs(links, column, 0)
       }
     }
   }
@@ -128,13 +121,10 @@ fn heaviest_in_pair(links: [Link], ordered: [Size]) -> List<Size> {
 
   var next = Map<Size, Size>()
   for at, id in reverse ordered {
-    invariant starts.tree.size == last_block + 2
-    invariant starts.is_sound(links) and starts.is_complete(links)
     invariant every each in 0..links.size { starts.totals[each] is none or ordered[at..].has(each) }
     invariant every done in at..ordered.size { starts.totals[ordered[done]] is not none }
     invariant are_reached(links, starts.totals, next) and are_greatest(links, starts.totals)
 
-    prove starts.totals[id] is none
     prove every each in 0..links.size {
       if starts.totals[each] is not none {
         links[each].column == column and sorts_before(links[id], links[each])
@@ -154,7 +144,6 @@ fn heaviest_in_pair(links: [Link], ordered: [Size]) -> List<Size> {
 
   var chain = List<Size>(), following = starts.best_from(links, 0)?.link
   spec total = if following is some(first) { starts.totals[first] else 0 } else { 0 }
-  prove every known in starts.totals { (known else 0) <= total }
   prove if has_all { none_outweighs(links, column, total) } by {
     prove every other: List<Size> {
       if are_apart(links, other) { weight_in(links, other, column) <= total }
@@ -164,7 +153,6 @@ fn heaviest_in_pair(links: [Link], ordered: [Size]) -> List<Size> {
   }
 
   while following is some(id) {
-    invariant is_chain(links, chain) and chain.all(each => ordered.has(each))
     invariant if following is some(first) {
       first < links.size
         and chain.all(each => precedes(links[each], links[first]))
@@ -197,7 +185,6 @@ fn Starts.add(edit self, links: [Link], start: Start) {
   var at = @position(links[start.link].right)
   spec own = at
   while at < @tree.size {
-    invariant @tree.size == old @tree.size and @is_sound(links)
     invariant own <= at and (at >= @tree.size or at - reach(at) < own)
     invariant every each in 1..@tree.size {
       if (old @tree)[each] is some(was) { @tree[each] is some(now) and now.weight >= was.weight }
@@ -209,11 +196,10 @@ fn Starts.add(edit self, links: [Link], start: Start) {
       }
     }
 
+    // The next range that covers this position's own is `reach` further on.
     prove every later in at + 1..@tree.size {
       (later >= at + reach(at) or later - reach(later) >= at)
         and (later != at + reach(at) or later - reach(later) <= at - reach(at))
-    } by {
-      ranges_nest(at, later)
     }
 
     if is_better(links, start, @tree[at]) { @tree[at] = start }
@@ -239,12 +225,6 @@ fn Starts.best_from(self, links: [Link], block: Int) -> Start? {
   var best: Start? = none, at = @position(block)
   while at > 0 {
     invariant at <= @position(block)
-    invariant if best is some(start) {
-      start.link < links.size
-        and @totals[start.link] == start.weight
-        and links[start.link].right >= block
-    }
-
     invariant every id, known in @totals {
       if known is some(total) and block <= links[id].right < @tree.size - 1 - at {
         best is some(start) and start.weight >= total

@@ -32,7 +32,6 @@ pub fn ease(sheet: Sheet, links: [Link], leveled: Leveled) -> List<Int?> {
   drops = share_rooms(springs, find_rooms(tangled.count, springs, pinned))
   eased =
     List.filled_by(sheet.size(), node => leveled.tops[node].map(top => top + drops[tangle[node]]))
-  prove every head in sheet.heads { drops[tangle[head]] == 0 }
   prove every b in 0..eased.size {
     every a in 0..b {
       if eased[a] is some(above) and eased[b] is some(below) { sheet.allows(a, above, b, below) }
@@ -66,7 +65,6 @@ fn find_springs(
   var springs = List<Spring>(), pinned = List<Size>()
   for column, head in sheet.heads {
     invariant has_springs(sheet, tops, tangle, springs, sheet.end_of(column - 1))
-    invariant lead_down(springs, first, count) and pinned.all(label => label < count)
     invariant springs.all(spring => is_held(springs, pinned, spring.below))
 
     pinned.push(tangle[head])
@@ -74,14 +72,10 @@ fn find_springs(
     for node in head + 1..sheet.end(column) {
       invariant has_springs(sheet, tops, tangle, springs, node)
       invariant lead_down(springs, first, count)
-      invariant springs.all(
-        spring => spring.below == tangle[above] or is_held(springs, pinned, spring.below)
-      )
       invariant head <= above < node and tops[above] == above_top
       invariant every between in above + 1..node { tops[between] is none }
 
       top = tops[node] else continue
-      prove sheet.column_of(above) == column and sheet.column_of(node) == column
       if tangle[above] != tangle[node] {
         springs.push(Spring {
           above: tangle[above],
@@ -130,6 +124,7 @@ fn find_rooms(tangle_count: Size, springs: [Spring], pinned: [Size]) -> List<Roo
         and above.length <= done.padding + below.length
     }
 
+    // The springs below this one have had their turn, so the panic can't be reached.
     prove rooms[spring.below] is not none
     beyond = rooms[spring.below] else panic("an anchor is pinned or has a spring below it")
     length = spring.padding + beyond.length

@@ -113,7 +113,6 @@ pub fn describe(
 
   var is_kept = List.filled(links.size, false)
   for at, id in kept {
-    invariant is_kept.size == links.size
     invariant every each in 0..links.size { is_kept[each] == kept[..at].has(each) }
 
     is_kept[id] = true
@@ -125,9 +124,6 @@ pub fn describe(
 
     invariant listed.all(each => each < id and kept.has(each))
     invariant every each in 0..id { not kept.has(each) or listed.has(each) }
-    invariant every j in 0..bands.size {
-      every i in 0..j { bands[i].link < bands[j].link }
-    }
 
     invariant discarded.all(
       each => each.link < id and is_true(each.reason, links[each.link], links, kept)

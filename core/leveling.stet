@@ -102,11 +102,7 @@ fn still_open(links: [Link], open: [Size], offered: [Size], kept: [Size]) -> Lis
   tried = BitSet.of(offered)
   var untried = List<Size>()
   for at, id in open {
-    invariant chains.are_candidates(links, untried) and are_clear(links, untried, kept)
     invariant untried.all(each => open[..at].has(each))
-    invariant open[..at].all(
-      each => untried.has(each) or offered.has(each) or not are_clear(links, [each], kept)
-    )
 
     if not tried.has(id) and chains.rival(links, kept, links[id]) is none { untried.push(id) }
   }

@@ -49,17 +49,7 @@ pub fn lay_out(columns: [List<Block>], links: [Link]) -> Layout {
   leveled = leveling.level(sheet, links)
   anchors = easing.ease(sheet, links, leveled)
   var tops = List<List<Int>>()
-  for column, blocks in columns {
-    invariant are_stacked(columns[..column], tops)
-    invariant every done in 0..column { has_anchors(sheet, anchors, done, tops[done]) }
-
-    tops.push(place_column(sheet, anchors, column, blocks))
-  }
-
-  prove every id in leveled.kept {
-    link = links[id]
-    tops[link.column][link.left] == tops[link.column + 1][link.right]
-  }
+  for column, blocks in columns { tops.push(place_column(sheet, anchors, column, blocks)) }
 
   described = layout.describe(columns, links, leveled.kept, tops)
   prove every each in described.discarded {

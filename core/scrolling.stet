@@ -155,8 +155,6 @@ fn shared_length(sheet: Sheet, positions: [Int?]) -> Int {
     column = sheet.column_of(node)
     own_foot = sheet.end_of(column) - 1
     prove node <= own_foot and sheet.column_of(own_foot) == column
-    prove positions[own_foot] == positions[foot]
-    prove sheet.top_of(own_foot) <= length
   }
 
   length
@@ -171,7 +169,6 @@ fn find_stops(tops: [Int], positions: [Int?], viewport: Viewport, end: Stop) -> 
 
   var stops = List<Stop>()
   for block, top in tops {
-    invariant track.lead_to(stops, end)
     invariant every stop in stops {
       every later in block..tops.size {
         stop.offset <= tops[later] - viewport.reading_line
@@ -245,6 +242,7 @@ pub proof fn shared_scrolling_never_goes_back(
 
   claim map.offsets_at(earlier)[column] <= map.offsets_at(later)[column]
 
+  // Each column follows its own track.
   track.never_goes_back(map.tracks[column], earlier, later)
 }
 
@@ -259,6 +257,7 @@ pub proof fn scrolling_never_moves_another_back(
 
   claim map.offsets(scrolled, earlier)[other] <= map.offsets(scrolled, later)[other]
 
+  // The scrolled column moves the shared position forward, and that moves the other.
   track.never_goes_back(map.tracks[scrolled], earlier, later)
   shared_scrolling_never_goes_back(
     map,

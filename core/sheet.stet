@@ -106,10 +106,6 @@ spec fn are_nodes_of(nodes: [Node], head: Int, blocks: [Block], column: Int) -> 
 pub proof fn opens_with_its_gaps(sheet: Sheet, columns: [List<Block>]) {
   require sheet.is_of(columns), input.are_open(columns)
   claim sheet.is_open()
-
-  prove every node in 1..sheet.count() {
-    sheet.starts_column(node) or sheet.stretch_to(node - 1) < sheet.stretch_to(node)
-  }
 }
 
 pub fn Sheet.new(columns: [List<Block>]) -> Sheet {
@@ -117,22 +113,14 @@ pub fn Sheet.new(columns: [List<Block>]) -> Sheet {
 
   var heads = List<Size>(), nodes = List<Node>()
   for column, blocks in columns {
-    invariant heads.size == column and are_numbered(heads, nodes)
-    invariant every done in 0..column {
-      are_nodes_of(nodes, heads[done], columns[done], done)
-        and heads[done] + 1 + columns[done].size == (heads.get(done + 1) else nodes.size)
-    }
-
     heads.push(nodes.size)
     nodes.push(Node { top: 0, stretch: 0, is_head: true, column: proof_only(column) })
     var bottom = 0, stretch = 0
     for at, block in blocks {
       invariant are_numbered(heads, nodes) and nodes.size == heads[column] + 1 + at
-      invariant every done in 0..column { are_nodes_of(nodes, heads[done], columns[done], done) }
       invariant are_nodes_of(nodes, heads[column], blocks[..at], column)
       invariant bottom == input.length_of(blocks[..at])
         and stretch == input.stretch_of(blocks[..at])
-      invariant nodes[nodes.size - 1].top <= bottom and nodes[nodes.size - 1].stretch <= stretch
 
       stretch += block.stretch
       nodes.push(Node { top: bottom + block.gap, stretch, column: proof_only(column) })

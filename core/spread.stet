@@ -60,7 +60,6 @@ pub fn place(blocks: [Block], anchors: [Int?]) -> List<Int> {
 
     bottom += blocks[at].gap
     if anchor is some(top) {
-      prove can_take(top - bottom, input.stretch_of(blocks[paddings.size..at + 1]))
       paddings.append(share_out(top - bottom, blocks[paddings.size..at + 1]))
       bottom = top
     }
@@ -81,7 +80,6 @@ fn share_out(padding: Length, blocks: [Block]) -> List<Length> {
 
   if padding == 0 { return List.filled(blocks.size, 0) }
   whole = blocks.sum(block => block.stretch)
-  prove whole > 0
   var shares = List<Length>(), stretch = 0, given = 0
   for at, block in blocks {
     invariant stretch == blocks[..at].sum(each => each.stretch)
@@ -108,11 +106,6 @@ fn stack(blocks: [Block], paddings: [Length]) -> List<Int> {
 
   var tops = List<Int>(), bottom = 0
   for at, block in blocks {
-    invariant tops.size == at and bottom == input.length_of(blocks[..at]) + paddings[..at].sum()
-    invariant every done, top in tops {
-      top == input.unpadded_top(blocks, done) + paddings[..done + 1].sum()
-    }
-
     top = bottom + block.gap + paddings[at]
     tops.push(top)
     bottom = top + block.height

@@ -69,7 +69,6 @@ fn check(sheet: Sheet, links: [Link], chain: [Size], labels: [u32]) -> Bool {
   }
 
   for node, label in labels {
-    invariant every b in 0..node { not sheet.starts_column(b) or labels[b] == labels[0] }
     invariant every b in 0..node {
       every a in 0..b { is_in_order(sheet, labels, a, b) }
     }

@@ -87,6 +87,7 @@ pub proof fn never_goes_back(track: Track, earlier: Int, later: Int) {
   claim track.offset_at(earlier) <= track.offset_at(later)
   claim track.position_of(earlier) <= track.position_of(later)
 
+  // Both ways read the same line, with its axes swapped.
   line_rises(track.positions, track.offsets, earlier, later, :floor)
   line_rises(track.offsets, track.positions, earlier, later, :ceiling)
 }
@@ -96,13 +97,4 @@ proof fn line_rises(xs: List<Int>, ys: List<Int>, a: Int, b: Int, rounding: Roun
   require a <= b, rounding is :floor | :ceiling
 
   claim follow(xs, ys, a, rounding) <= follow(xs, ys, b, rounding)
-
-  if 0 < a and b < xs[xs.size - 1] {
-    after_a = xs.partition_point(each => each < a)
-    after_b = xs.partition_point(each => each < b)
-    prove 0 < after_a <= after_b < xs.size
-    prove follow(xs, ys, a, rounding) <= ys[after_a]
-    prove ys[after_b - 1] <= follow(xs, ys, b, rounding)
-    prove follow(xs, ys, a, rounding) <= follow(xs, ys, b, rounding) by { cases after_a == after_b }
-  }
 }

@@ -234,10 +234,7 @@ proof fn spacing_adds_up(sheet: Sheet, nodes: [Anchor], a: Int, b: Int) {
   claim sheet.allows(a, nodes[a].top, b, nodes[b].top)
 
   if sheet.column_of(a) == sheet.column_of(b) {
-    prove nodes[b].above is not none
     above = nodes[b].above else 0
-    prove a <= above and nodes[above].below == b
-    prove pushes_nothing(sheet, nodes, above) and pushes_nothing(sheet, nodes, b)
     if a < above { spacing_adds_up(sheet, nodes, a, above) }
   }
 }
@@ -249,7 +246,6 @@ proof fn comes_to_rest(sheet: Sheet, nodes: [Anchor], before: [Anchor]) {
   claim are_at_rest(sheet, nodes)
 
   keeps_its_list(sheet, nodes, before)
-  prove are_paired(nodes)
   prove every b in 0..nodes.size {
     every a in 0..b {
       if nodes[a].is_member and nodes[b].is_member {

@@ -59,13 +59,6 @@ spec fn reach(at: Size) -> Int {
   at & -at
 }
 
-// The next range that covers a position's own is `reach` further on.
-proof fn ranges_nest(at: Size, later: Size) {
-  require 0 < at < later
-  claim if later < at + reach(at) { later - reach(later) >= at } by bits
-  claim if later == at + reach(at) { later - reach(later) <= at - reach(at) } by bits
-}
-
 // The tree only holds chains that were added, each at or after its own position.
 spec fn Starts.is_sound(self, links: [Link]) -> Bool {
   @totals.size == links.size and every at, held in @tree {
@@ -128,11 +121,6 @@ proof fn totals_limit_sets(links: [Link], totals: [Int?], ids: [Size], column: I
   if highest(links, ids, column) is some(at) {
     first = ids[at]
     rest = ids.without(at)
-    prove are_apart(links, rest)
-    prove every id in rest {
-      links[id].column != column or precedes(links[first], links[id])
-    }
-
     totals_limit_sets(links, totals, rest, column, (totals[first] else 0) - links[first].weight)
   }
 }

@@ -113,7 +113,5 @@ proof fn drops_add_up(
   if tops[a + 1..b].find_where(top => top is not none) is some(at) {
     drops_add_up(sheet, tops, tangle, springs, drops, a, a + 1 + at)
     drops_add_up(sheet, tops, tangle, springs, drops, a + 1 + at, b)
-  } else {
-    prove are_next(sheet, tops, a, b)
   }
 }

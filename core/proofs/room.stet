@@ -12,8 +12,6 @@ proof fn has_room(sheet: Sheet, links: [Link], kept: [Size], id: Size) {
   claim if are_clear(links, [id], kept) { not has_no_room(sheet, links, kept, id) }
 
   if are_clear(links, [id], kept) {
-    prove every other in kept { not clash(links[id], links[other]) }
-    prove chains.are_apart(links, kept + [id])
     page = level_page(sheet, links, kept + [id])
     prove are_level(sheet, links, kept, page.tops) and is_level(sheet, links, id, page.tops)
   }

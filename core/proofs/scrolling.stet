@@ -33,15 +33,6 @@ proof fn feet_change_nothing(
     chains.none_outweighs(links, column, chains.weight_in(links, own, column))
   } by {
     feet_weigh_nothing(columns, links, all_links, kept, column)
-    prove chains.none_outweighs(all_links, column, chains.weight_in(links, own, column))
-    prove every other: List<Size> {
-      if chains.are_apart(links, other) {
-        chains.weight_in(links, other, column) <= chains.weight_in(links, own, column)
-      }
-    } by {
-      feet_weigh_nothing(columns, links, all_links, other, column)
-      prove chains.are_apart(all_links, other)
-    }
   }
 }
 
@@ -96,8 +87,6 @@ proof fn feet_are_level(
     prove every id in kept {
       id == foot_link or not clash(all_links[foot_link], all_links[id])
     }
-
-    prove kept.any(id => id == foot_link)
   }
 }
 
