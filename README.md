@@ -66,18 +66,32 @@ NOTES.md has the rules for ties and other corner cases.
 Four columns of 30,000 blocks with 270,000 links take about 0.1 s, and a scroll lookup takes under a microsecond. Gaps that allow no padding slow `pad` down, at worst quadratically, where they tie long runs of links together or turn down many links on one block. With nine gaps in ten closed, that document takes 1 s. Two wholly closed columns of 500 blocks, with each block linked to all of the other's, take 2 s.
 
 ## What's proved
-These hold for every call that returns.
-- In print, each column keeps its order, its blocks don't overlap, and a gap that allows no padding gets none.
+These hold for every call that returns. The claims are on `pad` and `scroll` in level.stet, and on `ScrollMap` in core/scrolling.stet.
+
+**Both calls**
 - Every link comes back exactly once, as a band or as discarded, and a band covers the two blocks that its link names.
+- Kept links never cross, and no two between the same columns share a block.
+- If a link is discarded because it `crosses` another or `shares_block` with it, that's true, and the other is kept.
+- A call fails with a `Problem` for just the input listed above.
+
+**In print**
+- The two blocks of a kept link start at exactly the same height.
+- Each column keeps its order, its blocks don't overlap, and a gap that allows no padding gets none.
+- A link is only discarded with `no_room` if no padding that the gaps allow could level it along with the kept ones. So no discarded link could have been kept as well.
+- If every gap allows padding, no set of links that don't cross is heavier than the kept ones, and nothing is discarded with `no_room`.
+
+**On a screen**
+- No set of links that don't cross is heavier than the kept ones, whatever the gaps allow, and nothing is discarded with `no_room`.
+- The layout has each column in order with no padding. Its item of `ends` is its height less the viewport's, or 0 if it fits.
 - Scrolling a column or the shared bar forward never moves any column backward, or outside 0 to its item of `ends`.
-- When a column that can scroll is at its start or its end, so are all the others.
-- A call fails with a `Problem` only for the input listed above.
+- When a column that can scroll is at its start or its end, so are all the others. Until it's at its end, no other that can scroll is.
+- Asking a `ScrollMap` for offsets or a position never panics, if the column exists.
 
-**Checked on every call:** in print, the blocks of a kept link start at exactly the same height. `pad` would panic rather than return one that doesn't. Likewise `scroll` checks that the points its mapping passes through are in order, which the proofs about scrolling start from.
+**Where the proofs stop.** They rely on the claims of std and of the bitset and graph packages. The graph search that groups blocks which move together isn't proved, so its answer is checked on every call. If it failed the check, all the blocks would be put in one group. Everything above would still hold, but the call could be slow, and its padding or pace uneven. Nothing proves that `pad` and `scroll` return. Their sums and indexes are guarded at run time, and a document of hundreds of millions of blocks is too large for the graph package, and panics.
 
-**Only tested,** on thousands of small documents, against slow versions where there is one:
-- Kept links don't cross, and they're the heaviest such set if every gap allows padding.
-- The reason given for a discarded link is true.
+**Only tested,** on examples and on thousands of small documents, against slow versions where there is one:
+- Which links are kept when sets weigh the same, or when some gaps allow no padding. The order is in NOTES.md.
 - Padding is shared by stretch, and makes no column longer than it has to be.
-- `ends` matches the columns' heights, no column reaches its end early, and linked blocks pass the reading line together.
-- Valid input doesn't cause a panic.
+- Linked blocks pass the reading line together, and the scrolled column stays where it's put.
+- A layout's `height`, the order of its lists, and which `Problem` is reported.
+- `pad` and `scroll` finish on valid input without a panic, even with totals at the limit of 2^60.
