@@ -143,3 +143,20 @@ test "it keeps the same links as print would if every gap allowed padding" {
     expect scrolled.discarded == level.pad(open, links).discarded
   }
 }
+
+test "a link that only one column can bring to the reading line doesn't make the other jump" {
+  links = diagonal(0, [0, 1])
+  late = level.scroll([column([400, 801]), column([400, 800])], links, Viewport { height: 800 })
+  expect late.offsets(0, 400) == [400, 399] and late.offsets(0, 401) == [401, 400]
+
+  columns = [column([401, 2000]), column([400, 2001])]
+  early = level.scroll(columns, links, Viewport { height: 800, reading_line: 400 })
+  expect early.offsets(0, 1) == [1, 0] and early.offsets(0, 400) == [400, 400]
+}
+
+test "a column with no links doesn't jump as the others reach their ends" {
+  verses = column(List.filled(100, 20))
+  links = diagonal(0, List.filled_by(100, at => at))
+  map = level.scroll([verses, verses, verses], links, Viewport { height: 799 })
+  expect map.offsets(0, 1200) == [1200, 1200, 1200] and map.offsets(0, 1201) == map.ends
+}
