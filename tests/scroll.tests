@@ -160,3 +160,56 @@ test "a column with no links doesn't jump as the others reach their ends" {
   map = level.scroll([verses, verses, verses], links, Viewport { height: 799 })
   expect map.offsets(0, 1200) == [1200, 1200, 1200] and map.offsets(0, 1201) == map.ends
 }
+
+// The offsets at which a column can change its pace.
+fn turning_points(map: ScrollMap, viewport: Viewport, at: Int) -> List<Int> {
+  map.layout.tops[at].map(top => (top - viewport.reading_line).clamp(0, map.ends[at]))
+}
+
+test "two columns are never further out of step than their ends or their links call for" {
+  for seed in 0..u64(4000) {
+    drawn = sample(seed)
+    if drawn.columns.size < 2 { continue }
+    links = drawn.links.filter(link => link.column == 0)
+    viewport = viewport_for(seed)
+    map = level.scroll(drawn.columns[..2], links, viewport)
+
+    // How far the right column is ahead at the start, at the end, and with each link level.
+    leads =
+      [0, map.ends[1] - map.ends[0]] + map.layout.bands.map(band => band.right.top - band.left.top)
+    for position in 0..=map.length {
+      offsets = map.offsets_at(position)
+      lead = offsets[1] - offsets[0]
+      expect leads.any(least => least <= lead) and leads.any(most => lead <= most)
+    }
+  }
+}
+
+test "a column with no links keeps an even pace, whatever the viewport" {
+  for seed in 0..u64(2000) {
+    drawn = sample(seed)
+    if drawn.columns.size < 2 { continue }
+
+    // Each link can cost a unit in rounding, so this uses a finer one.
+    verses = column(drawn.columns[0].map(block => 1000 * block.height))
+    notes = column(drawn.columns[1].map(block => 1000 * block.height))
+    links =
+      drawn.links.filter(link => link.column == 0).map(link => Link { ..link, right: link.left })
+    coarse = viewport_for(seed)
+    viewport = Viewport { height: 1000 * coarse.height, reading_line: 1000 * coarse.reading_line }
+    map = level.scroll([verses, verses, notes], links, viewport)
+    if map.ends[0] == 0 { continue }
+    for offset in turning_points(map, viewport, 0) {
+      even = offset * map.ends[2] / map.ends[0]
+      expect (map.offsets(0, offset)[2] - even).abs() <= map.layout.bands.size + 1
+    }
+  }
+}
+
+test "every stretch of the shared scroll bar is there for some column" {
+  for seed in 0..u64(2000) {
+    Sample { columns, links } = sample(seed)
+    map = level.scroll(columns, links, viewport_for(seed))
+    expect map.length <= map.ends.sum()
+  }
+}
