@@ -33,7 +33,7 @@ Problem is Shown {
 }
 
 // This leaves room in an Int to add a few totals together.
-const max_total = 1 << 60
+pub const max_total = 1 << 60
 
 fn Link.is_within(self, columns: [List<Block>]) -> Bool {
   0 <= @column < columns.size - 1

@@ -1,8 +1,9 @@
 // Scrolls unpadded columns together.
 //
-// The columns are padded as if for print, and a height on that page is the position that they all
-// share. Each column maps it to an offset of its own. So a column that's too short to scroll still
-// carries its neighbors' links across, and rounding doesn't build up from one column to the next.
+// The part of each column that can pass the reading line is padded as if for print, and a height on
+// that page is the position that they all share. Each column maps it to an offset of its own. So a
+// column that's too short to scroll still carries its neighbors' links across, and rounding doesn't
+// build up from one column to the next.
 
 part proofs/scrolling
 
@@ -56,29 +57,18 @@ pub fn map_columns(columns: [List<Block>], links: [Link], viewport: Viewport) ->
   claim are_unpadded(columns, result.layout.tops) and are_ends(columns, viewport, result.ends)
   claim result.layout.keeps_the_heaviest(links)
 
-  open = columns.map(blocks => opened(blocks))
-  sheet = Sheet(open)
-  proof opens_with_its_gaps(sheet, open)
+  tops = columns.map(blocks => unpadded_tops(blocks))
+  ends = List.filled_by(columns.size, column => {
+    max(layout.bottom(columns[column], tops[column]) - viewport.height, 0)
+  })
+
+  sheet = scrolling_sheet(tops, ends, viewport)
   all_links = links + foot_links(columns)
   leveled = leveling.level(sheet, all_links)
   positions = easing.ease(sheet, all_links, leveled)
   proof feet_are_level(sheet, columns, links, all_links, leveled.kept, positions, columns.size - 1)
   length = shared_length(sheet, positions)
-
-  var tops = List<List<Int>>(), ends = List<Int>(), tracks = List<Track>()
-  for column, blocks in columns {
-    invariant are_unpadded(columns[..column], tops) and are_ends(columns[..column], viewport, ends)
-
-    prove is_opened(blocks, open[column])
-    first = sheet.node(column, 0)
-    tops.push(unpadded_tops(sheet, column, blocks))
-    prove layout.bottom(blocks, tops[column]) == input.length_of(blocks)
-    end = max(layout.bottom(blocks, tops[column]) - viewport.height, 0)
-    last = Stop { position: length, offset: end }
-    proof has_stops(sheet, positions, column, blocks, tops[column], viewport, last)
-    ends.push(end)
-    tracks.push(Track(find_stops(tops[column], positions[first..], viewport, last), last))
-  }
+  tracks = List.filled_by(columns.size, column => find_track(sheet, positions, column, length))
 
   kept = leveled.kept.filter(id => id < links.size)
   proof feet_change_nothing(columns, links, all_links, leveled.kept)
@@ -87,50 +77,59 @@ pub fn map_columns(columns: [List<Block>], links: [Link], viewport: Viewport) ->
   ScrollMap { layout: described, ends, length, tracks }
 }
 
-// Nothing is really padded, so every gap is open. Each stretches with the block above it, to keep
-// the column's pace even. A last block with no height, the foot, marks where the column ends.
-fn opened(blocks: [Block]) -> List<Block> {
-  claim is_opened(blocks, result)
+fn unpadded_tops(blocks: [Block]) -> List<Int> {
+  claim is_unpadded(blocks, result) and result.is_sorted()
 
-  var open = List<Block>(), height_above = 0
-  footed = blocks + [Block { height: 0 }]
-  for at, block in footed {
-    invariant open.size == at and input.length_of(open) == input.length_of(footed[..at])
-    invariant every done in 0..at {
-      open[done].stretch > 0 and input.unpadded_top(open, done) == input.unpadded_top(footed, done)
-    }
+  var tops = List<Int>(), bottom = 0
+  for at, block in blocks {
+    invariant is_unpadded(blocks[..at], tops) and bottom == input.length_of(blocks[..at])
+    invariant tops.is_sorted() and tops.all(top => top <= bottom)
 
-    open.push(Block { ..block, stretch: max(height_above + block.gap, 1) })
-    height_above = block.height
+    tops.push(bottom + block.gap)
+    bottom += block.gap + block.height
   }
 
-  open
+  tops
 }
 
-spec fn is_opened(blocks: [Block], open: [Block]) -> Bool {
-  open.size == blocks.size + 1
-    and open.all(block => block.stretch > 0)
-    and input.unpadded_top(open, blocks.size) == input.length_of(blocks)
-    and every at in 0..blocks.size {
-      input.unpadded_top(open, at) == input.unpadded_top(blocks, at)
-    }
+// In this sheet, a block's top is the offset that brings it nearest to the reading line. The rest
+// of a column has to be left out, or the position would run on while the column can't, and the
+// others would jump. A last block, the foot, marks each column's end.
+fn scrolling_sheet(tops: [List<Int>], ends: [Int], viewport: Viewport) -> Sheet {
+  proved require tops.size == ends.size, tops.all(each => each.is_sorted())
+  proved require ends.all(end => end >= 0)
+  claim result.is_open() and result.heads.size == ends.size
+  claim every column, end in ends { has_offsets(result, column, tops[column], end, viewport) }
+
+  // A gap with nothing to scroll still has to be open, so the others' stretches dwarf its 1.
+  scale = input.max_total / max(ends.sum(), 1)
+  columns = List.filled_by(ends.size, column => {
+    offsets = tops[column].map(top => (top - viewport.reading_line).clamp(0, ends[column]))
+    blocks_at(offsets + [ends[column]], scale)
+  })
+
+  sheet = Sheet(columns)
+  proof opens_with_its_gaps(sheet, columns)
+  sheet
 }
 
-// Where the blocks of an opened column start on the screen.
-fn unpadded_tops(sheet: Sheet, column: Int, blocks: [Block]) -> List<Int> {
-  proved require has_tops(sheet, column, blocks)
-  claim is_unpadded(blocks, result)
+// Nothing is really padded, so every gap is open. Each stretches with its length, to keep the
+// column's pace even.
+fn blocks_at(offsets: [Int], scale: Int) -> List<Block> {
+  proved require offsets.is_sorted(), offsets.all(offset => offset >= 0)
+  claim is_unpadded(result, offsets) and result.all(block => block.stretch > 0)
 
-  first = sheet.node(column, 0)
-  List.filled_by(blocks.size, at => sheet.distance(sheet.heads[column], first + at))
-}
+  var blocks = List<Block>(), above = 0
+  for at, offset in offsets {
+    invariant is_unpadded(blocks, offsets[..at]) and above == input.length_of(blocks)
+    invariant above == (offsets.get(at - 1) else 0)
 
-spec fn has_tops(sheet: Sheet, column: Int, blocks: [Block]) -> Bool {
-  0 <= column < sheet.heads.size
-    and sheet.heads[column] + blocks.size + 1 < sheet.count()
-    and every at in 0..blocks.size {
-      sheet.top_of(sheet.heads[column] + 1 + at) == input.unpadded_top(blocks, at)
-    }
+    gap = offset - above
+    blocks.push(Block { height: 0, gap, stretch: max(gap * scale, 1) })
+    above = offset
+  }
+
+  blocks
 }
 
 // These are below all the caller's links, so they're always kept.
@@ -162,27 +161,30 @@ fn shared_length(sheet: Sheet, positions: [Int?]) -> Int {
 
 // A stop puts a linked block on the reading line. There's none for a block that the column can't
 // bring there, or only at one of its ends, since it has to leave and reach those with the others.
-fn find_stops(tops: [Int], positions: [Int?], viewport: Viewport, end: Stop) -> List<Stop> {
-  proved require are_rising(tops, positions, end.position), 0 <= end.offset <= end.position
-  proved require can_reach(tops, positions, viewport, end)
-  claim track.lead_to(result, end)
+fn find_track(sheet: Sheet, positions: [Int?], column: Int, length: Int) -> Track {
+  proved require sheet.fits(positions), is_within(sheet, positions, length)
+  proved require 0 <= column < sheet.heads.size, ends_at(sheet, positions, column, length)
+  claim result.last_position() == length
+  claim result.last_offset() == sheet.top_of(sheet.end_of(column) - 1)
 
+  (head, foot) = (sheet.heads[column], sheet.end(column) - 1)
+  end = Stop { position: length, offset: sheet.distance(head, foot) }
   var stops = List<Stop>()
-  for block, top in tops {
+  for node in head + 1..foot {
+    invariant track.lead_to(stops, end)
     invariant every stop in stops {
-      every later in block..tops.size {
-        stop.offset <= tops[later] - viewport.reading_line
-          and stop.position <= (positions[later] else end.position)
+      every later in node..foot {
+        stop.offset <= sheet.top_of(later) and stop.position <= (positions[later] else length)
       }
     }
 
-    offset = top - viewport.reading_line
-    if positions[block] is some(position) and 0 < offset < end.offset {
+    offset = sheet.distance(head, node)
+    if positions[node] is some(position) and 0 < offset < end.offset {
       stops.push(Stop { position, offset })
     }
   }
 
-  stops
+  Track(stops, end)
 }
 
 // Returns every column's offset when this one is scrolled to `offset`. An offset past one of the

@@ -1,5 +1,5 @@
-// Why the links between the feet change nothing for the caller's links, and why each column's
-// stops are in order.
+// Why the links between the feet change nothing for the caller's links, and why all the columns end
+// at one position.
 
 part of scrolling
 
@@ -97,41 +97,17 @@ spec fn is_within(sheet: Sheet, positions: [Int?], length: Int) -> Bool {
   }
 }
 
-// Neither the tops nor the positions of a column's blocks ever fall.
-spec fn are_rising(tops: [Int], positions: [Int?], length: Int) -> Bool {
-  tops.size <= positions.size and every b in 0..tops.size {
-    0 <= (positions[b] else 0) <= length and every a in 0..b {
-      tops[a] <= tops[b] and (positions[a] else 0) <= (positions[b] else length)
-    }
-  }
+// The column's foot is at this position, unless none of its blocks has one.
+spec fn ends_at(sheet: Sheet, positions: [Int?], column: Int, length: Int) -> Bool {
+  positions.get(sheet.end_of(column) - 1) == some(some(length)) or sheet.has_only_heads(positions)
 }
 
-// From each linked block, the column has no further to scroll than the position has to go.
-spec fn can_reach(tops: [Int], positions: [Int?], viewport: Viewport, end: Stop) -> Bool {
-  tops.size <= positions.size and every block, top in tops {
-    if positions[block] is some(position) and end.offset > 0 {
-      end.offset - (top - viewport.reading_line) <= end.position - position
+// The column has a node for each of these tops, at its offset, and a foot at its end.
+spec fn has_offsets(sheet: Sheet, column: Int, tops: [Int], end: Int, viewport: Viewport) -> Bool {
+  0 <= column < sheet.heads.size
+    and sheet.end_of(column) == sheet.heads[column] + tops.size + 2
+    and sheet.top_of(sheet.end_of(column) - 1) == end
+    and every at, top in tops {
+      sheet.top_of(sheet.heads[column] + 1 + at) == min(max(top - viewport.reading_line, 0), end)
     }
-  }
-}
-
-proof fn has_stops(
-  sheet: Sheet,
-  positions: [Int?],
-  column: Int,
-  blocks: [Block],
-  tops: [Int],
-  viewport: Viewport,
-  end: Stop,
-) {
-  require sheet.fits(positions), is_within(sheet, positions, end.position)
-  require end_together(sheet, positions, sheet.heads.size - 1)
-  require sheet.heads.size > 1 or sheet.has_only_heads(positions)
-  require has_tops(sheet, column, blocks), is_unpadded(blocks, tops)
-  require sheet.end_of(column) == sheet.heads[column] + blocks.size + 2
-  require sheet.top_of(sheet.end_of(column) - 1) == input.length_of(blocks)
-  require end.offset == max(input.length_of(blocks) - viewport.height, 0)
-
-  spec own = positions[sheet.heads[column] + 1..]
-  claim are_rising(tops, own, end.position) and can_reach(tops, own, viewport, end)
 }
