@@ -182,3 +182,11 @@ test "linked verses share padding by their stretches, and those kept together mo
   text = [verse, Block { ..verse, stretch: 4 }, fixed(10), verse, verse]
   expect tops_beside_note(text, 100) == [0, 50, 60, 80, 100]
 }
+
+test "verses share a note's padding evenly, whichever of text and translation is a little taller" {
+  text = column([21, 20, 21, 20, 20])
+  translation = column([10, 10, 10, 11, 10, 10, 10, 11, 20])
+  var links = List.filled_by(5, at => Link { left: 2 * at, right: at })
+  links.extend([Link { column: 1, left: 0, right: 0 }, Link { column: 1, left: 4, right: 1 }])
+  expect level.pad([translation, text, column([400, 10])], links).tops[1] == [0, 100, 200, 300, 400]
+}
