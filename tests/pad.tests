@@ -1,4 +1,5 @@
 import level { Block, Discard, Layout, Link }
+import random
 import ../core/model
 import ../core/samples { Sample, column, fixed, sample }
 
@@ -189,4 +190,37 @@ test "verses share a note's padding evenly, whichever of text and translation is
   var links = List.filled_by(5, at => Link { left: 2 * at, right: at })
   links.extend([Link { column: 1, left: 0, right: 0 }, Link { column: 1, left: 4, right: 1 }])
   expect level.pad([translation, text, column([400, 10])], links).tops[1] == [0, 100, 200, 300, 400]
+}
+
+test "if linked columns agree on the shares of a note's padding, their verses get those shares" {
+  for seed in 0..u64(500) {
+    var rng = random.new(seed), columns = List<List<Block>>(), links = List<Link>()
+    shares = List.filled_by(3 + rng.below(6), _ => 1 + rng.below(4))
+    last = shares.size - 1
+    for pair in 0..2 + rng.below(3) {
+      unit = 1 + rng.below(10)
+      columns.push(shares.map(share => Block { height: rng.below(4), stretch: share * unit }))
+      if pair > 0 {
+        links.append(List.filled_by(shares.size, at => Link {
+          column: pair - 1,
+          left: at,
+          right: at,
+        }))
+      }
+    }
+
+    links.push(Link { column: columns.size - 1, left: 0, right: 0 })
+    links.push(Link { column: columns.size - 1, left: last, right: 1 })
+    tops = level.pad(columns + [column([100_000, 10])], links).tops[0]
+
+    // This is the space below the tallest verse of each row.
+    extras = List.filled_by(last, at => {
+      tops[at + 1] - tops[at] - (columns.map(blocks => blocks[at].height).max() else 0)
+    })
+
+    for at, extra in extras {
+      due = extras.sum() * shares[at + 1] / shares[1..].sum()
+      expect (extra - due).abs() <= extras.size  // Each gap can cost a unit in rounding.
+    }
+  }
 }
