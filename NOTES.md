@@ -17,6 +17,7 @@
 - Among sets of links that weigh the same, the one with more links wins, and then the one whose links are higher. Of two identical links, the first is kept. A link that weighs 0 is kept if nothing is in its way.
 - If two links of the same weight leave each other no room, the lower one is discarded. If they're between different pairs of columns and neither is below the other in a column that they share, it may be either.
 - The gap above a column's first block takes its share of padding like any other. Nothing is padded below a column's last link, so printed columns needn't end together.
+- Linked passages beside a longer one share its padding. The space between two rows of linked blocks gets its share by the column with the most stretch there. Each share is rounded down, so what's left over goes to the lower ones.
 - Scrolling ignores `stretch`, so it never discards a link for lack of room.
 - Starting and ending together come before being level. A linked block that its column can't bring to the reading line, or only at its very start or end, keeps its band but may not pass the line with its partner.
 - If blocks with no height put several linked blocks at one offset, scrolling that column to it levels the first of them.

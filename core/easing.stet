@@ -28,7 +28,8 @@ pub fn ease(sheet: Sheet, links: [Link], leveled: Leveled) -> List<Int?> {
 
   tangled = tangles.tangles(sheet, links, leveled.kept)
   tangle = tangled.labels
-  (springs, pinned) = find_springs(sheet, leveled.tops, tangle, proof_only(tangled.count))
+  (found, pinned) = find_springs(sheet, leveled.tops, tangle, proof_only(tangled.count))
+  springs = with_common_stretch(found)
   drops = share_rooms(springs, find_rooms(tangled.count, springs, pinned))
   eased =
     List.filled_by(sheet.size(), node => leveled.tops[node].map(top => top + drops[tangle[node]]))
@@ -92,6 +93,26 @@ fn find_springs(
   }
 
   (springs, pinned)
+}
+
+// Springs between the same two tangles grow together, so they all get the greatest of their
+// stretches. Otherwise their share would depend on which column happened to be the tallest there.
+fn with_common_stretch(springs: [Spring]) -> List<Spring> {
+  claim result.size == springs.size and every at, spring in springs {
+    result[at] == Spring { ..spring, stretch: result[at].stretch }
+      and result[at].stretch >= spring.stretch
+  }
+
+  var greatest = Map<(Size, Size), Int>()
+  for spring in springs {
+    edit stretch = greatest.get_or_insert((spring.above, spring.below), 0)
+    stretch = max(stretch, spring.stretch)
+  }
+
+  springs.map(spring => {
+    stretch = greatest.get((spring.above, spring.below)) else panic("each spring was counted")
+    Spring { ..spring, stretch }
+  })
 }
 
 // Goes from the bottom up. A tangle with no anchors has no room.
