@@ -224,3 +224,11 @@ test "if linked columns agree on the shares of a note's padding, their verses ge
     }
   }
 }
+
+// This has to finish within the time that a test is allowed.
+test "an introduction that's held at the top of the page can be linked to every verse of a book" {
+  verses = 50_000
+  columns = [column(List.filled(1 + verses, 20)), [fixed(50)]]
+  layout = level.pad(columns, List.filled_by(verses, at => Link { left: 1 + at, right: 0 }))
+  expect layout.discarded.count(each => each.reason is :no_room) == verses
+}
