@@ -52,6 +52,48 @@ fn run(name: Str, columns: [List<Block>], links: [Link]) {
   )
 }
 
+// A few heavy links, and a few blocks that are each linked to all of the other column's.
+fn links_with_fans(edit rng: Rng, size: Int) -> List<Link> {
+  var links = List<Link>()
+  for at in 0..size {
+    if rng.below(size) < 5 { links.push(Link { left: at, right: at, weight: 10_000 }) }
+  }
+
+  for _ in 0..4 {
+    (hub, is_left, heaviest) = (rng.below(size), rng.below(2) == 0, 1 + rng.below(2) * 1000)
+    for at in 0..size {
+      (left, right) = if is_left { (hub, at) } else { (at, hub) }
+      links.push(Link { left, right, weight: 1 + rng.below(heaviest) })
+    }
+  }
+
+  links
+}
+
+fn time_to_pad(columns: [List<Block>], links: [Link]) -> Duration {
+  start = Clock.monotonic()
+  _ = level.pad(columns, links)
+  Clock.monotonic() - start
+}
+
+// However many links on one block have no room, they should cost about as much as if they had.
+fn run_fans(edit rng: Rng, size: Int) {
+  for left_closed in [0, 90, 100] {
+    for right_closed in [0, 90, 100] {
+      for _ in 0..4 {
+        columns = [text(edit rng, size, 100, left_closed), text(edit rng, size, 100, right_closed)]
+        open = columns.map(blocks => blocks.map(block => Block { ..block, stretch: 1 }))
+        links = links_with_fans(edit rng, size)
+        (usual, taken) = (time_to_pad(open, links), time_to_pad(columns, links))
+        if taken > usual * 20 + 1s {
+          Log.line("{left_closed}% and {right_closed}% of gaps closed: {taken}, not {usual}")
+          panic("links on one block slowed pad down")
+        }
+      }
+    }
+  }
+}
+
 fn main() {
   var rng = random.new(1)
   size = 30_000
@@ -81,4 +123,6 @@ fn main() {
 
     run("every block linked to every other, {percent_closed}% of gaps closed", columns, links)
   }
+
+  run_fans(edit rng, 10_000)
 }
