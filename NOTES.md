@@ -1,7 +1,7 @@
 # Notes
 
 ## Open questions
-- **What gives way when gaps that allow no padding make a link impossible to level?** SPEC.md doesn't say. Here the gaps win, and the link is discarded and reported. The links of the heaviest set are leveled heaviest first, and then those that had lost only to a discarded link get their turn. That isn't always the heaviest set that could be leveled, which with three columns is a knapsack problem.
+- **What gives way when gaps that allow no padding make a link impossible to level?** SPEC.md doesn't say. Here the gaps win, and the link is discarded and reported. The links of the heaviest set are leveled heaviest first, and then those that had lost only to a discarded link get their turn, if they could be leveled with the links kept so far between their own two columns. That isn't always the heaviest set that could be leveled, which with three columns is a knapsack problem.
 - **Do two links on one block cross?** Here they do, if they go to the same column, since two blocks of that column can't both start level with it. A passage that is translated as two keeps one of its links.
 
 ## Rules that must always hold

@@ -259,12 +259,17 @@ pub fn rival(links: [Link], chain: [Size], link: Link) -> Size? {
     chain.all(id => not clash(link, links[id]))
   }
 
-  at = chain.partition_point(id => (links[id].column, links[id].left) < (link.column, link.left))
+  at = place_of(links, chain, link)
 
   // If it fits between its two neighbors in the chain, it's clear of all the others.
   if chain.get(at) is some(below) and conflict(link, links[below]) { return below }
   if chain.get(at - 1) is some(above) and conflict(link, links[above]) { return above }
   none
+}
+
+// Where this link would go in the chain.
+pub fn place_of(links: [Link], chain: [Size], link: Link) -> Size {
+  chain.partition_point(id => (links[id].column, links[id].left) < (link.column, link.left))
 }
 
 fn conflict(a: Link, b: Link) -> Bool {

@@ -79,7 +79,7 @@ pub fn level(sheet: Sheet, links: [Link]) -> Leveled {
       }
     }
 
-    open = still_open(links, open, offered, leveled.kept)
+    open = still_open(sheet, links, open, offered, leveled.kept)
   }
 
   prove if sheet.is_open() { chains.is_full(links, leveled.kept) } by {
@@ -93,21 +93,50 @@ pub fn level(sheet: Sheet, links: [Link]) -> Leveled {
   leveled
 }
 
-// The open links that haven't had their turn, and that no kept link is in the way of.
-fn still_open(links: [Link], open: [Size], offered: [Size], kept: [Size]) -> List<Size> {
+// The open links that haven't had their turn, and that no kept link is in the way of. Those that
+// plainly have no room go too, or all the links on one block could each take a round to fail.
+fn still_open(
+  sheet: Sheet,
+  links: [Link],
+  open: [Size],
+  offered: [Size],
+  kept: [Size],
+) -> List<Size> {
   proved require chains.are_candidates(links, open), chains.is_chain(links, kept)
+  proved require links.all(link => sheet.has_link(link))
   claim chains.are_candidates(links, result) and are_clear(links, result, kept)
-  claim open.all(id => result.has(id) or offered.has(id) or not are_clear(links, [id], kept))
+  claim open.all(id => result.has(id) or offered.has(id) or is_settled(sheet, links, kept, id))
 
   tried = BitSet.of(offered)
   var untried = List<Size>()
   for at, id in open {
     invariant untried.all(each => open[..at].has(each))
 
-    if not tried.has(id) and chains.rival(links, kept, links[id]) is none { untried.push(id) }
+    if tried.has(id) or chains.rival(links, kept, links[id]) is not none { continue }
+    if fits_in_pair(sheet, links, kept, id) { untried.push(id) }
   }
 
   untried
+}
+
+// Whether the link could be leveled along with the kept ones, if its two columns were the only
+// ones. That only depends on the kept links just above and below it.
+fn fits_in_pair(sheet: Sheet, links: [Link], kept: [Size], id: Size) -> Bool {
+  proved require chains.is_chain(links, kept), id < links.size, are_clear(links, [id], kept)
+  proved require links.all(link => sheet.has_link(link))
+  claim result or has_no_room(sheet, links, kept, id)
+
+  link = links[id]
+  at = chains.place_of(links, kept, link)
+  above = if kept.get(at - 1) is some(other) and links[other].column == link.column {
+    sheet.ends(links[other])
+  } else {
+    (sheet.heads[link.column], sheet.heads[link.column + 1])
+  }
+
+  if not sheet.can_match(above, sheet.ends(link)) { return false }
+  below = kept.get(at) else return true
+  links[below].column != link.column or sheet.can_match(sheet.ends(link), sheet.ends(links[below]))
 }
 
 // None of these links is in the way of one of the others.

@@ -81,7 +81,11 @@ pub fn may_keep(columns: [List<Block>], links: [Link], kept: [Size]) -> Bool {
       if kept.has(id) { leveled.push(links[id]) }
     }
 
-    open.retain(id => not leveled.any(link => clash(link, links[id])))
+    open.retain(id => {
+      pair = leveled.filter(link => link.column == links[id].column)
+      not pair.any(link => clash(link, links[id]))
+        and highest_tops(columns, pair + [links[id]]) is not none
+    })
   }
 
   leveled.size == kept.size

@@ -155,3 +155,10 @@ pub fn Sheet.stretch(self, above: Size, below: Size) -> Int {
 
 // Whether no gap between two nodes of a column allows padding.
 pub fn Sheet.is_rigid(self, above: Size, below: Size) -> Bool { @stretch(above, below) == 0 }
+
+// Whether padding can make two columns equally long between these nodes, each given left and right.
+pub fn Sheet.can_match(self, above: (Size, Size), below: (Size, Size)) -> Bool {
+  (left, right) = (@distance(above.0, below.0), @distance(above.1, below.1))
+  (left >= right or not @is_rigid(above.0, below.0))
+    and (right >= left or not @is_rigid(above.1, below.1))
+}
