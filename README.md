@@ -90,7 +90,7 @@ These hold for every call that returns. The claims are on `pad` and `scroll` in 
 - When a column that can scroll is at its start or its end, so are all the others. Until it's at its end, no other that can scroll is.
 - Asking a `ScrollMap` for offsets or a position never panics, if the column exists.
 
-**Where the proofs stop.** They rely on the claims of std and of the bitset and graph packages. The graph search that groups blocks which move together isn't proved, so its answer is checked on every call. If it failed the check, all the blocks would be put in one group. Everything above would still hold, but the call could be slow, and its padding or pace uneven. Nothing proves that `pad` and `scroll` return. Their sums and indexes are guarded at run time, and a document of hundreds of millions of blocks is too large for the graph package, and panics.
+**Where the proofs stop.** They rely on the claims of std and of the bitset and graph packages. The graph search that groups blocks which move together isn't proved, so its answer is checked on every call, which would panic if it were wrong. Nothing proves that `pad` and `scroll` return. Their sums and indexes are guarded at run time, and a document of hundreds of millions of blocks is too large for the graph package, and panics.
 
 **Only tested,** on examples and on thousands of small documents, against slow versions where there is one:
 - Which links are kept when sets weigh the same, or when some gaps allow no padding. The order is in NOTES.md.

@@ -113,7 +113,7 @@ fn heaviest_in_pair(links: [Link], ordered: [Size]) -> List<Size> {
     none_outweighs(links, column, weight_in(links, result, column))
   }
 
-  last_block = ordered.map(id => links[id].right).max() else return []
+  last_block = ordered.map(id => links[id].right).max() else panic("a pair has a link")
   var starts = Starts {
     tree: List.filled(last_block + 2, none),
     totals: proof_only(List<Int?>.filled(links.size, none)),

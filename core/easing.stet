@@ -179,7 +179,8 @@ fn share_rooms(springs: [Spring], rooms: [Room]) -> List<Int> {
     invariant every done in 0..at { runs[done].all(spring => absorbs(spring, drops)) }
 
     prove into.all(spring => springs.has(spring) and spring.below == into[0].below)
-    tightest = into.max_by(spring => drops[spring.above] - spring.padding) else continue
+    tightest =
+      into.max_by(spring => drops[spring.above] - spring.padding) else panic("a run has a spring")
     pushed = drops[tightest.above] - tightest.padding
     room = rooms[tightest.below]
     prove pushed <= room.length

@@ -4,25 +4,17 @@ import graph { Components, Graph }
 import ./input { Link }
 import ./sheet { Sheet }
 
-// `labels` has the number of each node's tangle.
-pub data Tangles { count: Size, labels: List<u32> }
-
 // A tangle is a set of nodes that can all push each other down, through the chain's links and
 // through closed gaps. Tangles are numbered from the top, so a node can only push nodes of its own
 // tangle or a later one. All the heads are in the first.
-pub fn tangles(sheet: Sheet, links: [Link], chain: [Size]) -> Tangles {
+pub fn tangles(sheet: Sheet, links: [Link], chain: [Size]) -> Components {
   proved require chain.all(id => id < links.size and sheet.has_link(links[id]))
   claim are_in_order(sheet, result.labels) and are_joined(sheet, links, chain, result.labels)
-  claim result.labels.all(label => label < result.count)
 
+  // The graph library's search isn't proved, so its answer is checked.
   found = search(sheet, links, chain)
-  if check(sheet, links, chain, found.labels) {
-    return Tangles { count: found.count, labels: found.labels }
-  }
-
-  // The graph library's search isn't proved. If it were wrong, leveling would be slow and padding
-  // uneven, but the same rules would hold.
-  Tangles { count: 1, labels: List.filled(sheet.size(), 0) }
+  if not check(sheet, links, chain, found.labels) { panic("components are numbered from the top") }
+  found
 }
 
 fn search(sheet: Sheet, links: [Link], chain: [Size]) -> Components {

@@ -1,7 +1,7 @@
 import ./chains
 import ./samples { column, fixed, sample }
 
-test "the graph library's tangles pass the check, so they're used" {
+test "the graph library's tangles pass the check" {
   for seed in 0..u64(1000) {
     drawn = sample(seed)
     sheet = Sheet(drawn.columns)
