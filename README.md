@@ -86,8 +86,9 @@ These hold for every call that returns. The claims are on `pad` and `scroll` in 
 **On a screen**
 - No set of links that don't cross is heavier than the kept ones, whatever the gaps allow, and nothing is discarded with `no_room`.
 - The layout has each column in order with no padding. Its item of `ends` is its height less the viewport's, or 0 if it fits.
-- Scrolling a column or the shared bar forward never moves any column backward, or outside 0 to its item of `ends`.
-- When a column that can scroll is at its start or its end, so are all the others. Until it's at its end, no other that can scroll is.
+- Scrolling a column or the shared bar forward never moves any column backward, or outside 0 to its item of `ends`. That holds too when the reader changes from one column to another.
+- The scrolled column stays where it's put.
+- If a column can scroll, scrolling it to its start or its end takes all the others to theirs, and none that can scroll gets to its end sooner. A slow one may still be at its start after another has left.
 - Asking a `ScrollMap` for offsets or a position never panics, if the column exists.
 
 **Where the proofs stop.** They rely on the claims of std and of the bitset and graph packages. The graph search that groups blocks which move together isn't proved, so its answer is checked on every call, which would panic if it were wrong. Nothing proves that `pad` and `scroll` return. Their sums and indexes are guarded at run time, and a document of hundreds of millions of blocks is too large for the graph package, and panics.
@@ -95,6 +96,6 @@ These hold for every call that returns. The claims are on `pad` and `scroll` in 
 **Only tested,** on examples and on thousands of small documents, against slow versions where there is one:
 - Which links are kept when sets weigh the same, or when some gaps allow no padding. The order is in NOTES.md.
 - Padding is shared by stretch, and makes no column longer than it has to be.
-- Linked blocks pass the reading line together, and the scrolled column stays where it's put.
+- Linked blocks pass the reading line together.
 - A layout's `height`, the order of its lists, and which `Problem` is reported.
 - `pad` and `scroll` finish on valid input without a panic, even with totals at the limit of 2^60.

@@ -174,7 +174,10 @@ fn find_track(sheet: Sheet, positions: [Int?], column: Int, length: Int) -> Trac
     invariant track.lead_to(stops, end)
     invariant every stop in stops {
       every later in node..foot {
-        stop.offset <= sheet.top_of(later) and stop.position <= (positions[later] else length)
+        stop.offset <= sheet.top_of(later)
+          and if positions[later] is some(position) {
+            sheet.top_of(later) - stop.offset <= position - stop.position
+          }
       }
     }
 
@@ -201,6 +204,9 @@ pub fn ScrollMap.offsets(self, column: Int, offset: Int) -> List<Int> {
   }
 
   claim if offset < @ends[column] { @is_under_way(result) }
+  claim if 0 <= offset <= @ends[column] { result[column] == offset } by {
+    track.gives_offset_back(@tracks[column], offset)
+  }
 
   @offsets_at(@position_of(column, offset))
 }
@@ -267,4 +273,27 @@ pub proof fn scrolling_never_moves_another_back(
     map.position_of(scrolled, later),
     other,
   )
+}
+
+// Wherever the columns are, and whichever one put them there, the reader can go on with any of
+// them.
+pub proof fn changing_columns_never_moves_another_back(
+  map: ScrollMap,
+  position: Int,
+  scrolled: Int,
+  other: Int,
+  later: Int,
+) {
+  require 0 <= scrolled < map.ends.size, 0 <= other < map.ends.size
+  require map.offsets_at(position)[scrolled] < later
+
+  claim map.offsets_at(position)[other] <= map.offsets(scrolled, later)[other]
+
+  // At an earlier position, the scrolled column couldn't be where it's put.
+  next = map.position_of(scrolled, later)
+  if position <= next {
+    shared_scrolling_never_goes_back(map, position, next, other)
+  } else {
+    shared_scrolling_never_goes_back(map, next, position, scrolled)
+  }
 }

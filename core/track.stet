@@ -5,14 +5,17 @@ pub type Track { positions: List<Int>, offsets: List<Int> }
   claim @positions.size == @offsets.size
     and rises_from_zero(@positions)
     and rises_from_zero(@offsets)
-  claim ends_in_step(@positions, @offsets)
+  claim keeps_in_step(@positions, @offsets)
 
-// On its last leg the column moves, unless it can't scroll, and no faster than the position.
-spec fn ends_in_step(positions: [Int], offsets: [Int]) -> Bool {
+// The column never moves faster than the position. On its last leg it moves, unless it can't
+// scroll.
+spec fn keeps_in_step(positions: [Int], offsets: [Int]) -> Bool {
   last = offsets.size - 1
   0 < last < positions.size
     and (offsets[last - 1] < offsets[last] or offsets[last] == 0)
-    and offsets[last] - offsets[last - 1] <= positions[last] - positions[last - 1]
+    and every j in 0..offsets.size {
+      every i in 0..j { offsets[j] - offsets[i] <= positions[j] - positions[i] }
+    }
 }
 
 spec fn rises_from_zero(values: [Int]) -> Bool {
@@ -23,17 +26,19 @@ spec fn rises_from_zero(values: [Int]) -> Bool {
 
 pub data Stop { position: Int, offset: Int }
 
-// The stops are in order, and between the start and the end. From each, the column has no further
-// to go than the position has.
+// The stops are in order, and between the start and the end. From one to another, the column has no
+// further to go than the position has.
 pub spec fn lead_to(stops: [Stop], end: Stop) -> Bool {
   0 <= end.offset <= end.position
-    and stops.all(stop => stop.position >= 0 and 0 <= stop.offset < end.offset)
-    and stops.all(stop => end.offset - stop.offset <= end.position - stop.position)
+    and stops.all(stop => 0 < stop.offset <= stop.position and stop.offset < end.offset)
+    and stops.all(stop => leads_to(stop, end))
     and every j in 0..stops.size {
-      every i in 0..j {
-        stops[i].position <= stops[j].position and stops[i].offset <= stops[j].offset
-      }
+      every i in 0..j { leads_to(stops[i], stops[j]) }
     }
+}
+
+pub spec fn leads_to(stop: Stop, later: Stop) -> Bool {
+  0 <= later.offset - stop.offset <= later.position - stop.position
 }
 
 pub fn Track.new(stops: [Stop], end: Stop) -> Track {
@@ -90,6 +95,12 @@ pub proof fn never_goes_back(track: Track, earlier: Int, later: Int) {
   // Both ways read the same line, with its axes swapped.
   line_rises(track.positions, track.offsets, earlier, later, :floor)
   line_rises(track.offsets, track.positions, earlier, later, :ceiling)
+}
+
+pub proof fn gives_offset_back(track: Track, offset: Int) {
+  require 0 <= offset <= track.last_offset()
+
+  claim track.offset_at(track.position_of(offset)) == offset
 }
 
 proof fn line_rises(xs: List<Int>, ys: List<Int>, a: Int, b: Int, rounding: Round) {
