@@ -69,6 +69,9 @@ pub fn scroll(columns: [List<Block>], links: [Link], viewport: Viewport) -> Scro
   claim if succeeds { result.layout.keeps_the_heaviest(links) }
   claim if succeeds { scrolling.are_unpadded(columns, result.layout.tops) }
   claim if succeeds { scrolling.are_ends(columns, viewport, result.ends) }
+  claim if succeeds {
+    every band in result.layout.bands { result.keeps_level(links[band.link], viewport) }
+  }
 
   input.check(columns, links)
   scrolling.map_columns(columns, links, viewport)

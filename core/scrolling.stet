@@ -50,12 +50,42 @@ pub spec fn are_ends(columns: [List<Block>], viewport: Viewport, ends: [Int]) ->
   }
 }
 
+// Scrolling either block of a kept link to the reading line brings the other there too.
+pub spec fn ScrollMap.keeps_level(self, link: Link, viewport: Viewport) -> Bool {
+  @brings(link.column, link.left, link.column + 1, link.right, viewport)
+    and @brings(link.column + 1, link.right, link.column, link.left, viewport)
+}
+
+// That's if both can get there between their columns' ends, and the scrolled block is the first
+// that starts at its height.
+spec fn ScrollMap.brings(
+  self,
+  column: Int,
+  block: Int,
+  other: Int,
+  partner: Int,
+  viewport: Viewport,
+) -> Bool {
+  offset = @offset_for(column, block, viewport) else return true
+  other_offset = @offset_for(other, partner, viewport) else return true
+  @offset_for(column, block - 1, viewport) == offset
+    or @offsets(column, offset)[other] == other_offset
+}
+
+// The offset that puts a block on the reading line, if that's between the column's ends.
+spec fn ScrollMap.offset_for(self, column: Int, block: Int, viewport: Viewport) -> Int? {
+  tops = try @layout.tops.get(column)
+  offset = (try tops.get(block)) - viewport.reading_line
+  if 0 < offset < (try @ends.get(column)) { offset } else { none }
+}
+
 pub fn map_columns(columns: [List<Block>], links: [Link], viewport: Viewport) -> ScrollMap {
   proved require input.is_valid(columns, links)
   claim result.layout.accounts_for(links) and result.layout.has_true_bands(columns, links)
   claim chains.are_apart(links, result.layout.kept()) and result.layout.has_true_reasons(links)
   claim are_unpadded(columns, result.layout.tops) and are_ends(columns, viewport, result.ends)
   claim result.layout.keeps_the_heaviest(links)
+  claim every band in result.layout.bands { result.keeps_level(links[band.link], viewport) }
 
   tops = columns.map(blocks => unpadded_tops(blocks))
   ends = List.filled_by(columns.size, column => {
@@ -74,7 +104,11 @@ pub fn map_columns(columns: [List<Block>], links: [Link], viewport: Viewport) ->
   proof feet_change_nothing(columns, links, all_links, leveled.kept)
   described = layout.describe(columns, links, kept, tops)
   proof chains.stays_heaviest(links, kept, described.kept())
-  ScrollMap { layout: described, ends, length, tracks }
+  map = ScrollMap { layout: described, ends, length, tracks }
+  prove every column in 0..columns.size { is_mapped(map, sheet, positions, column, viewport) }
+  proof links_meet(map, sheet, positions, all_links, leveled.kept, viewport)
+  prove every id in kept { map.keeps_level(links[id], viewport) }
+  map
 }
 
 fn unpadded_tops(blocks: [Block]) -> List<Int> {
@@ -166,12 +200,24 @@ fn find_track(sheet: Sheet, positions: [Int?], column: Int, length: Int) -> Trac
   proved require 0 <= column < sheet.heads.size, ends_at(sheet, positions, column, length)
   claim result.last_position() == length
   claim result.last_offset() == sheet.top_of(sheet.end_of(column) - 1)
+  claim has_stops(sheet, positions, column, result)
 
   (head, foot) = (sheet.heads[column], sheet.end(column) - 1)
   end = Stop { position: length, offset: sheet.distance(head, foot) }
   var stops = List<Stop>()
   for node in head + 1..foot {
     invariant track.lead_to(stops, end)
+    invariant stops.all(stop => stop.offset <= sheet.top_of(node - 1))
+    invariant every done in head + 1..node {
+      if positions[done] is some(position) and 0 < sheet.top_of(done) < end.offset {
+        any at, stop in stops {
+          stop.position == position
+            and stop.offset == sheet.top_of(done)
+            and (at == 0 or stops[at - 1].offset <= sheet.top_of(done - 1))
+        }
+      }
+    }
+
     invariant every stop in stops {
       every later in node..foot {
         stop.offset <= sheet.top_of(later)

@@ -44,9 +44,31 @@ pub spec fn leads_to(stop: Stop, later: Stop) -> Bool {
 pub fn Track.new(stops: [Stop], end: Stop) -> Track {
   proved require lead_to(stops, end)
   claim result.last_position() == end.position and result.last_offset() == end.offset
+  claim every at, stop in stops {
+    result.passes(stop.position, stop.offset)
+      and (result.arrives(stop.position, stop.offset)
+        or (at > 0 and stops[at - 1].offset == stop.offset))
+  }
 
   all = [Stop { position: 0, offset: 0 }] + stops + [end]
-  Track { positions: all.map(stop => stop.position), offsets: all.map(stop => stop.offset) }
+  made = Track { positions: all.map(stop => stop.position), offsets: all.map(stop => stop.offset) }
+  prove every at, stop in stops {
+    made.positions[at + 1] == stop.position and made.offsets[at + 1] == stop.offset
+  }
+
+  made
+}
+
+// It has a stop at this position and offset.
+pub spec fn Track.passes(self, position: Int, offset: Int) -> Bool {
+  any at in 1..@offsets.size - 1 { @positions[at] == position and @offsets[at] == offset }
+}
+
+// The same, and no earlier stop has that offset.
+pub spec fn Track.arrives(self, position: Int, offset: Int) -> Bool {
+  any at in 1..@offsets.size - 1 {
+    @positions[at] == position and @offsets[at - 1] < @offsets[at] == offset
+  }
 }
 
 pub fn Track.last_position(self) -> Int { @positions[@positions.size - 1] }
@@ -101,6 +123,13 @@ pub proof fn gives_offset_back(track: Track, offset: Int) {
   require 0 <= offset <= track.last_offset()
 
   claim track.offset_at(track.position_of(offset)) == offset
+}
+
+pub proof fn keeps_its_stops(track: Track, position: Int, offset: Int) {
+  claim if track.passes(position, offset) { track.offset_at(position) == offset }
+  claim if track.arrives(position, offset) and offset < track.last_offset() {
+    track.position_of(offset) == position
+  }
 }
 
 proof fn line_rises(xs: List<Int>, ys: List<Int>, a: Int, b: Int, rounding: Round) {

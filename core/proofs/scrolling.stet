@@ -1,5 +1,5 @@
-// Why the links between the feet change nothing for the caller's links, and why all the columns end
-// at one position.
+// Why the links between the feet change nothing for the caller's links, why all the columns end at
+// one position, and why linked blocks pass the reading line together.
 
 part of scrolling
 
@@ -110,4 +110,72 @@ spec fn has_offsets(sheet: Sheet, column: Int, tops: [Int], end: Int, viewport: 
     and every at, top in tops {
       sheet.top_of(sheet.heads[column] + 1 + at) == min(max(top - viewport.reading_line, 0), end)
     }
+}
+
+// The track has a stop for each anchor of the column that's between its ends.
+spec fn has_stops(sheet: Sheet, positions: [Int?], column: Int, own: Track) -> Bool {
+  0 <= column < sheet.heads.size
+    and positions.size == sheet.count()
+    and every node in sheet.heads[column] + 1..sheet.end_of(column) - 1 {
+      offset = sheet.top_of(node)
+      if positions[node] is some(position) and 0 < offset < own.last_offset() {
+        own.passes(position, offset)
+          and (own.arrives(position, offset) or sheet.top_of(node - 1) == offset)
+      }
+    }
+}
+
+proof fn links_meet(
+  map: ScrollMap,
+  sheet: Sheet,
+  positions: [Int?],
+  links: [Link],
+  kept: [Size],
+  viewport: Viewport,
+) {
+  require leveling.are_level(sheet, links, kept, positions)
+  require every column in 0..sheet.heads.size { is_mapped(map, sheet, positions, column, viewport) }
+  claim every id in kept { map.keeps_level(links[id], viewport) } by {
+    link = links[id]
+    meet(map, sheet, positions, link.column, link.left, link.column + 1, link.right, viewport)
+    meet(map, sheet, positions, link.column + 1, link.right, link.column, link.left, viewport)
+  }
+}
+
+// Two blocks that have one position are on the reading line together.
+proof fn meet(
+  map: ScrollMap,
+  sheet: Sheet,
+  positions: [Int?],
+  column: Int,
+  block: Int,
+  other: Int,
+  partner: Int,
+  viewport: Viewport,
+) {
+  require is_mapped(map, sheet, positions, column, viewport)
+  require is_mapped(map, sheet, positions, other, viewport)
+  require 0 <= block < map.layout.tops[column].size, 0 <= partner < map.layout.tops[other].size
+  require positions[sheet.heads[column] + 1 + block] is not none
+  require positions[sheet.heads[column] + 1 + block] == positions[sheet.heads[other] + 1 + partner]
+  claim map.brings(column, block, other, partner, viewport)
+
+  (node, partner_node) = (sheet.heads[column] + 1 + block, sheet.heads[other] + 1 + partner)
+  position = positions[node] else 0
+  if map.tracks[column].passes(position, sheet.top_of(node)) {
+    track.keeps_its_stops(map.tracks[column], position, sheet.top_of(node))
+    track.keeps_its_stops(map.tracks[other], position, sheet.top_of(partner_node))
+  }
+}
+
+spec fn is_mapped(
+  map: ScrollMap,
+  sheet: Sheet,
+  positions: [Int?],
+  column: Int,
+  viewport: Viewport,
+) -> Bool {
+  0 <= column < map.ends.size == map.layout.tops.size
+    and has_offsets(sheet, column, map.layout.tops[column], map.ends[column], viewport)
+    and has_stops(sheet, positions, column, map.tracks[column])
 }
