@@ -213,3 +213,10 @@ test "every stretch of the shared scroll bar is there for some column" {
     expect map.length <= map.ends.sum()
   }
 }
+
+test "a column waits at its start while the other scrolls through a preface" {
+  columns = [column([5000]), column([1000, 5000])]
+  map = level.scroll(columns, [Link { left: 0, right: 1 }], Viewport { height: 800 })
+  expect map.offsets(1, 1000) == [0, 1000] and map.offsets(0, 2000) == [2000, 3000]
+  expect map.offsets(0, 0) == [0, 0] and map.offsets(1, 500) == [0, 500]
+}
