@@ -56,8 +56,8 @@ pub spec fn ScrollMap.keeps_level(self, link: Link, viewport: Viewport) -> Bool 
     and @brings(link.column + 1, link.right, link.column, link.left, viewport)
 }
 
-// That's if both can get there between their columns' ends, and the scrolled block is the first
-// that starts at its height.
+// That's if neither column is then at its end, and the scrolled one has left its start and has no
+// earlier block at that offset. A partner that starts above the line waits at its column's start.
 spec fn ScrollMap.brings(
   self,
   column: Int,
@@ -68,15 +68,16 @@ spec fn ScrollMap.brings(
 ) -> Bool {
   offset = @offset_for(column, block, viewport) else return true
   other_offset = @offset_for(other, partner, viewport) else return true
-  @offset_for(column, block - 1, viewport) == offset
+  offset == 0
+    or @offset_for(column, block - 1, viewport) == offset
     or @offsets(column, offset)[other] == other_offset
 }
 
-// The offset that puts a block on the reading line, if that's between the column's ends.
+// The offset that puts a block nearest to the reading line, if that's before the column's end.
 spec fn ScrollMap.offset_for(self, column: Int, block: Int, viewport: Viewport) -> Int? {
   tops = try @layout.tops.get(column)
-  offset = (try tops.get(block)) - viewport.reading_line
-  if 0 < offset < (try @ends.get(column)) { offset } else { none }
+  offset = max((try tops.get(block)) - viewport.reading_line, 0)
+  if offset < (try @ends.get(column)) { offset } else { none }
 }
 
 pub fn map_columns(columns: [List<Block>], links: [Link], viewport: Viewport) -> ScrollMap {
