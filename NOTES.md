@@ -10,7 +10,7 @@
 3. Every link that I pass comes back once, as kept or as discarded.
 4. The links that are kept never cross, and if every gap allows padding, no set that doesn't cross is heavier.
 5. Scrolling one column forward never moves another backward.
-6. All columns start together, and reach their ends together.
+6. Scrolling a column back to its start takes all the others to theirs, and all reach their ends together.
 
 ## Other rules
 - A link joins neighboring columns. To tie the first column to the third, link both to a block of the second.
@@ -19,6 +19,7 @@
 - The gap above a column's first block takes its share of padding like any other. Nothing is padded below a column's last link, so printed columns needn't end together.
 - Linked passages beside a longer one share its padding. The space between two rows of linked blocks gets its share by the column with the most stretch there. Each share is rounded down, so what's left over goes to the lower ones.
 - Scrolling ignores `stretch`, so it never discards a link for lack of room.
-- Starting and ending together come before being level. A linked block that its column can't bring to the reading line, or only at its very start or end, keeps its band but may not pass the line with its partner.
+- A column whose linked block starts on or above the reading line waits at its start until the partner gets to the line. If the reader scrolls the waiting column, its first step takes the others that far.
+- Ending together comes before being level. A linked block that its column can't bring up to the reading line, or only at its very end, keeps its band but may not pass the line with its partner.
 - If blocks with no height put several linked blocks at one offset, scrolling that column to it levels the first of them.
 - An offset past a column's start or end counts as that start or end. A column that fits in the viewport stays at 0, and can't lead the others: an offset of 0 or less sends them to their starts, and any other to their ends.

@@ -88,8 +88,8 @@ These hold for every call that returns. The claims are on `pad` and `scroll` in 
 - The layout has each column in order with no padding. Its item of `ends` is its height less the viewport's, or 0 if it fits.
 - Scrolling a column or the shared bar forward never moves any column backward, or outside 0 to its item of `ends`. That holds too when the reader changes from one column to another.
 - The scrolled column stays where it's put.
-- Scrolling a block of a kept link to the reading line brings its partner exactly there too. That's if both get there between their columns' start and end, and the scrolled block is the first that starts at its height.
-- If a column can scroll, scrolling it to its start or its end takes all the others to theirs, and none that can scroll gets to its end sooner. A slow one may still be at its start after another has left.
+- Scrolling a block of a kept link to the reading line brings its partner exactly there too. A partner that starts above the line waits at its column's start. That's if neither column has to be at its end for it, the scrolled one has left its start, and the scrolled block is the first that starts at its height.
+- If a column can scroll, scrolling it to its start or its end takes all the others to theirs, and none that can scroll gets to its end sooner. One may still be at its start after another has left.
 - Asking a `ScrollMap` for offsets or a position never panics, if the column exists.
 
 **Where the proofs stop.** They rely on the claims of std and of the bitset and graph packages. The graph search that groups blocks which move together isn't proved, so its answer is checked on every call, which would panic if it were wrong. Nothing proves that `pad` and `scroll` return. Their sums and indexes are guarded at run time, and a document of hundreds of millions of blocks is too large for the graph package, and panics.
@@ -97,6 +97,6 @@ These hold for every call that returns. The claims are on `pad` and `scroll` in 
 **Only tested,** on examples and on thousands of small documents, against slow versions where there is one:
 - Which links are kept when sets weigh the same, or when some gaps allow no padding. The order is in NOTES.md.
 - Padding is shared by stretch, and makes no column longer than it has to be.
-- The pace of scrolling between links, and what happens at a link that a column can't bring to the reading line.
+- The pace of scrolling between links, and at links that a column can't bring up to the reading line before its end.
 - A layout's `height`, the order of its lists, and which `Problem` is reported.
 - `pad` and `scroll` finish on valid input without a panic, even with totals at the limit of 2^60.

@@ -194,8 +194,8 @@ fn shared_length(sheet: Sheet, positions: [Int?]) -> Int {
   length
 }
 
-// A stop puts a linked block on the reading line. There's none for a block that the column can't
-// bring there, or only at one of its ends, since it has to leave and reach those with the others.
+// A stop puts a linked block on the reading line, or as near as it gets. So a column may wait at
+// its start. There's no stop at its end, since it has to reach that with the others.
 fn find_track(sheet: Sheet, positions: [Int?], column: Int, length: Int) -> Track {
   proved require sheet.fits(positions), is_within(sheet, positions, length)
   proved require 0 <= column < sheet.heads.size, ends_at(sheet, positions, column, length)
@@ -210,7 +210,7 @@ fn find_track(sheet: Sheet, positions: [Int?], column: Int, length: Int) -> Trac
     invariant track.lead_to(stops, end)
     invariant stops.all(stop => stop.offset <= sheet.top_of(node - 1))
     invariant every done in head + 1..node {
-      if positions[done] is some(position) and 0 < sheet.top_of(done) < end.offset {
+      if positions[done] is some(position) and sheet.top_of(done) < end.offset {
         any at, stop in stops {
           stop.position == position
             and stop.offset == sheet.top_of(done)
@@ -229,7 +229,7 @@ fn find_track(sheet: Sheet, positions: [Int?], column: Int, length: Int) -> Trac
     }
 
     offset = sheet.distance(head, node)
-    if positions[node] is some(position) and 0 < offset < end.offset {
+    if positions[node] is some(position) and offset < end.offset {
       stops.push(Stop { position, offset })
     }
   }

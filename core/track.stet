@@ -30,7 +30,7 @@ pub data Stop { position: Int, offset: Int }
 // further to go than the position has.
 pub spec fn lead_to(stops: [Stop], end: Stop) -> Bool {
   0 <= end.offset <= end.position
-    and stops.all(stop => 0 < stop.offset <= stop.position and stop.offset < end.offset)
+    and stops.all(stop => 0 <= stop.offset <= stop.position and stop.offset < end.offset)
     and stops.all(stop => leads_to(stop, end))
     and every j in 0..stops.size {
       every i in 0..j { leads_to(stops[i], stops[j]) }
@@ -47,7 +47,7 @@ pub fn Track.new(stops: [Stop], end: Stop) -> Track {
   claim every at, stop in stops {
     result.passes(stop.position, stop.offset)
       and (result.arrives(stop.position, stop.offset)
-        or (at > 0 and stops[at - 1].offset == stop.offset))
+        or stop.offset == (stops.get(at - 1)?.offset else 0))
   }
 
   all = [Stop { position: 0, offset: 0 }] + stops + [end]

@@ -112,13 +112,13 @@ spec fn has_offsets(sheet: Sheet, column: Int, tops: [Int], end: Int, viewport: 
     }
 }
 
-// The track has a stop for each anchor of the column that's between its ends.
+// The track has a stop for each anchor of the column that's before its end.
 spec fn has_stops(sheet: Sheet, positions: [Int?], column: Int, own: Track) -> Bool {
   0 <= column < sheet.heads.size
     and positions.size == sheet.count()
     and every node in sheet.heads[column] + 1..sheet.end_of(column) - 1 {
       offset = sheet.top_of(node)
-      if positions[node] is some(position) and 0 < offset < own.last_offset() {
+      if positions[node] is some(position) and offset < own.last_offset() {
         own.passes(position, offset)
           and (own.arrives(position, offset) or sheet.top_of(node - 1) == offset)
       }
