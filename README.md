@@ -75,6 +75,7 @@ These hold for every call that returns. The claims are on `pad` and `scroll` in 
 - Every link comes back exactly once, as a band or as discarded, and a band covers the two blocks that its link names.
 - Kept links never cross, and no two between the same columns share a block.
 - If a link is discarded because it `crosses` another or `shares_block` with it, that's true, and the other is kept.
+- A layout's `height` is where its longest column ends.
 - A call fails with a `Problem` for just the input listed above.
 
 **In print**
@@ -98,5 +99,5 @@ These hold for every call that returns. The claims are on `pad` and `scroll` in 
 - Which links are kept when sets weigh the same, or when some gaps allow no padding. The order is in NOTES.md.
 - Padding is shared by stretch, and makes no column longer than it has to be.
 - The pace of scrolling between links, and at links that a column can't bring up to the reading line before its end.
-- A layout's `height`, the order of its lists, and which `Problem` is reported.
+- The order of a layout's lists, and which `Problem` is reported.
 - `pad` and `scroll` finish on valid input without a panic, even with totals at the limit of 2^60.

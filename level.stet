@@ -27,6 +27,7 @@ pub type ScrollMap = scrolling.ScrollMap
 pub fn pad(columns: [List<Block>], links: [Link]) -> Layout fails Problem {
   claim succeeds == input.is_valid(columns, links)
   claim if succeeds { padding.are_stacked(columns, result.tops) }
+  claim if succeeds { result.has_true_height(columns) }
   claim if succeeds {
     result.accounts_for(links) and result.has_true_bands(columns, links)
   }
@@ -68,6 +69,7 @@ pub fn scroll(columns: [List<Block>], links: [Link], viewport: Viewport) -> Scro
 
   claim if succeeds { result.layout.keeps_the_heaviest(links) }
   claim if succeeds { scrolling.are_unpadded(columns, result.layout.tops) }
+  claim if succeeds { result.layout.has_true_height(columns) }
   claim if succeeds { scrolling.are_ends(columns, viewport, result.ends) }
   claim if succeeds {
     every band in result.layout.bands { result.keeps_level(links[band.link], viewport) }

@@ -96,6 +96,17 @@ spec fn Span.covers(
     and @bottom - @top == columns[column][block].height
 }
 
+// No column ends below `height`, and one ends there unless it's 0.
+pub spec fn Layout.has_true_height(self, columns: [List<Block>]) -> Bool {
+  @tops.size == columns.size
+    and (every column, blocks in columns { end_of(blocks, @tops[column]) <= @height })
+    and (@height == 0 or any column, blocks in columns { end_of(blocks, @tops[column]) == @height })
+}
+
+spec fn end_of(blocks: [Block], tops: [Int]) -> Int {
+  if blocks.last() is some(block) and tops.last() is some(top) { top + block.height } else { 0 }
+}
+
 // `kept` is a chain, and any other link that it isn't in the way of had no room.
 pub fn describe(
   columns: [List<Block>],
@@ -103,13 +114,14 @@ pub fn describe(
   kept: [Size],
   take tops: List<List<Int>>,
 ) -> Layout {
-  proved require chains.is_chain(links, kept)
+  proved require chains.is_chain(links, kept), tops.size == columns.size
+  proved require every column, blocks in columns { tops[column].size == blocks.size }
   claim result.tops == old tops
   claim result.kept().all(id => kept.has(id)) and kept.all(id => result.kept().has(id))
   claim chains.are_apart(links, result.kept())
   claim result.has_true_reasons(links)
   claim result.accounts_for(links)
-  claim result.has_true_bands(columns, links)
+  claim result.has_true_bands(columns, links) and result.has_true_height(columns)
 
   var is_kept = List.filled(links.size, false)
   for at, id in kept {
@@ -139,7 +151,13 @@ pub fn describe(
   }
 
   var height = 0
-  for column, blocks in columns { height = max(height, bottom(blocks, tops[column])) }
+  for column, blocks in columns {
+    invariant every done in 0..column { end_of(columns[done], tops[done]) <= height }
+    invariant height == 0 or any done in 0..column { end_of(columns[done], tops[done]) == height }
+
+    height = max(height, bottom(blocks, tops[column]))
+  }
+
   Layout { tops, height, bands, discarded }
 }
 

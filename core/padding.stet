@@ -35,7 +35,7 @@ pub spec fn has_no_room(columns: [List<Block>], links: [Link], kept: [Size], lin
 
 pub fn lay_out(columns: [List<Block>], links: [Link]) -> Layout {
   proved require input.is_valid(columns, links)
-  claim are_stacked(columns, result.tops)
+  claim are_stacked(columns, result.tops) and result.has_true_height(columns)
   claim result.accounts_for(links) and result.has_true_bands(columns, links)
   claim chains.are_apart(links, result.kept()) and result.has_true_reasons(links)
   claim every band in result.bands { band.left.top == band.right.top }

@@ -85,7 +85,7 @@ pub fn map_columns(columns: [List<Block>], links: [Link], viewport: Viewport) ->
   claim result.layout.accounts_for(links) and result.layout.has_true_bands(columns, links)
   claim chains.are_apart(links, result.layout.kept()) and result.layout.has_true_reasons(links)
   claim are_unpadded(columns, result.layout.tops) and are_ends(columns, viewport, result.ends)
-  claim result.layout.keeps_the_heaviest(links)
+  claim result.layout.keeps_the_heaviest(links) and result.layout.has_true_height(columns)
   claim every band in result.layout.bands { result.keeps_level(links[band.link], viewport) }
 
   tops = columns.map(blocks => unpadded_tops(blocks))
