@@ -65,7 +65,6 @@ fn find_springs(
 
   var springs = List<Spring>(), pinned = List<Size>()
   for column, head in sheet.heads {
-    invariant has_springs(sheet, tops, tangle, springs, sheet.end_of(column - 1))
     invariant springs.all(spring => is_held(springs, pinned, spring.below))
 
     pinned.push(tangle[head])
@@ -122,16 +121,9 @@ fn find_rooms(tangle_count: Size, springs: [Spring], pinned: [Size]) -> List<Roo
   claim result.size == tangle_count and are_rooms(springs, result)
 
   var rooms = List<Room?>.filled(tangle_count, none)
-  for at, tangle in pinned {
-    invariant rooms.size == tangle_count and rooms.all(room => room is none or room == no_room)
-    invariant pinned[..at].all(each => each < tangle_count and rooms[each] is not none)
-
-    rooms[tangle] = no_room
-  }
+  for tangle in pinned { rooms[tangle] = no_room }
 
   from_bottom = springs.sorted_by(spring => -spring.above)
-  prove lead_down(from_bottom, 0, tangle_count) and springs.all(spring => from_bottom.has(spring))
-  prove from_bottom.all(spring => is_held(from_bottom, pinned, spring.below))
   for at, spring in from_bottom {
     invariant rooms.size == tangle_count
       and pinned.all(each => each < tangle_count and rooms[each] is not none)

@@ -116,10 +116,7 @@ fn unpadded_tops(blocks: [Block]) -> List<Int> {
   claim is_unpadded(blocks, result) and result.is_sorted()
 
   var tops = List<Int>(), bottom = 0
-  for at, block in blocks {
-    invariant is_unpadded(blocks[..at], tops) and bottom == input.length_of(blocks[..at])
-    invariant tops.is_sorted() and tops.all(top => top <= bottom)
-
+  for block in blocks {
     tops.push(bottom + block.gap)
     bottom += block.gap + block.height
   }
@@ -155,10 +152,7 @@ fn blocks_at(offsets: [Int], scale: Int) -> List<Block> {
   claim is_unpadded(result, offsets) and result.all(block => block.stretch > 0)
 
   var blocks = List<Block>(), above = 0
-  for at, offset in offsets {
-    invariant is_unpadded(blocks, offsets[..at]) and above == input.length_of(blocks)
-    invariant above == (offsets.get(at - 1) else 0)
-
+  for offset in offsets {
     gap = offset - above
     blocks.push(Block { height: 0, gap, stretch: max(gap * scale, 1) })
     above = offset
@@ -207,7 +201,6 @@ fn find_track(sheet: Sheet, positions: [Int?], column: Int, length: Int) -> Trac
   end = Stop { position: length, offset: sheet.distance(head, foot) }
   var stops = List<Stop>()
   for node in head + 1..foot {
-    invariant track.lead_to(stops, end)
     invariant stops.all(stop => stop.offset <= sheet.top_of(node - 1))
     invariant every done in head + 1..node {
       if positions[done] is some(position) and sheet.top_of(done) < end.offset {

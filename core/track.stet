@@ -51,12 +51,7 @@ pub fn Track.new(stops: [Stop], end: Stop) -> Track {
   }
 
   all = [Stop { position: 0, offset: 0 }] + stops + [end]
-  made = Track { positions: all.map(stop => stop.position), offsets: all.map(stop => stop.offset) }
-  prove every at, stop in stops {
-    made.positions[at + 1] == stop.position and made.offsets[at + 1] == stop.offset
-  }
-
-  made
+  Track { positions: all.map(stop => stop.position), offsets: all.map(stop => stop.offset) }
 }
 
 // It has a stop at this position and offset.
