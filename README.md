@@ -55,10 +55,10 @@ Both calls fail with a `Problem` if a link names a block that doesn't exist, or 
 
 | Member | What it gives |
 |-|-|
-| `offsets(column, offset)` | How far to scroll every column when the reader has scrolled this one. |
+| `offsets(column, offset)` | How far to scroll every column when the reader has scrolled this one. Don't ask it of a column whose end is 0, which would send the others to their starts or their ends. |
 | `ends` | Each column's greatest offset. |
 | `layout` | A `Layout` with no padding. To draw a band, subtract each column's offset from its side. |
-| `length`, `offsets_at(position)`, `position_of(column, offset)` | The same for one shared scroll bar, which goes from 0 to `length`. |
+| `length`, `offsets_at(position)`, `position_of(column, offset)` | The same for one shared scroll bar, which goes from 0 to `length`. That's 0 if every column fits. |
 
 NOTES.md has the rules for ties and other corner cases.
 
@@ -69,7 +69,7 @@ Four columns of 30,000 blocks with 270,000 links take about 0.1 s, and a scroll 
 - A row of linked blocks can take time that's quadratic in the number of columns: 0.4 s for 20 rows across 2,000.
 
 ## What's proved
-These hold for every call that returns. The claims are on `pad` and `scroll` in level.stet, and on `ScrollMap` in core/scrolling.stet.
+These hold for every call that returns. The claims are on `pad` and `scroll` in level.stet, and on `ScrollMap` and the lemmas below it in core/scrolling.stet.
 
 **Both calls**
 - Every link comes back exactly once, as a band or as discarded, and a band covers the two blocks that its link names.
@@ -93,7 +93,7 @@ These hold for every call that returns. The claims are on `pad` and `scroll` in 
 - If a column can scroll, scrolling it to its start or its end takes all the others to theirs, and none that can scroll gets to its end sooner. One may still be at its start after another has left.
 - Asking a `ScrollMap` for offsets or a position never panics, if the column exists.
 
-**Where the proofs stop.** They rely on the claims of std and of the bitset and graph packages. The graph search that groups blocks which move together isn't proved, so its answer is checked on every call, which would panic if it were wrong. Nothing proves that `pad` and `scroll` return. Their sums and indexes are guarded at run time, and a document of hundreds of millions of blocks is too large for the graph package, and panics.
+**Where the proofs stop.** They rely on the claims of std and of the bitset and graph packages. The graph search that groups blocks which move together isn't proved, so its answer is checked on every call, which would panic if it were wrong. The rules above rest on that check. Nothing proves that `pad` and `scroll` return. Their sums and indexes are guarded at run time, and a document of hundreds of millions of blocks is too large for the graph package, and panics.
 
 **Only tested,** on examples and on thousands of small documents, against slow versions where there is one:
 - Which links are kept when sets weigh the same, or when some gaps allow no padding. The order is in NOTES.md.
@@ -101,3 +101,4 @@ These hold for every call that returns. The claims are on `pad` and `scroll` in 
 - The pace of scrolling between links, and at links that a column can't bring up to the reading line before its end.
 - The order of a layout's lists, and which `Problem` is reported.
 - `pad` and `scroll` finish on valid input without a panic, even with totals at the limit of 2^60.
+- The shared bar is no longer than the columns' `ends` put together.
