@@ -63,7 +63,7 @@ Both calls fail with a `Problem` if a link names a block that doesn't exist, or 
 NOTES.md has the rules for ties and other corner cases.
 
 ## Speed
-Four columns of 30,000 blocks with 270,000 links take about 0.1 s, and a scroll lookup takes under a microsecond. With nine gaps in ten closed, `pad` takes up to 1 s. Three shapes are much slower:
+Four columns of 30,000 blocks with 270,000 links take about 0.1 s, and a scroll lookup takes under a microsecond. With nine gaps in ten closed, `pad` takes up to 1 s. These shapes are known to be much slower:
 - Where closed gaps tie a long run of links together, `pad` can take quadratic time. It takes 3 s for 20,000 links whose weights rise all the way down.
 - If many links on one block have no room because of a third column, `pad` lays the whole document out again for each. That's 6 s for 1,000 of them in columns of 30,000 blocks, and it multiplies the first cost.
 - A row of linked blocks can take time that's quadratic in the number of columns: 0.4 s for 20 rows across 2,000.
