@@ -220,3 +220,16 @@ test "a column waits at its start while the other scrolls through a preface" {
   expect map.offsets(1, 1000) == [0, 1000] and map.offsets(0, 2000) == [2000, 3000]
   expect map.offsets(0, 0) == [0, 0] and map.offsets(1, 500) == [0, 500]
 }
+
+test "a bounce in a note that fits the viewport doesn't lose the reader's place in a chapter" {
+  columns = [column([each(300, 800)]), column([5000])]
+  map = level.scroll(columns, diagonal(0, [0]), Viewport { height: 800 })
+  for offset in -1..=1 {
+    offsets: List<Int>? = map.offsets(0, offset)
+    position: Int? = map.position_of(0, offset)
+    expect offsets is none and position is none
+  }
+
+  expect map.offsets(1, 2000) == [0, 2000] and map.offsets(1, 9999) == [0, 4200]
+  expect map.offsets_at(4200) == [0, 4200]
+}
