@@ -24,7 +24,9 @@ fn main() {
   }
 
   map = level.scroll(columns, links, Viewport { height: 50 })
-  Console.print("{map.offsets(0, 40)}")  // [40, 90]
+  if map.offsets(0, 40) is some(offsets) {
+    Console.print("{offsets}")  // [40, 90]
+  }
 }
 ```
 

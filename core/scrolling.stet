@@ -70,7 +70,7 @@ spec fn ScrollMap.brings(
   other_offset = @offset_for(other, partner, viewport) else return true
   offset == 0
     or @offset_for(column, block - 1, viewport) == offset
-    or @offsets(column, offset)[other] == other_offset
+    or (@offsets(column, offset) is some(offsets) and offsets[other] == other_offset)
 }
 
 // The offset that puts a block nearest to the reading line, if that's before the column's end.
@@ -231,30 +231,34 @@ fn find_track(sheet: Sheet, positions: [Int?], column: Int, length: Int) -> Trac
 }
 
 // Returns every column's offset when this one is scrolled to `offset`. An offset past one of the
-// column's ends, as in a bounce, counts as that end.
-pub fn ScrollMap.offsets(self, column: Int, offset: Int) -> List<Int> {
+// column's ends, as in a bounce, counts as that end. A column that can't scroll says nothing about
+// where the others should be, so it returns none, and they should stay where they are.
+pub fn ScrollMap.offsets(self, column: Int, offset: Int) -> List<Int>? {
   require 0 <= column < @ends.size
   claim never panics
-  claim result.size == @ends.size
-  claim every other, each in result { 0 <= each <= @ends[other] }
-  claim if offset <= 0 {
-    result.all(each => each == 0)
-  } else if offset >= @ends[column] {
-    result == @ends
+  claim (result is none) == (@ends[column] == 0)
+  claim if result is some(offsets) {
+    offsets.size == @ends.size and every other, each in offsets { 0 <= each <= @ends[other] }
   }
 
-  claim if offset < @ends[column] { @is_under_way(result) }
-  claim if 0 <= offset <= @ends[column] { result[column] == offset } by {
+  claim if result is some(offsets) and offset <= 0 { offsets.all(each => each == 0) }
+  claim if result is some(offsets) and offset >= @ends[column] { offsets == @ends }
+  claim if result is some(offsets) and offset < @ends[column] { @is_under_way(offsets) }
+  claim if result is some(offsets) and 0 <= offset <= @ends[column] {
+    offsets[column] == offset
+  } by {
     track.gives_offset_back(@tracks[column], offset)
   }
 
-  @offsets_at(@position_of(column, offset))
+  @offsets_at(try @position_of(column, offset))
 }
 
-// Returns the shared position at which this column is scrolled to `offset`.
-pub fn ScrollMap.position_of(self, column: Int, offset: Int) -> Int {
+// Returns the shared position at which this column is scrolled to `offset`, or none if the column
+// can't scroll.
+pub fn ScrollMap.position_of(self, column: Int, offset: Int) -> Int? {
   require 0 <= column < @ends.size
   claim never panics
+  claim (result is none) == (@ends[column] == 0)
 
   @tracks[column].position_of(offset)
 }
@@ -303,16 +307,14 @@ pub proof fn scrolling_never_moves_another_back(
 ) {
   require earlier <= later, 0 <= scrolled < map.ends.size, 0 <= other < map.ends.size
 
-  claim map.offsets(scrolled, earlier)[other] <= map.offsets(scrolled, later)[other]
+  claim if map.offsets(scrolled, earlier) is some(before) {
+    map.offsets(scrolled, later) is some(after) and before[other] <= after[other]
+  }
 
   // The scrolled column moves the shared position forward, and that moves the other.
-  track.never_goes_back(map.tracks[scrolled], earlier, later)
-  shared_scrolling_never_goes_back(
-    map,
-    map.position_of(scrolled, earlier),
-    map.position_of(scrolled, later),
-    other,
-  )
+  own = map.tracks[scrolled]
+  track.never_goes_back(own, earlier, later)
+  shared_scrolling_never_goes_back(map, own.position_of(earlier), own.position_of(later), other)
 }
 
 // Wherever the columns are, and whichever one put them there, the reader can go on with any of
@@ -327,10 +329,12 @@ pub proof fn changing_columns_never_moves_another_back(
   require 0 <= scrolled < map.ends.size, 0 <= other < map.ends.size
   require map.offsets_at(position)[scrolled] < later
 
-  claim map.offsets_at(position)[other] <= map.offsets(scrolled, later)[other]
+  claim if map.offsets(scrolled, later) is some(after) {
+    map.offsets_at(position)[other] <= after[other]
+  }
 
   // At an earlier position, the scrolled column couldn't be where it's put.
-  next = map.position_of(scrolled, later)
+  next = map.tracks[scrolled].position_of(later)
   if position <= next {
     shared_scrolling_never_goes_back(map, position, next, other)
   } else {

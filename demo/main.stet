@@ -61,6 +61,7 @@ fn main() {
   viewport = Viewport { height: 150, reading_line: 60 }
   map = level.scroll(columns, links, viewport)
   offsets = map.offsets(0, map.layout.tops[0][3] - viewport.reading_line)
+    else panic("the poem is taller than the viewport")
   top = page.height + 80
   scrolled = panel("Scrolled together", top, viewport.height, draw(passages, map.layout, offsets))
 

@@ -34,9 +34,9 @@ fn run(name: Str, columns: [List<Block>], links: [Link]) {
   map = level.scroll(columns, links, Viewport { height: 800, reading_line: 200 })
   mapped_at = Clock.monotonic()
 
-  var before = map.offsets(0, 0)
+  var before = map.offsets(0, 0) else panic("a book can scroll")
   for step in 1..=100_000 {
-    now = map.offsets(0, map.ends[0] * step / 100_000)
+    now = map.offsets(0, map.ends[0] * step / 100_000) else panic("a book can scroll")
     for column, offset in now {
       if offset < before[column] { panic("{name}: a column went backward") }
     }

@@ -5,6 +5,10 @@ fn diagonal(pair: Int, blocks: [Int]) -> List<Link> {
   blocks.map(at => Link { column: pair, left: at, right: at })
 }
 
+fn scroll_to(map: ScrollMap, scrolled: Int, offset: Int) -> List<Int> {
+  map.offsets(scrolled, offset) else panic("the column can scroll")
+}
+
 test "linked blocks reach the top together, whichever column is scrolled" {
   columns = [column([100, 100, 300]), column([300, 100, 200])]
   map = level.scroll(columns, diagonal(0, [1, 2]), Viewport { height: 100 })
@@ -74,7 +78,8 @@ test "a document that's magnified to the limits can be scrolled without overflow
       map = level.scroll(columns, links, Viewport { height, reading_line: height / 3 })
       for scrolled, end in map.ends {
         for offset in [min(1, end), end / 3, max(end - 1, 0)] {
-          expect map.offsets(scrolled, offset)[scrolled] == offset
+          own = map.offsets(scrolled, offset).map(offsets => offsets[scrolled])
+          expect own == if end == 0 { none } else { some(offset) }
         }
       }
     }
@@ -94,9 +99,10 @@ test "columns only go forward, the scrolled one stays where it's put, and none e
     heights = columns.map(blocks => blocks.sum(block => block.gap + block.height))
     expect map.ends == heights.map(height => max(height - viewport.height, 0))
     for scrolled, end in map.ends {
-      var before = map.offsets(scrolled, 0)
+      if end == 0 { continue }
+      var before = scroll_to(map, scrolled, 0)
       for offset in 1..=end {
-        now = map.offsets(scrolled, offset)
+        now = scroll_to(map, scrolled, offset)
         expect now[scrolled] == offset
         for other, other_end in map.ends {
           expect before[other] <= now[other]
@@ -126,8 +132,8 @@ test "linked blocks pass the reading line together" {
     for band in map.layout.bands {
       left = offset_for(map, viewport, band.column, band.left) else continue
       right = offset_for(map, viewport, band.column + 1, band.right) else continue
-      expect map.offsets(band.column, left)[band.column + 1] == right
-      expect map.offsets(band.column + 1, right)[band.column] == left
+      expect scroll_to(map, band.column, left)[band.column + 1] == right
+      expect scroll_to(map, band.column + 1, right)[band.column] == left
       tried += 1
     }
   }
@@ -201,7 +207,7 @@ test "a column with no links keeps an even pace, whatever the viewport" {
     if map.ends[0] == 0 { continue }
     for offset in turning_points(map, viewport, 0) {
       even = offset * map.ends[2] / map.ends[0]
-      expect (map.offsets(0, offset)[2] - even).abs() <= map.layout.bands.size + 1
+      expect (scroll_to(map, 0, offset)[2] - even).abs() <= map.layout.bands.size + 1
     }
   }
 }
@@ -225,11 +231,22 @@ test "a bounce in a note that fits the viewport doesn't lose the reader's place 
   columns = [column([each(300, 800)]), column([5000])]
   map = level.scroll(columns, diagonal(0, [0]), Viewport { height: 800 })
   for offset in -1..=1 {
-    offsets: List<Int>? = map.offsets(0, offset)
-    position: Int? = map.position_of(0, offset)
-    expect offsets is none and position is none
+    expect map.offsets(0, offset) is none and map.position_of(0, offset) is none
   }
 
   expect map.offsets(1, 2000) == [0, 2000] and map.offsets(1, 9999) == [0, 4200]
   expect map.offsets_at(4200) == [0, 4200]
+}
+
+test "a column that can scroll by one unit takes the other from its start to its end" {
+  map = level.scroll([column([801]), column([5000])], diagonal(0, [0]), Viewport { height: 800 })
+  expect map.offsets(0, 0) == [0, 0] and map.offsets(0, 1) == [1, 4200]
+  expect map.position_of(0, 0) == 0 and map.position_of(0, 1) == 4200
+}
+
+test "if every column fits the viewport, only the shared bar gives an answer" {
+  map = level.scroll([column([300]), column([500])], diagonal(0, [0]), Viewport { height: 800 })
+  (scrolled, offset) = (each(0, 1), each(-1, 0, 1))
+  expect map.offsets(scrolled, offset) is none and map.position_of(scrolled, offset) is none
+  expect map.length == 0 and map.offsets_at(0) == [0, 0]
 }
