@@ -2,7 +2,6 @@
 
 ## Open questions
 - **What gives way when gaps that allow no padding make a link impossible to level?** SPEC.md doesn't say. Here the gaps win, and the link is discarded and reported. The links of the heaviest set are leveled heaviest first, and then those that had lost only to a discarded link get their turn, if they could be leveled with the links kept so far between their own two columns. That isn't always the heaviest set that could be leveled: a link that weighs 3 can leave no room for two that weigh 2 each. The alternative is to search for that set. With two columns that's practical, but with three it's a knapsack problem.
-- **What should scrolling a column that fits in the viewport do?** Its start is also its end. Here an offset of 0 or less sends the others to their starts, and any other to their ends, so a caller has to ignore a bounce in such a column. The alternative is for `offsets` to give no answer for it.
 
 ## Rules that must always hold
 1. In print, two blocks that a kept link joins start at exactly the same height.
@@ -10,7 +9,8 @@
 3. Every link that I pass comes back once, as kept or as discarded.
 4. The links that are kept never cross, and if every gap allows padding, no set that doesn't cross is heavier.
 5. Scrolling one column forward never moves another backward.
-6. Scrolling a column back to its start takes all the others to theirs, and all reach their ends together.
+6. If a column can scroll, scrolling it back to its start takes all the others to theirs, and all reach their ends together.
+7. A column that can't scroll never moves the others.
 
 ## Other rules
 - A link joins neighboring columns. To tie the first column to the third, link both to a block of the second.

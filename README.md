@@ -57,10 +57,10 @@ Both calls fail with a `Problem` if a link names a block that doesn't exist, or 
 
 | Member | What it gives |
 |-|-|
-| `offsets(column, offset)` | How far to scroll every column when the reader has scrolled this one. Don't ask it of a column whose end is 0, which would send the others to their starts or their ends. |
+| `offsets(column, offset)` | How far to scroll every column when the reader has scrolled this one. It's none if this column's end is 0: leave the others where they are. |
 | `ends` | Each column's greatest offset. |
 | `layout` | A `Layout` with no padding. To draw a band, subtract each column's offset from its side. |
-| `length`, `offsets_at(position)`, `position_of(column, offset)` | The same for one shared scroll bar, which goes from 0 to `length`. That's 0 if every column fits. |
+| `length`, `offsets_at(position)`, `position_of(column, offset)` | The same for one shared scroll bar, which goes from 0 to `length`. That's 0 if every column fits. `position_of` is none when `offsets` is. |
 
 NOTES.md has the rules for ties and other corner cases.
 
@@ -90,6 +90,7 @@ These hold for every call that returns. The claims are on `pad` and `scroll` in 
 - No set of links that don't cross is heavier than the kept ones, whatever the gaps allow, and nothing is discarded with `no_room`.
 - The layout has each column in order with no padding. Its item of `ends` is its height less the viewport's, or 0 if it fits.
 - Scrolling a column or the shared bar forward never moves any column backward, or outside 0 to its item of `ends`. That holds too when the reader changes from one column to another.
+- A column that can't scroll never moves the others: `offsets` and `position_of` are none for it at any offset, and never for any other column.
 - The scrolled column stays where it's put.
 - Scrolling a block of a kept link to the reading line brings its partner exactly there too. A partner that starts above the line waits at its column's start. That's if neither column has to be at its end for it, the scrolled one has left its start, and the scrolled block is the first that starts at its height.
 - If a column can scroll, scrolling it to its start or its end takes all the others to theirs, and none that can scroll gets to its end sooner. One may still be at its start after another has left.

@@ -260,7 +260,7 @@ pub fn ScrollMap.position_of(self, column: Int, offset: Int) -> Int? {
   claim never panics
   claim (result is none) == (@ends[column] == 0)
 
-  @tracks[column].position_of(offset)
+  if @ends[column] == 0 { none } else { @tracks[column].position_of(offset) }
 }
 
 // Returns every column's offset at a shared position.
