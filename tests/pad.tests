@@ -1,4 +1,4 @@
-import level { Block, Discard, Layout, Link }
+import level { Block, Discard, Layout, Link, Viewport }
 import random
 import ../core/model
 import ../core/samples { Sample, column, fixed, sample }
@@ -231,4 +231,73 @@ test "an introduction that's held at the top of the page can be linked to every 
   columns = [column(List.filled(1 + verses, 20)), [fixed(50)]]
   layout = level.pad(columns, List.filled_by(verses, at => Link { left: 1 + at, right: 0 }))
   expect layout.discarded.count(each => each.reason is :no_room) == verses
+}
+
+// A column that only allows padding above its first block.
+fn stanza(heights: [Int]) -> List<Block> {
+  column(heights[..1]) + heights[1..].map(height => fixed(height))
+}
+
+fn line_by_line(weights: [Int], pair: Int = 0) -> List<Link> {
+  List.filled_by(weights.size, at => Link {
+    column: pair,
+    left: at,
+    right: at,
+    weight: weights[at],
+  })
+}
+
+fn without_room(ids: [Size]) -> List<Discard> {
+  ids.map(link => Discard { link, reason: :no_room })
+}
+
+// Eight lines, beside a translation whose first line wraps.
+fn octaves() -> List<List<Block>> { [stanza([14; 8]), stanza([28, 14, 14, 14, 14, 14, 14, 14])] }
+
+test "one line that wraps doesn't cost a stanza its other seven links" {
+  layout = level.pad(octaves(), line_by_line([each(1, 7), 1, 1, 1, 1, 1, 1, 1]))
+  expect layout.discarded == without_room([0]) and layout.height == 126
+  expect layout.tops == [[14, 28, 42, 56, 70, 84, 98, 112], [0, 28, 42, 56, 70, 84, 98, 112]]
+}
+
+test "a line that outweighs the rest of its stanza is kept alone" {
+  layout = level.pad(octaves(), line_by_line([8, 1, 1, 1, 1, 1, 1, 1]))
+  expect layout.discarded == without_room([1, 2, 3, 4, 5, 6, 7])
+  expect layout.tops == [[0, 14, 28, 42, 56, 70, 84, 98], [0, 28, 42, 56, 70, 84, 98, 112]]
+}
+
+test "print keeps a lighter link of a block than a screen does, if that leaves room for another" {
+  columns = [stanza([10, 10]), stanza([30, 10, 10])]
+  links = [
+    Link { left: 0, right: 0, weight: 4 },
+    Link { left: 0, right: 1, weight: 3 },
+    Link { left: 1, right: 2, weight: 2 },
+  ]
+
+  layout = level.pad(columns, links)
+  expect layout.discarded == [Discard { link: 0, reason: :shares_block(1) }]
+  expect layout.tops == [[30, 40], [0, 30, 40]]
+  expect kept(level.scroll(columns, links, Viewport { height: 10 }).layout) == [0, 2]
+}
+
+test "of two sets with the same weight and size that the gaps allow, the higher is kept" {
+  columns = [stanza([10, 10, 10, 10]), stanza([10, 20, 10, 10])]
+  layout = level.pad(columns, line_by_line([2, 2, 3, 1]))
+  expect layout.discarded == without_room([2, 3])
+  expect layout.tops == [[0, 10, 20, 30], [0, 10, 30, 40]]
+}
+
+test "beside a column that can't move, two light links win over a heavy one" {
+  columns = [List.filled(4, fixed(20)), column([5, 35, 20, 10])]
+  layout = level.pad(columns, line_by_line([0, 3, 2, 2])[1..])
+  expect layout.discarded == without_room([0])
+  expect layout.tops == [[0, 20, 40, 60], [0, 5, 40, 60]]
+}
+
+test "a third column follows a stanza and its translation" {
+  links = line_by_line([1; 8]) + line_by_line([1; 8], pair: 1)
+  layout = level.pad(octaves() + [column([14; 8])], links)
+  expect layout.discarded == without_room([0])
+  expect layout.tops[0] == [14, 28, 42, 56, 70, 84, 98, 112]
+  expect layout.tops[1] == [0, 28, 42, 56, 70, 84, 98, 112] and layout.tops[2] == layout.tops[1]
 }
