@@ -49,6 +49,9 @@ pub fn pad(columns: [List<Block>], links: [Link]) -> Layout fails Problem {
   }
 
   claim if succeeds and input.are_open(columns) { result.keeps_the_heaviest(links) }
+  claim if succeeds and columns.size == 2 {
+    padding.is_heaviest_allowed(columns, links, result.kept())
+  }
 
   input.check(columns, links)
   padding.lay_out(columns, links)

@@ -62,14 +62,42 @@ fn best_of(links: [Link], from_top: [Size]) -> List<Size> {
   if worth(links, without) > worth(links, with_first) { without } else { with_first }
 }
 
+// For each pair of columns, the set that it would keep if they were the only two.
+pub fn best_allowed_sets(columns: [List<Block>], links: [Link]) -> List<Size> {
+  ids = List<Size>.filled_by(links.size, id => id)
+  from_top = ids.sorted_by(id => (links[id].left, links[id].right, id))
+  var best = List<Size>()
+  for _, pair in from_top.group_by(id => links[id].column) {
+    best.append(best_allowed(columns, links, [], pair))
+  }
+
+  best
+}
+
+// Tries every way to add some of these links to the chosen ones, with the higher ones in first.
+fn best_allowed(
+  columns: [List<Block>],
+  links: [Link],
+  chosen: [Size],
+  from_top: [Size],
+) -> List<Size> {
+  first = from_top.first() else return chosen
+  without = best_allowed(columns, links, chosen, from_top[1..])
+  more = chosen + [first]
+  if chosen.any(id => clash(links[id], links[first])) { return without }
+  if highest_tops(columns, more.map(id => links[id])) is none { return without }
+  with_first = best_allowed(columns, links, more, from_top[1..])
+  if worth(links, without) > worth(links, with_first) { without } else { with_first }
+}
+
 fn worth(links: [Link], ids: [Size]) -> (Int, Int) { (ids.sum(id => links[id].weight), ids.size) }
 
 // Whether print keeps just these links if it gives them their turns as NOTES.md says. That leaves a
 // choice between links of one weight if neither is above the other, so either may go first.
 pub fn may_keep(columns: [List<Block>], links: [Link], kept: [Size]) -> Bool {
   var leveled = List<Link>(), open = List<Size>.filled_by(links.size, id => id)
+  var waiting = best_allowed_sets(columns, links)
   while not open.is_empty() {
-    var waiting = best_set(links, open)
     open.retain(id => not waiting.has(id))
     while not waiting.is_empty() {
       next = waiting.find_where(id => {
@@ -86,6 +114,8 @@ pub fn may_keep(columns: [List<Block>], links: [Link], kept: [Size]) -> Bool {
       not pair.any(link => clash(link, links[id]))
         and highest_tops(columns, pair + [links[id]]) is not none
     })
+
+    waiting = best_set(links, open)
   }
 
   leveled.size == kept.size

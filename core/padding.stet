@@ -33,6 +33,20 @@ pub spec fn has_no_room(columns: [List<Block>], links: [Link], kept: [Size], lin
   }
 }
 
+// Between the first two columns, no links that don't cross, and that some padding which the gaps
+// allow has all level, weigh more than the kept ones.
+pub spec fn is_heaviest_allowed(columns: [List<Block>], links: [Link], kept: [Size]) -> Bool {
+  every other: List<Size> {
+    every tops: List<List<Int>> {
+      if chains.are_apart(links, other)
+          and are_stacked(columns, tops)
+          and other.all(id => is_level(links[id], tops)) {
+        chains.weight_in(links, other, 0) <= chains.weight_in(links, kept, 0)
+      }
+    }
+  }
+}
+
 pub fn lay_out(columns: [List<Block>], links: [Link]) -> Layout {
   proved require input.is_valid(columns, links)
   claim are_stacked(columns, result.tops) and result.has_true_height(columns)
@@ -44,6 +58,7 @@ pub fn lay_out(columns: [List<Block>], links: [Link]) -> Layout {
   }
 
   claim if input.are_open(columns) { result.keeps_the_heaviest(links) }
+  claim if columns.size == 2 { is_heaviest_allowed(columns, links, result.kept()) }
 
   sheet = Sheet(columns)
   leveled = leveling.level(sheet, links)

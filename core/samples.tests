@@ -38,6 +38,31 @@ pub fn sample(seed: u64) -> Sample {
   Sample { columns, links }
 }
 
+// Columns whose blocks are 0, 1 or 2 lines high, with links between blocks that are nearly side by
+// side. So long chains are common, and so are links that need just the same padding.
+pub fn verse_sample(seed: u64, column_count: Int) -> Sample {
+  var rng = random.new(seed), links = List<Link>()
+  (size, tallest, heaviest) = (2 + rng.below(7), rng.below(3), rng.below(4))
+  columns = List.filled_by(column_count, _ => {
+    fixed_in_four = rng.below(5)
+    List.filled_by(size, _ => {
+      stretch = if rng.below(4) < fixed_in_four { 0 } else { 1 + rng.below(3) }
+      Block { height: rng.below(tallest + 1), stretch }
+    })
+  })
+
+  for pair in 0..column_count - 1 {
+    for _ in 0..2 * size {
+      left = rng.below(size)
+      right = (left + rng.below(3) - 1).floor_mod(size)
+      links.push(Link { column: pair, left, right, weight: rng.below(heaviest + 1) })
+    }
+  }
+
+  rng.shuffle(edit links)
+  Sample { columns, links }
+}
+
 // The same document, with its lengths, stretches and weights each multiplied until their total is
 // as near to the limit as it can be.
 pub fn Sample.magnified(self) -> Sample {

@@ -1,7 +1,7 @@
 import level { Block, Discard, Layout, Link, Viewport }
 import random
 import ../core/model
-import ../core/samples { Sample, column, fixed, sample }
+import ../core/samples { Sample, column, fixed, sample, verse_sample }
 
 fn kept(layout: Layout) -> List<Size> { layout.bands.map(band => band.link) }
 
@@ -98,7 +98,35 @@ test "kept links are level and never cross, and no column is longer than it has 
   }
 }
 
-test "where no links cross, they get room in order of weight" {
+test "two columns keep the heaviest set that the gaps allow, then the largest, then the highest" {
+  for seed in 0..u64(2000) {
+    for drawn in [sample(seed), verse_sample(seed, 2)] {
+      (columns, links) =
+        (drawn.columns.first_items(2), drawn.links.filter(link => link.column == 0))
+      expect kept(level.pad(columns, links)) == model.best_allowed_sets(columns, links).sorted()
+    }
+  }
+}
+
+test "each pair of columns keeps just what it would alone, if all of that can be level together" {
+  var together = 0
+  for seed in 0..u64(1000) {
+    for drawn in [sample(seed), verse_sample(seed, 4)] {
+      Sample { columns, links } = drawn
+      (survivors, best) = (kept(level.pad(columns, links)), model.best_allowed_sets(columns, links))
+      if model.highest_tops(columns, best.map(id => links[id])) is none {
+        expect model.may_keep(columns, links, survivors)
+      } else {
+        expect survivors == best.sorted()
+        together += 1
+      }
+    }
+  }
+
+  expect 200 < together < 1800
+}
+
+test "where no links cross, each pair's best get room in order of weight, and then the others" {
   for seed in 0..u64(2000) {
     drawn = sample(seed)
     var links = List<Link>()
@@ -108,12 +136,14 @@ test "where no links cross, they get room in order of weight" {
       }
     }
 
-    var fitting = List<Link>()
-    for link in links {
-      if model.highest_tops(drawn.columns, fitting + [link]) is not none { fitting.push(link) }
+    best = model.best_allowed_sets(drawn.columns, links)
+    var fitting = List<Size>()
+    for next in List<Size>.filled_by(links.size, id => id).sorted_by(id => not best.has(id)) {
+      tried = (fitting + [next]).map(id => links[id])
+      if model.highest_tops(drawn.columns, tried) is not none { fitting.push(next) }
     }
 
-    expect kept(level.pad(drawn.columns, links)).map(id => links[id]) == fitting
+    expect kept(level.pad(drawn.columns, links)) == fitting.sorted()
   }
 }
 
