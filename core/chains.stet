@@ -5,6 +5,7 @@
 part proofs/chains
 
 import ./input { Link, clash }
+import ./starts { Start, Starts }
 
 // No two of these links cross or share a block, so none is listed twice.
 pub spec fn are_apart(links: [Link], ids: [Size]) -> Bool {
@@ -54,9 +55,6 @@ pub spec fn are_candidates(links: [Link], ids: [Size]) -> Bool {
   }
 }
 
-// The best chain that begins with a given link.
-data Start { link: Size, weight: Int, count: Int }
-
 // Returns the heaviest chain that can be made of the candidates. If several are as heavy, it has
 // the most links, and after that the highest ones.
 pub fn heaviest(links: [Link], candidates: [Size]) -> List<Size> {
@@ -103,7 +101,8 @@ pub fn heaviest(links: [Link], candidates: [Size]) -> List<Size> {
   chain
 }
 
-// Goes from the bottom up, and puts each link on top of the best chain that starts below it.
+// Goes from the bottom up, and puts each link on top of the best chain that starts below it. A
+// link's rank is its right block.
 fn heaviest_in_pair(links: [Link], ordered: [Size]) -> List<Size> {
   proved require is_pair(links, ordered), ordered.all(id => links[id].right >= 0)
   claim is_chain(links, result) and result.all(id => ordered.has(id))
@@ -114,41 +113,37 @@ fn heaviest_in_pair(links: [Link], ordered: [Size]) -> List<Size> {
   }
 
   last_block = ordered.map(id => links[id].right).max() else panic("a pair has a link")
-  var starts = Starts {
-    tree: List.filled(last_block + 2, none),
-    totals: proof_only(List<Int?>.filled(links.size, none)),
-  }
-
+  var found = Starts(last_block, proof_only(links.map(link => link.right)))
   var next = Map<Size, Size>()
   for at, id in reverse ordered {
-    invariant every each in 0..links.size { starts.totals[each] is none or ordered[at..].has(each) }
-    invariant every done in at..ordered.size { starts.totals[ordered[done]] is not none }
-    invariant are_reached(links, starts.totals, next) and are_greatest(links, starts.totals)
+    invariant every each in 0..links.size { found.totals[each] is none or ordered[at..].has(each) }
+    invariant every done in at..ordered.size { found.totals[ordered[done]] is not none }
+    invariant are_reached(links, found.totals, next) and are_greatest(links, found.totals)
 
     prove every each in 0..links.size {
-      if starts.totals[each] is not none {
+      if found.totals[each] is not none {
         links[each].column == column and sorts_before(links[id], links[each])
       }
     }
 
     link = links[id]
     var start = Start { link: id, weight: link.weight, count: 1 }
-    if starts.best_from(links, link.right + 1) is some(rest) {
+    if found.best_from(links, link.right + 1) is some(rest) {
       start.weight += rest.weight
       start.count += rest.count
       next[id] = rest.link
     }
 
-    starts.add(links, start)
+    found.add(links, start, link.right)
   }
 
-  var chain = List<Size>(), following = starts.best_from(links, 0)?.link
-  spec total = if following is some(first) { starts.totals[first] else 0 } else { 0 }
+  var chain = List<Size>(), following = found.best_from(links, 0)?.link
+  spec total = if following is some(first) { found.totals[first] else 0 } else { 0 }
   prove if has_all { none_outweighs(links, column, total) } by {
     prove every other: List<Size> {
       if are_apart(links, other) { weight_in(links, other, column) <= total }
     } by {
-      totals_limit_sets(links, starts.totals, other, column, total)
+      totals_limit_sets(links, found.totals, other, column, total)
     }
   }
 
@@ -156,7 +151,7 @@ fn heaviest_in_pair(links: [Link], ordered: [Size]) -> List<Size> {
     invariant if following is some(first) {
       first < links.size
         and chain.all(each => precedes(links[each], links[first]))
-        and starts.totals[first] is some(rest)
+        and found.totals[first] is some(rest)
         and weight_in(links, chain, column) + rest == total
     } else {
       weight_in(links, chain, column) == total
@@ -167,87 +162,6 @@ fn heaviest_in_pair(links: [Link], ordered: [Size]) -> List<Size> {
   }
 
   chain
-}
-
-// A Fenwick tree of the best chains so far, by the right block that they start at. Its positions
-// count from 1 at the last block, so the blocks below any block are a prefix.
-// `totals` has the weight of the chain that was added for each link.
-type Starts { tree: List<Start?>, totals: ProofOnly<List<Int?>> }
-
-fn Starts.add(edit self, links: [Link], start: Start) {
-  proved require @is_sound(links), @is_complete(links)
-  proved require start.link < links.size, @totals[start.link] is none
-  proved require links[start.link].right < @tree.size - 1
-  claim @is_sound(links) and @is_complete(links) and @tree.size == old @tree.size
-  claim @totals == (old @totals).with_item_at(start.link, start.weight)
-
-  @totals = proof_only(@totals.with_item_at(start.link, start.weight))
-  var at = @position(links[start.link].right)
-  spec own = at
-  while at < @tree.size {
-    invariant own <= at and (at >= @tree.size or at - reach(at) < own)
-    invariant every each in 1..@tree.size {
-      if (old @tree)[each] is some(was) { @tree[each] is some(now) and now.weight >= was.weight }
-    }
-
-    invariant every each in 1..@tree.size {
-      if each - reach(each) < own <= each < at {
-        @tree[each] is some(now) and now.weight >= start.weight
-      }
-    }
-
-    // The next range that covers this position's own is `reach` further on.
-    prove every later in at + 1..@tree.size {
-      (later >= at + reach(at) or later - reach(later) >= at)
-        and (later != at + reach(at) or later - reach(later) <= at - reach(at))
-    }
-
-    if is_better(links, start, @tree[at]) { @tree[at] = start }
-    at += at & -at
-  }
-}
-
-// Returns the best chain that starts at this right block or below it.
-fn Starts.best_from(self, links: [Link], block: Int) -> Start? {
-  proved require @is_sound(links), @is_complete(links)
-  claim if result is some(start) {
-    start.link < links.size
-      and @totals[start.link] == start.weight
-      and links[start.link].right >= block
-  }
-
-  claim every id, known in @totals {
-    if known is some(total) and links[id].right >= block {
-      result is some(start) and start.weight >= total
-    }
-  }
-
-  var best: Start? = none, at = @position(block)
-  while at > 0 {
-    invariant at <= @position(block)
-    invariant every id, known in @totals {
-      if known is some(total) and block <= links[id].right < @tree.size - 1 - at {
-        best is some(start) and start.weight >= total
-      }
-    }
-
-    if @tree[at] is some(start) and is_better(links, start, best) { best = start }
-    at -= at & -at
-  }
-
-  best
-}
-
-fn Starts.position(self, block: Int) -> Int { @tree.size - 1 - block }
-
-fn is_better(links: [Link], start: Start, best: Start?) -> Bool {
-  other = best else return true
-  merit(links, start) > merit(links, other)
-}
-
-fn merit(links: [Link], start: Start) -> (Int, Int, Int, Int, Int) {
-  link = links[start.link]
-  (start.weight, start.count, -link.left, -link.right, -start.link)
 }
 
 // Returns a link of the chain that crosses this link or shares a block with it, if there is one.

@@ -52,36 +52,6 @@ proof fn splits_into_pairs(links: [Link], ordered: [Size]) {
   }
 }
 
-// The size of the range of positions that ends at this one of a Fenwick tree.
-spec fn reach(at: Size) -> Int {
-  claim if at > 0 { 0 < result <= at }
-
-  at & -at
-}
-
-// The tree only holds chains that were added, each at or after its own position.
-spec fn Starts.is_sound(self, links: [Link]) -> Bool {
-  @totals.size == links.size and every at, held in @tree {
-    if held is some(start) {
-      start.link < links.size
-        and @totals[start.link] == start.weight
-        and @tree.size - 1 - links[start.link].right <= at
-    }
-  }
-}
-
-// Each position holds the heaviest chain of its range.
-spec fn Starts.is_complete(self, links: [Link]) -> Bool {
-  @totals.size == links.size and every id, known in @totals {
-    if known is some(total) {
-      own = @tree.size - 1 - links[id].right
-      own > 0 and every at in 1..@tree.size {
-        if at - reach(at) < own <= at { @tree[at] is some(start) and start.weight >= total }
-      }
-    }
-  }
-}
-
 // Following `next` from a link gives a chain that weighs its total.
 spec fn are_reached(links: [Link], totals: [Int?], next: Map<Size, Size>) -> Bool {
   totals.size == links.size and every id in 0..links.size {
