@@ -62,6 +62,12 @@ Both calls fail with a `Problem` if a link names a block that doesn't exist, or 
 | `layout` | A `Layout` with no padding. To draw a band, subtract each column's offset from its side. |
 | `length`, `offsets_at(position)`, `position_of(column, offset)` | The same for one shared scroll bar, which goes from 0 to `length`. That's 0 if every column fits. `position_of` is none when `offsets` is. |
 
+## Which links print keeps
+Closed gaps win over links, so `pad` may keep other links than `scroll` does.
+- With two columns, it keeps the heaviest set that doesn't cross and that the gaps allow to be level all at once.
+- With more, it takes for each neighboring pair the set that it would keep as the only two columns. If all those sets can be leveled together, exactly they are kept.
+- **If they can't, the kept links may not be the heaviest that could be.** Those sets' links are leveled heaviest first, and then other links get their turn, until no discarded link could be kept as well.
+
 NOTES.md has the rules for ties and other corner cases.
 
 ## Speed

@@ -6,6 +6,7 @@ part proofs/room
 import bitset { BitSet }
 import ./anchors { Anchors }
 import ./chains
+import ./fitting
 import ./input { Link, clash }
 import ./sheet { Page, Sheet }
 import ./tangles
@@ -38,8 +39,9 @@ pub spec fn is_settled(sheet: Sheet, links: [Link], kept: [Size], id: Int) -> Bo
   kept.any(other => clash(links[id], links[other])) or has_no_room(sheet, links, kept, id)
 }
 
-// Each round offers the heaviest set of the links that are still open. A link that only lost to one
-// that turned out to have no room is still open, so if every gap allows padding there's one round.
+// The first round offers what each pair of columns would keep by itself. If all of that has room,
+// as it does with two columns or open gaps, it's the only round. Otherwise a link that only lost to
+// one with no room is still open, and each later round offers the heaviest set of those.
 pub fn level(sheet: Sheet, links: [Link]) -> Leveled {
   proved require links.all(link => sheet.has_link(link))
   claim chains.is_chain(links, result.kept) and are_level(sheet, links, result.kept, result.tops)
@@ -49,37 +51,32 @@ pub fn level(sheet: Sheet, links: [Link]) -> Leveled {
     chains.is_heaviest(links, result.kept) and chains.is_full(links, result.kept)
   }
 
-  var leveled = Leveled { kept: [], tops: Anchors(sheet).tops() }
-  var open = List<Size>.filled_by(links.size, id => id)
+  unlinked = Leveled { kept: [], tops: Anchors(sheet).tops() }
+  if links.is_empty() { return unlinked }
+
+  all = List<Size>.filled_by(links.size, id => id)
+  best = first_choice(sheet, links, all)
+  var leveled = offer(sheet, links, unlinked, best)
+  var open = still_open(sheet, links, all, best, leveled.kept)
+  spec first_kept = leveled.kept
   while not open.is_empty() {
     invariant chains.are_candidates(links, open) and chains.is_chain(links, leveled.kept)
     invariant are_clear(links, open, leveled.kept)
-    invariant if links.is_empty() { sheet.has_only_heads(leveled.tops) }
     invariant are_level(sheet, links, leveled.kept, leveled.tops)
+    invariant first_kept.all(id => leveled.kept.has(id))
     invariant every id in 0..links.size {
       open.has(id) or is_settled(sheet, links, leveled.kept, id)
     }
 
-    invariant if sheet.is_open() {
-      (every id in 0..links.size { open.has(id) }) or chains.is_heaviest(links, leveled.kept)
-    }
-
     offered = chains.heaviest(links, open)
-    spec earlier = leveled.kept
     leveled = offer(sheet, links, leveled, offered)
-    prove if sheet.is_open() { chains.is_heaviest(links, leveled.kept) } by {
-      if chains.is_heaviest(links, earlier) {
-        chains.stays_heaviest(links, earlier, leveled.kept)
-      } else {
-        prove every id in offered { leveled.kept.has(id) } by {
-          has_room(sheet, links, leveled.kept, id)
-        }
-
-        chains.stays_heaviest(links, offered, leveled.kept)
-      }
-    }
-
     open = still_open(sheet, links, open, offered, leveled.kept)
+  }
+
+  prove if sheet.is_open() { chains.is_heaviest(links, leveled.kept) } by {
+    prove every id in best { first_kept.has(id) } by { has_room(sheet, links, first_kept, id) }
+
+    chains.stays_heaviest(links, best, leveled.kept)
   }
 
   prove if sheet.is_open() { chains.is_full(links, leveled.kept) } by {
@@ -91,6 +88,11 @@ pub fn level(sheet: Sheet, links: [Link]) -> Leveled {
   }
 
   leveled
+}
+
+// With open gaps, both searches find the same chain, and the one that ignores gaps is faster.
+fn first_choice(sheet: Sheet, links: [Link], all: [Size]) -> List<Size> {
+  if sheet.has_closed_gap() { fitting.heaviest(sheet, links) } else { chains.heaviest(links, all) }
 }
 
 // The open links that haven't had their turn, and that no kept link is in the way of. Those that

@@ -156,6 +156,16 @@ pub fn Sheet.stretch(self, above: Size, below: Size) -> Int {
 // Whether no gap between two nodes of a column allows padding.
 pub fn Sheet.is_rigid(self, above: Size, below: Size) -> Bool { @stretch(above, below) == 0 }
 
+pub fn Sheet.has_closed_gap(self) -> Bool {
+  claim result == not @is_open()
+
+  for node in 0..@size() {
+    if not @is_head(node) and @is_rigid(node - 1, node) { return true }
+  }
+
+  false
+}
+
 // Whether padding can make two columns equally long between these nodes, each given left and right.
 pub fn Sheet.can_match(self, above: (Size, Size), below: (Size, Size)) -> Bool {
   (left, right) = (@distance(above.0, below.0), @distance(above.1, below.1))

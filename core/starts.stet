@@ -50,11 +50,7 @@ pub fn Starts.new(last_rank: Size, ranks: ProofOnly<List<Int>>) -> Starts {
   claim result.last_rank() == last_rank and result.ranks == ranks
   claim result.totals.all(total => total is none)
 
-  Starts {
-    tree: List.filled(last_rank + 2, none),
-    ranks,
-    totals: proof_only(ranks.map(_ => none)),
-  }
+  Starts { tree: List.filled(last_rank + 2, none), ranks, totals: proof_only(ranks.map(_ => none)) }
 }
 
 pub fn Starts.add(edit self, links: [Link], start: Start, rank: Int) {
@@ -92,9 +88,7 @@ pub fn Starts.add(edit self, links: [Link], start: Start, rank: Int) {
 // Returns the best chain that starts at this rank or a later one.
 pub fn Starts.best_from(self, links: [Link], rank: Int) -> Start? {
   claim if result is some(start) {
-    start.link < @ranks.size
-      and @totals[start.link] == start.weight
-      and @ranks[start.link] >= rank
+    start.link < @ranks.size and @totals[start.link] == start.weight and @ranks[start.link] >= rank
   }
 
   claim every id, known in @totals {
