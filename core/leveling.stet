@@ -197,7 +197,8 @@ fn offer(sheet: Sheet, links: [Link], earlier: Leveled, offered: [Size]) -> Leve
 // heaviest, and among equals the highest.
 //
 // Only links in one tangle can leave each other without room. So taking the tangles from the top
-// down keeps the same links, and a push never has to move the rest of the document.
+// down keeps the same links, and a push never has to move the rest of the document. With two
+// columns, all the offered links have room. So they just go from the top down, whatever they weigh.
 fn in_turn(
   sheet: Sheet,
   links: [Link],
@@ -219,7 +220,8 @@ fn in_turn(
   is_earlier = BitSet.of(earlier)
   chain.sorted_by(id => {
     (node, _) = sheet.ends(links[id])
-    rank = if is_earlier.has(id) { Int.min_value() } else { -links[id].weight }
+    weight = if sheet.heads.size == 2 { 0 } else { links[id].weight }
+    rank = if is_earlier.has(id) { Int.min_value() } else { -weight }
     (tangle[node], rank, row[node])
   })
 }

@@ -82,16 +82,44 @@ fn run_fans(edit rng: Rng, size: Int) {
     for right_closed in [0, 90, 100] {
       for _ in 0..4 {
         columns = [text(edit rng, size, 100, left_closed), text(edit rng, size, 100, right_closed)]
-        open = columns.map(blocks => blocks.map(block => Block { ..block, stretch: 1 }))
-        links = links_with_fans(edit rng, size)
-        (usual, taken) = (time_to_pad(open, links), time_to_pad(columns, links))
-        if taken > usual * 20 + 1s {
-          Log.line("{left_closed}% and {right_closed}% of gaps closed: {taken}, not {usual}")
-          panic("links on one block slowed pad down")
-        }
+        name = "fans with {left_closed}% and {right_closed}% of gaps closed"
+        check_pace(name, columns, links_with_fans(edit rng, size))
       }
     }
   }
+}
+
+// Two columns should cost about as much as they would with every gap open.
+fn check_pace(name: Str, columns: [List<Block>], links: [Link]) {
+  open = columns.map(blocks => blocks.map(block => Block { ..block, stretch: 1 }))
+  (usual, taken) = (time_to_pad(open, links), time_to_pad(columns, links))
+  if taken > usual * 20 + 1s {
+    Log.line("{name}: {taken}, not {usual}")
+    panic("closed gaps slowed pad down")
+  }
+}
+
+fn run_pairs(edit rng: Rng, size: Int) {
+  for left_closed in [1, 50, 90, 100] {
+    for right_closed in [0, 50, 99, 100] {
+      columns = [text(edit rng, size, 3, left_closed), text(edit rng, size, 3, right_closed)]
+      links = links_for(edit rng, columns, 1000, 2)
+      check_pace("{left_closed}% and {right_closed}% of gaps closed", columns, links)
+    }
+  }
+}
+
+// Each column is in couplets, and the right one's start a line later. So every line can be level,
+// and each is tied to the next by a closed gap on one side.
+fn run_couplets(edit rng: Rng, size: Int) {
+  columns = [0, 1].map(start => List.filled_by(size, at => {
+    if at % 2 == start { Block { height: 20 } } else { Block { height: 10, stretch: 0 } }
+  }))
+
+  links = links_for(edit rng, columns, 1000, 2)
+  check_pace("couplets", columns, links)
+  rising = links.map(link => Link { ..link, weight: link.left })
+  check_pace("couplets with rising weights", columns, rising)
 }
 
 fn main() {
@@ -125,4 +153,6 @@ fn main() {
   }
 
   run_fans(edit rng, 10_000)
+  run_pairs(edit rng, size)
+  run_couplets(edit rng, size)
 }
