@@ -5,19 +5,119 @@
 // one on the right. With two columns nothing else matters, so the best chain from a link is that
 // link on top of the best chain that may follow it.
 
+part proofs/fitting
+
 import ./chains
 import ./input { Link }
 import ./sheet { Sheet }
 import ./starts { Start, Starts, is_better }
 
+// The gaps allow each of these links below the top of the page, and below each one that's above it.
+pub spec fn are_allowed(sheet: Sheet, links: [Link], ids: [Size]) -> Bool {
+  ids.all(id => id < links.size and may_start(sheet, links[id])) and every a in ids {
+    every b in ids {
+      if links[a].column == links[b].column and links[a].left < links[b].left {
+        may_follow(sheet, links[a], links[b])
+      }
+    }
+  }
+}
+
+spec fn may_start(sheet: Sheet, link: Link) -> Bool {
+  sheet.has_link(link)
+    and has_room_below(sheet, sheet.heads[link.column], sheet.heads[link.column + 1], link)
+}
+
+spec fn may_follow(sheet: Sheet, above: Link, below: Link) -> Bool {
+  sheet.has_link(above)
+    and sheet.has_link(below)
+    and above.column == below.column
+    and above.left < below.left
+    and above.right < below.right
+    and has_room_below(sheet, sheet.left_of(above), sheet.right_of(above), below)
+}
+
+// From these two nodes down to the link, the column that's shorter has an open gap.
+spec fn has_room_below(sheet: Sheet, left: Int, right: Int, link: Link) -> Bool {
+  (own_left, own_right) = (sheet.left_of(link), sheet.right_of(link))
+  rise =
+    sheet.top_of(own_right) - sheet.top_of(own_left) - (sheet.top_of(right) - sheet.top_of(left))
+  (rise <= 0 or sheet.stretch_to(left) < sheet.stretch_to(own_left))
+    and (rise >= 0 or sheet.stretch_to(right) < sheet.stretch_to(own_right))
+}
+
+// No set of links that don't cross, and that the gaps allow, weighs more than this between this
+// column and the next.
+pub spec fn none_outweighs(sheet: Sheet, links: [Link], column: Int, weight: Int) -> Bool {
+  every other: List<Size> {
+    if chains.are_apart(links, other) and are_allowed(sheet, links, other) {
+      chains.weight_in(links, other, column) <= weight
+    }
+  }
+}
+
 // Ties are settled as in chains.heaviest.
 pub fn heaviest(sheet: Sheet, links: [Link]) -> List<Size> {
   proved require links.all(link => sheet.has_link(link))
-  claim chains.is_chain(links, result)
+  claim chains.is_chain(links, result) and are_allowed(sheet, links, result)
+  claim every column in 0..sheet.heads.size {
+    none_outweighs(sheet, links, column, chains.weight_in(links, result, column))
+  }
 
-  (found, next) = find_chains(links, links.map(link => Place(sheet, link)))
+  (found, next) = find_chains(sheet, links)
+  var chain = List<Size>()
+  for column, first in best_starts(sheet, links, found) {
+    invariant chains.is_chain(links, chain) and are_allowed(sheet, links, chain)
+    invariant chain.all(id => links[id].column < column)
+    invariant every done in 0..column {
+      none_outweighs(sheet, links, done, chains.weight_in(links, chain, done))
+    }
+
+    var own = List<Size>(), following = first?.link
+    spec total = first?.weight else 0
+    while following is some(id) {
+      invariant chains.is_chain(links, own) and are_allowed(sheet, links, own)
+      invariant own.all(each => links[each].column == column)
+      invariant if following is some(below) {
+        below < links.size
+          and links[below].column == column
+          and may_start(sheet, links[below])
+          and own.all(each => may_follow(sheet, links[each], links[below]))
+          and chains.weight_in(links, own, column) + found[below].weight == total
+      } else {
+        chains.weight_in(links, own, column) == total
+      }
+
+      own.push(id)
+      following = next[id]
+    }
+
+    chain.append(own)
+  }
+
+  chain
+}
+
+// For each column, the best of the chains to the next that the top of the page leaves room for.
+fn best_starts(sheet: Sheet, links: [Link], found: [Start]) -> List<Start?> {
+  proved require links.all(link => sheet.has_link(link)), found.size == links.size
+  proved require every id, start in found {
+    start.link == id and is_greatest(sheet, links, found, id)
+  }
+
+  claim result.size == sheet.heads.size
+  claim every column, first in result { none_outweighs(sheet, links, column, first?.weight else 0) }
+  claim are_starts(sheet, links, found, result)
+
   var firsts = List<Start?>.filled(sheet.heads.size, none)
   for id, link in links {
+    invariant firsts.size == sheet.heads.size and are_starts(sheet, links, found, firsts)
+    invariant every done in 0..id {
+      if may_start(sheet, links[done]) {
+        firsts[links[done].column] is some(first) and found[done].weight <= first.weight
+      }
+    }
+
     heads = (sheet.heads[link.column], sheet.heads[link.column + 1])
     if sheet.can_match(heads, sheet.ends(link))
         and is_better(links, found[id], firsts[link.column]) {
@@ -25,16 +125,19 @@ pub fn heaviest(sheet: Sheet, links: [Link]) -> List<Size> {
     }
   }
 
-  var chain = List<Size>()
-  for first in firsts {
-    var following = first?.link
-    while following is some(id) {
-      chain.push(id)
-      following = next[id]
+  prove every column, first in firsts {
+    none_outweighs(sheet, links, column, first?.weight else 0)
+  } by {
+    prove every other: List<Size> {
+      if chains.are_apart(links, other) and are_allowed(sheet, links, other) {
+        chains.weight_in(links, other, column) <= (first?.weight else 0)
+      }
+    } by {
+      found_limit_sets(sheet, links, found, other, column, first?.weight else 0)
     }
   }
 
-  chain
+  firsts
 }
 
 // Where a link is among the gaps. A run is blocks of a column with only closed gaps between them,
@@ -42,6 +145,8 @@ pub fn heaviest(sheet: Sheet, links: [Link]) -> List<Size> {
 data Place { column: Int, left: Int, right: Int, left_run: Int, right_run: Int, shift: Int }
 
 fn Place.new(sheet: Sheet, link: Link) -> Place {
+  claim if sheet.has_link(link) { is_place(sheet, link, result) }
+
   (left_head, right_head) = (sheet.heads[link.column], sheet.heads[link.column + 1])
   (left, right) = sheet.ends(link)
   Place {
@@ -82,22 +187,34 @@ fn Place.key(self, step: Step) -> Order {
 }
 
 // Goes from the bottom up, and returns the best chain that starts at each link, and its next link.
-fn find_chains(links: [Link], places: [Place]) -> (List<Start>, List<Size?>) {
-  ordered = List<Size>.filled_by(links.size, id => id).sorted_by(id => places[id].stage(:same_runs))
+fn find_chains(sheet: Sheet, links: [Link]) -> (List<Start>, List<Size?>) {
+  proved require links.all(link => sheet.has_link(link))
+  claim are_reached(sheet, links, result.0, result.1)
+  claim every id in 0..links.size { is_greatest(sheet, links, result.0, id) }
+
+  places = links.map(link => Place(sheet, link))
+  prove every a in 0..links.size {
+    every b in 0..links.size {
+      may_follow(sheet, links[a], links[b]) == some_step_leads(places[a], places[b])
+    }
+  } by {
+    steps_match_gaps(sheet, links[a], links[b], places[a], places[b])
+  }
+
+  ordered = by_stage(places)
   var found =
     List.filled_by(links.size, id => Start { link: id, weight: links[id].weight, count: 1 })
   var next = List<Size?>.filled(links.size, none)
   var ways = Step.all.map(step => Followers(places, step))
-  for id in reverse ordered {
-    var best: Start? = none
-    for edit followers in ways {
-      followers.add_below(links, places, ordered, found, id)
-      if followers.best_after(links, id) is some(rest) and is_better(links, rest, best) {
-        best = rest
-      }
-    }
+  for at, id in reverse ordered {
+    invariant are_ready(ways, places, ordered, found, at)
+    invariant are_reached(sheet, links, found, next)
+    invariant every waiting in 0..at { next[ordered[waiting]] is none }
+    invariant every done in at..ordered.size { is_greatest(sheet, links, found, ordered[done]) }
 
-    if best is some(rest) {
+    prove every done in at..ordered.size { not may_follow(sheet, links[ordered[done]], links[id]) }
+    prove next.all(below => below != id)
+    if best_follower(edit ways, links, places, ordered, found, at) is some(rest) {
       found[id].weight += rest.weight
       found[id].count += rest.count
       next[id] = rest.link
@@ -107,41 +224,133 @@ fn find_chains(links: [Link], places: [Place]) -> (List<Start>, List<Size?>) {
   (found, next)
 }
 
+fn by_stage(places: [Place]) -> List<Size> {
+  claim every step: Step { is_ordered(places, result, step) }
+
+  List<Size>.filled_by(places.size, id => id).sorted_by(id => places[id].stage(:same_runs))
+}
+
+// The best chain that any step leads to from the link that's at `at` in the order.
+fn best_follower(
+  edit ways: List<Followers>,
+  links: [Link],
+  places: [Place],
+  ordered: [Size],
+  found: [Start],
+  at: Size,
+) -> Start? {
+  proved require are_ready(ways, places, ordered, found, at + 1)
+  proved require every id, start in found { start.link == id }
+  claim are_ready(ways, places, ordered, found, at + 1)
+  claim if result is some(best) {
+    best.link < found.size
+      and best.weight == found[best.link].weight
+      and some_step_leads(places[ordered[at]], places[best.link])
+  }
+
+  claim every id, place in places {
+    if some_step_leads(places[ordered[at]], place) {
+      result is some(best) and best.weight >= found[id].weight
+    }
+  }
+
+  var best: Start? = none
+  for way in 0..ways.size {
+    invariant are_ready(ways, places, ordered, found, at + 1)
+    invariant if best is some(start) {
+      start.link < found.size
+        and start.weight == found[start.link].weight
+        and some_step_leads(places[ordered[at]], places[start.link])
+    }
+
+    invariant every done in 0..way {
+      every id, place in places {
+        if leads(Step.all[done], places[ordered[at]], place) {
+          best is some(start) and start.weight >= found[id].weight
+        }
+      }
+    }
+
+    rest = ways[way].best_after(links, places, ordered, found, at) else continue
+    if is_better(links, rest, best) { best = rest }
+  }
+
+  best
+}
+
 // The chains that one kind of step can lead to, ranked by their keys. The first `waiting` of the
 // ordered links haven't been added yet.
 type Followers { step: Step, ranks: List<Int>, starts: Starts, waiting: Size }
 
 fn Followers.new(places: [Place], step: Step) -> Followers {
+  claim result.is_ranked(places) and result.step == step and result.waiting == places.size
+  claim result.starts.totals.all(total => total is none)
+
   ranks = ranks_of(places.map(place => place.key(step)))
   Followers { step, starts: Starts(places.size, proof_only(ranks)), ranks, waiting: places.size }
 }
 
-// Adds the chains whose links have a greater stage than this one.
-fn Followers.add_below(
+// Adds the chains whose links have a greater stage than the one at `at`, and returns the best of
+// all that have a greater key too.
+fn Followers.best_after(
   edit self,
   links: [Link],
   places: [Place],
   ordered: [Size],
   found: [Start],
-  id: Size,
-) {
-  stage = places[id].stage(@step)
+  at: Size,
+) -> Start? {
+  proved require @holds(places, ordered, found, at + 1)
+  proved require every id, start in found { start.link == id }
+  claim @holds(places, ordered, found, at + 1) and @step == old @step
+  claim if result is some(best) {
+    best.link < found.size
+      and best.weight == found[best.link].weight
+      and leads(@step, places[ordered[at]], places[best.link])
+  }
+
+  claim every id, place in places {
+    if leads(@step, places[ordered[at]], place) {
+      result is some(best) and best.weight >= found[id].weight
+    }
+  }
+
+  stage = places[ordered[at]].stage(@step)
   while ordered.get(@waiting - 1) is some(below) and places[below].stage(@step) > stage {
+    invariant @holds(places, ordered, found, at + 1) and @step == old @step
+
     @starts.add(links, found[below], @ranks[below])
     @waiting -= 1
   }
-}
 
-// The best of them whose link has a greater key than this one.
-fn Followers.best_after(self, links: [Link], id: Size) -> Start? {
-  @starts.best_from(links, @ranks[id] + 1)
+  prove every each in 0..@waiting { places[ordered[each]].stage(@step) <= stage }
+  @starts.best_from(links, @ranks[ordered[at]] + 1)
 }
 
 // Returns small numbers that compare as the keys do.
 fn ranks_of(keys: [Order]) -> List<Int> {
+  claim result.size == keys.size and result.all(rank => rank <= keys.size)
+  claim every a in 0..keys.size {
+    every b in 0..keys.size { (result[a] < result[b]) == (keys[a] < keys[b]) }
+  }
+
   ordered = List<Size>.filled_by(keys.size, id => id).sorted_by(id => keys[id])
   var ranks = List.filled(keys.size, 0), rank = 0
+  prove every id in 0..keys.size { ordered.has(id) }
   for at, id in ordered {
+    invariant ranks.size == keys.size and ranks.all(each => 0 <= each <= rank)
+    invariant if at == 0 {
+      rank == 0
+    } else {
+      rank < at and keys[ordered[rank]] == keys[ordered[at - 1]] and ranks[ordered[at - 1]] == rank
+    }
+
+    invariant every j in 0..at {
+      every i in 0..at {
+        (ranks[ordered[i]] < ranks[ordered[j]]) == (keys[ordered[i]] < keys[ordered[j]])
+      }
+    }
+
     if keys[ordered[rank]] < keys[id] { rank = at }
     ranks[id] = rank
   }

@@ -92,6 +92,19 @@ pub fn level(sheet: Sheet, links: [Link]) -> Leveled {
 
 // With open gaps, both searches find the same chain, and the one that ignores gaps is faster.
 fn first_choice(sheet: Sheet, links: [Link], all: [Size]) -> List<Size> {
+  proved require links.all(link => sheet.has_link(link))
+  proved require chains.are_candidates(links, all), every id in 0..links.size { all.has(id) }
+  claim chains.is_chain(links, result)
+  claim if sheet.is_open() {
+    chains.is_heaviest(links, result)
+  } else {
+    fitting.are_allowed(sheet, links, result)
+  }
+
+  claim every column in 0..sheet.heads.size {
+    fitting.none_outweighs(sheet, links, column, chains.weight_in(links, result, column))
+  }
+
   if sheet.has_closed_gap() { fitting.heaviest(sheet, links) } else { chains.heaviest(links, all) }
 }
 

@@ -95,7 +95,7 @@ proof fn totals_limit_sets(links: [Link], totals: [Int?], ids: [Size], column: I
   }
 }
 
-spec fn highest(links: [Link], ids: [Size], column: Int) -> Int? {
+pub spec fn highest(links: [Link], ids: [Size], column: Int) -> Int? {
   require ids.all(id => id < links.size)
   claim if result is some(at) {
     0 <= at < ids.size

@@ -1,0 +1,166 @@
+// Why `heaviest` finds the heaviest chain that the gaps allow.
+//
+// The three steps lead to just the links that may follow. So the chain that's found for a link
+// weighs at least as much as that link on top of the one found for any of those, and no allowed
+// chain weighs more than the one that's found for its first link.
+
+part of fitting
+
+spec fn is_place(sheet: Sheet, link: Link, place: Place) -> Bool {
+  sheet.has_link(link)
+    and place.column == link.column
+    and place.left == link.left
+    and place.right == link.right
+    and place.left_run == sheet.stretch_to(sheet.left_of(link))
+    and place.right_run == sheet.stretch_to(sheet.right_of(link))
+    and place.shift == sheet.top_of(sheet.right_of(link)) - sheet.top_of(sheet.left_of(link))
+}
+
+spec fn leads(step: Step, above: Place, below: Place) -> Bool {
+  above.stage(step) < below.stage(step) and above.key(step) < below.key(step)
+}
+
+spec fn some_step_leads(above: Place, below: Place) -> Bool {
+  leads(:new_left_run, above, below)
+    or leads(:new_right_run, above, below)
+    or leads(:same_runs, above, below)
+}
+
+proof fn steps_match_gaps(sheet: Sheet, a: Link, b: Link, above: Place, below: Place) {
+  require is_place(sheet, a, above), is_place(sheet, b, below)
+  claim may_follow(sheet, a, b) == some_step_leads(above, below)
+
+  if a.column == b.column {
+    prove sheet.column_of(sheet.left_of(a)) == a.column == sheet.column_of(sheet.left_of(b))
+    prove sheet.column_of(sheet.right_of(a)) == a.column + 1 == sheet.column_of(sheet.right_of(b))
+    prove if a.left <= b.left { above.left_run <= below.left_run }
+    prove if a.left >= b.left { above.left_run >= below.left_run }
+    prove if a.right <= b.right { above.right_run <= below.right_run }
+    prove if a.right >= b.right { above.right_run >= below.right_run }
+    prove if a.left <= b.left and a.right >= b.right { above.shift >= below.shift }
+    prove if a.left >= b.left and a.right <= b.right { above.shift <= below.shift }
+  }
+}
+
+// Each link is listed once, and no stage falls.
+spec fn is_ordered(places: [Place], ordered: [Size], step: Step) -> Bool {
+  ordered.size == places.size
+    and ordered.all(id => id < places.size)
+    and (every id in 0..places.size { ordered.has(id) })
+    and every j in 0..ordered.size {
+      every i in 0..j {
+        ordered[i] != ordered[j]
+          and places[ordered[i]].stage(step) <= places[ordered[j]].stage(step)
+      }
+    }
+}
+
+spec fn Followers.is_ranked(self, places: [Place]) -> Bool {
+  @ranks.size == places.size
+    and @starts.ranks == @ranks
+    and @ranks.all(rank => rank <= @starts.last_rank())
+    and every a in 0..places.size {
+      every b in 0..places.size {
+        (@ranks[a] < @ranks[b]) == (places[a].key(@step) < places[b].key(@step))
+      }
+    }
+}
+
+// It holds the chains of all the links that aren't waiting. They're among those that are done, from
+// `done` on, and have greater stages than all the rest.
+spec fn Followers.holds(self, places: [Place], ordered: [Size], found: [Start], done: Int) -> Bool {
+  is_ordered(places, ordered, @step)
+    and @is_ranked(places)
+    and found.size == places.size
+    and 0 <= done <= @waiting <= ordered.size
+    and (every at in 0..@waiting { @starts.totals[ordered[at]] is none })
+    and (every at in @waiting..ordered.size {
+      @starts.totals[ordered[at]] == found[ordered[at]].weight
+    })
+    and (done == 0 or every at in @waiting..ordered.size {
+      places[ordered[done - 1]].stage(@step) < places[ordered[at]].stage(@step)
+    })
+}
+
+spec fn are_ready(
+  ways: [Followers],
+  places: [Place],
+  ordered: [Size],
+  found: [Start],
+  done: Int,
+) -> Bool {
+  ways.size == Step.all.size
+    and done <= ordered.size
+    and ordered.size == places.size == found.size
+    and ordered.all(id => id < places.size)
+    and every way, followers in ways {
+      followers.step == Step.all[way] and followers.holds(places, ordered, found, done)
+    }
+}
+
+// Each is the chain that was found for a link of its column that may come first.
+spec fn are_starts(sheet: Sheet, links: [Link], found: [Start], firsts: [Start?]) -> Bool {
+  every column, first in firsts {
+    if first is some(start) {
+      found.get(start.link) == start
+        and links.get(start.link) is some(link)
+        and link.column == column
+        and may_start(sheet, link)
+    }
+  }
+}
+
+// Following `next` from a link gives a chain that weighs what was found for it.
+spec fn are_reached(sheet: Sheet, links: [Link], found: [Start], next: [Size?]) -> Bool {
+  found.size == links.size == next.size and every id, start in found {
+    start.link == id
+      and start.weight >= links[id].weight
+      and if next[id] is some(below) {
+        below < links.size
+          and may_follow(sheet, links[id], links[below])
+          and start.weight == links[id].weight + found[below].weight
+      } else {
+        start.weight == links[id].weight
+      }
+  }
+}
+
+// This link couldn't start a heavier chain by going on to some other link.
+spec fn is_greatest(sheet: Sheet, links: [Link], found: [Start], id: Int) -> Bool {
+  0 <= id < links.size == found.size
+    and found[id].weight >= links[id].weight
+    and every below in 0..links.size {
+      if may_follow(sheet, links[id], links[below]) {
+        found[id].weight >= links[id].weight + found[below].weight
+      }
+    }
+}
+
+// The highest link that a set has in a pair may be followed by all its others there.
+proof fn found_limit_sets(
+  sheet: Sheet,
+  links: [Link],
+  found: [Start],
+  ids: [Size],
+  column: Int,
+  limit: Int,
+) {
+  require found.size == links.size,
+    every id in 0..links.size { is_greatest(sheet, links, found, id) }
+  require chains.are_apart(links, ids), are_allowed(sheet, links, ids), limit >= 0
+  require every id in ids { links[id].column != column or found[id].weight <= limit }
+  decreases ids.size
+  claim chains.weight_in(links, ids, column) <= limit
+
+  if chains.highest(links, ids, column) is some(at) {
+    first = ids[at]
+    rest = ids.without(at)
+    prove is_greatest(sheet, links, found, first)
+    prove rest.all(id => ids.has(id))
+    prove every id in rest {
+      links[id].column != column or may_follow(sheet, links[first], links[id])
+    }
+
+    found_limit_sets(sheet, links, found, rest, column, found[first].weight - links[first].weight)
+  }
+}
