@@ -8,7 +8,7 @@
 part proofs/fitting
 
 import ./chains
-import ./input { Link }
+import ./input { Link, Weight }
 import ./sheet { Sheet }
 import ./starts { Start, Starts, is_better }
 
@@ -142,7 +142,17 @@ fn best_starts(sheet: Sheet, links: [Link], found: [Start]) -> List<Start?> {
 
 // Where a link is among the gaps. A run is blocks of a column with only closed gaps between them,
 // and it's named by the stretch of all the gaps above it.
-data Place { column: Int, left: Int, right: Int, left_run: Int, right_run: Int, shift: Int }
+data Place {
+  column: Size,
+  left: Int,
+  right: Int,
+  left_run: Weight,
+  right_run: Weight,
+  shift: Shift,
+}
+
+// It's one length less another, so it can be negated.
+type Shift = Int where it > Int.min_value()
 
 fn Place.new(sheet: Sheet, link: Link) -> Place {
   claim if sheet.has_link(link) { is_place(sheet, link, result) }

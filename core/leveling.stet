@@ -1,6 +1,7 @@
 // Decides which links are kept, and where their blocks start.
 
 part proofs/leveling
+part proofs/pair
 part proofs/room
 
 import bitset { BitSet }
@@ -39,6 +40,18 @@ pub spec fn is_settled(sheet: Sheet, links: [Link], kept: [Size], id: Int) -> Bo
   kept.any(other => clash(links[id], links[other])) or has_no_room(sheet, links, kept, id)
 }
 
+// Between the first two columns, no links that don't cross and can all be level weigh more than
+// this.
+pub spec fn none_level_outweighs(sheet: Sheet, links: [Link], weight: Int) -> Bool {
+  every other: List<Size> {
+    every page: Page {
+      if chains.are_apart(links, other) and are_level(sheet, links, other, page.tops) {
+        chains.weight_in(links, other, 0) <= weight
+      }
+    }
+  }
+}
+
 // The first round offers what each pair of columns would keep by itself. If all of that has room,
 // as it does with two columns or open gaps, it's the only round. Otherwise a link that only lost to
 // one with no room is still open, and each later round offers the heaviest set of those.
@@ -49,6 +62,10 @@ pub fn level(sheet: Sheet, links: [Link]) -> Leveled {
   claim if links.is_empty() { sheet.has_only_heads(result.tops) }
   claim if sheet.is_open() {
     chains.is_heaviest(links, result.kept) and chains.is_full(links, result.kept)
+  }
+
+  claim if sheet.heads.size == 2 {
+    none_level_outweighs(sheet, links, chains.weight_in(links, result.kept, 0))
   }
 
   unlinked = Leveled { kept: [], tops: Anchors(sheet).tops() }
@@ -85,6 +102,12 @@ pub fn level(sheet: Sheet, links: [Link]) -> Leveled {
     } by {
       has_room(sheet, links, leveled.kept, id)
     }
+  }
+
+  prove if sheet.heads.size == 2 and not sheet.is_open() {
+    none_level_outweighs(sheet, links, chains.weight_in(links, leveled.kept, 0))
+  } by {
+    keeps_the_best(sheet, links, best, first_kept, leveled.kept)
   }
 
   leveled

@@ -80,6 +80,11 @@ pub fn lay_out(columns: [List<Block>], links: [Link]) -> Layout {
     chains.stays_heaviest(links, leveled.kept, described.kept())
   }
 
+  prove if columns.size == 2 { is_heaviest_allowed(columns, links, described.kept()) } by {
+    chains.a_part_weighs_no_more(links, leveled.kept, described.kept(), 0)
+    no_padding_levels_more(sheet, columns, links, described.kept())
+  }
+
   described
 }
 

@@ -122,7 +122,7 @@ pub proof fn stays_heaviest(links: [Link], ids: [Size], more: [Size]) {
   }
 }
 
-proof fn a_part_weighs_no_more(links: [Link], ids: [Size], more: [Size], column: Int) {
+pub proof fn a_part_weighs_no_more(links: [Link], ids: [Size], more: [Size], column: Int) {
   require are_candidates(links, ids), ids.all(id => more.has(id))
   decreases ids.size
   claim weight_in(links, ids, column) <= weight_in(links, more, column)

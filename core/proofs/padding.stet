@@ -19,6 +19,25 @@ proof fn lacks_room(sheet: Sheet, columns: [List<Block>], links: [Link], kept: [
   }
 }
 
+proof fn no_padding_levels_more(sheet: Sheet, columns: [List<Block>], links: [Link], kept: [Size]) {
+  require sheet.is_of(columns), links.all(link => input.names_blocks(link, columns))
+  require leveling.none_level_outweighs(sheet, links, chains.weight_in(links, kept, 0))
+  claim is_heaviest_allowed(columns, links, kept)
+
+  prove every other: List<Size> {
+    every tops: List<List<Int>> {
+      if chains.are_apart(links, other)
+          and are_stacked(columns, tops)
+          and other.all(id => is_level(links[id], tops)) {
+        chains.weight_in(links, other, 0) <= chains.weight_in(links, kept, 0)
+      }
+    }
+  } by {
+    page_fits(sheet, columns, tops)
+    prove leveling.are_level(sheet, links, other, page_of(sheet, columns, tops).tops)
+  }
+}
+
 spec fn page_of(sheet: Sheet, columns: [List<Block>], tops: [List<Int>]) -> Page {
   require sheet.is_of(columns), are_stacked(columns, tops)
 
