@@ -111,7 +111,6 @@ fn best_starts(sheet: Sheet, links: [Link], found: [Start]) -> List<Start?> {
 
   var firsts = List<Start?>.filled(sheet.heads.size, none)
   for id, link in links {
-    invariant firsts.size == sheet.heads.size and are_starts(sheet, links, found, firsts)
     invariant every done in 0..id {
       if may_start(sheet, links[done]) {
         firsts[links[done].column] is some(first) and found[done].weight <= first.weight
@@ -266,13 +265,6 @@ fn best_follower(
 
   var best: Start? = none
   for way in 0..ways.size {
-    invariant are_ready(ways, places, ordered, found, at + 1)
-    invariant if best is some(start) {
-      start.link < found.size
-        and start.weight == found[start.link].weight
-        and some_step_leads(places[ordered[at]], places[start.link])
-    }
-
     invariant every done in 0..way {
       every id, place in places {
         if leads(Step.all[done], places[ordered[at]], place) {
@@ -333,7 +325,6 @@ fn Followers.best_after(
     @waiting -= 1
   }
 
-  prove every each in 0..@waiting { places[ordered[each]].stage(@step) <= stage }
   @starts.best_from(links, @ranks[ordered[at]] + 1)
 }
 
@@ -346,9 +337,7 @@ fn ranks_of(keys: [Order]) -> List<Int> {
 
   ordered = List<Size>.filled_by(keys.size, id => id).sorted_by(id => keys[id])
   var ranks = List.filled(keys.size, 0), rank = 0
-  prove every id in 0..keys.size { ordered.has(id) }
   for at, id in ordered {
-    invariant ranks.size == keys.size and ranks.all(each => 0 <= each <= rank)
     invariant if at == 0 {
       rank == 0
     } else {

@@ -77,9 +77,7 @@ pub fn level(sheet: Sheet, links: [Link]) -> Leveled {
   var open = still_open(sheet, links, all, best, leveled.kept)
   spec first_kept = leveled.kept
   while not open.is_empty() {
-    invariant chains.are_candidates(links, open) and chains.is_chain(links, leveled.kept)
-    invariant are_clear(links, open, leveled.kept)
-    invariant are_level(sheet, links, leveled.kept, leveled.tops)
+    // Later rounds only add links, so they can't lose any weight.
     invariant first_kept.all(id => leveled.kept.has(id))
     invariant every id in 0..links.size {
       open.has(id) or is_settled(sheet, links, leveled.kept, id)

@@ -311,8 +311,9 @@ pub proof fn scrolling_never_moves_another_back(
     map.offsets(scrolled, later) is some(after) and before[other] <= after[other]
   }
 
-  // The scrolled column moves the shared position forward, and that moves the other.
   own = map.tracks[scrolled]
+
+  // The scrolled column moves the shared position forward, and that moves the other.
   track.never_goes_back(own, earlier, later)
   shared_scrolling_never_goes_back(map, own.position_of(earlier), own.position_of(later), other)
 }

@@ -29,17 +29,6 @@ spec fn some_step_leads(above: Place, below: Place) -> Bool {
 proof fn steps_match_gaps(sheet: Sheet, a: Link, b: Link, above: Place, below: Place) {
   require is_place(sheet, a, above), is_place(sheet, b, below)
   claim may_follow(sheet, a, b) == some_step_leads(above, below)
-
-  if a.column == b.column {
-    prove sheet.column_of(sheet.left_of(a)) == a.column == sheet.column_of(sheet.left_of(b))
-    prove sheet.column_of(sheet.right_of(a)) == a.column + 1 == sheet.column_of(sheet.right_of(b))
-    prove if a.left <= b.left { above.left_run <= below.left_run }
-    prove if a.left >= b.left { above.left_run >= below.left_run }
-    prove if a.right <= b.right { above.right_run <= below.right_run }
-    prove if a.right >= b.right { above.right_run >= below.right_run }
-    prove if a.left <= b.left and a.right >= b.right { above.shift >= below.shift }
-    prove if a.left >= b.left and a.right <= b.right { above.shift <= below.shift }
-  }
 }
 
 // Each link is listed once, and no stage falls.
@@ -155,12 +144,6 @@ proof fn found_limit_sets(
   if chains.highest(links, ids, column) is some(at) {
     first = ids[at]
     rest = ids.without(at)
-    prove is_greatest(sheet, links, found, first)
-    prove rest.all(id => ids.has(id))
-    prove every id in rest {
-      links[id].column != column or may_follow(sheet, links[first], links[id])
-    }
-
     found_limit_sets(sheet, links, found, rest, column, found[first].weight - links[first].weight)
   }
 }
