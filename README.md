@@ -71,8 +71,8 @@ Closed gaps win over links, so `pad` may keep other links than `scroll` does.
 NOTES.md has the rules for ties and other corner cases.
 
 ## Speed
-Four columns of 30,000 blocks with 270,000 links take about 0.1 s, and a scroll lookup takes under a microsecond. With nine gaps in ten closed, `pad` takes up to 1 s. These shapes are known to be much slower:
-- Where closed gaps tie a long run of links together, `pad` can take quadratic time. It takes 3 s for 20,000 links whose weights rise all the way down.
+Four columns of 30,000 blocks with 270,000 links take about 0.1 s, and a scroll lookup takes under a microsecond. With closed gaps, `pad` takes about 0.5 s for those, and about 0.1 s for two such columns with 90,000 links, whatever share is closed. With more than two columns, these shapes are known to be much slower:
+- Where closed gaps tie a long run of links together, `pad` can take quadratic time. It takes 2 s for 20,000 links whose weights rise all the way down. Columns of 30,000 blocks, with every other one wholly closed, have taken up to 1.5 s for three and 6 s for eight.
 - If many links on one block have no room because of a third column, `pad` lays the whole document out again for each. That's 6 s for 1,000 of them in columns of 30,000 blocks, and it multiplies the first cost.
 - A row of linked blocks can take time that's quadratic in the number of columns: 0.4 s for 20 rows across 2,000.
 
@@ -90,6 +90,7 @@ These hold for every call that returns. The claims are on `pad` and `scroll` in 
 - The two blocks of a kept link start at exactly the same height.
 - Each column keeps its order, its blocks don't overlap, and a gap that allows no padding gets none.
 - A link is only discarded with `no_room` if no padding that the gaps allow could level it along with the kept ones. So no discarded link could have been kept as well.
+- With two columns, no set of links that don't cross, and that the gaps allow to be level all at once, is heavier than the kept ones.
 - If every gap allows padding, no set of links that don't cross is heavier than the kept ones, and nothing is discarded with `no_room`.
 
 **On a screen**
@@ -105,7 +106,7 @@ These hold for every call that returns. The claims are on `pad` and `scroll` in 
 **Where the proofs stop.** They rely on the claims of std and of the bitset and graph packages. The graph search that groups blocks which move together isn't proved, so its answer is checked on every call, which would panic if it were wrong. The rules above rest on that check. Nothing proves that `pad` and `scroll` return. Their sums and indexes are guarded at run time, and a document of hundreds of millions of blocks is too large for the graph package, and panics.
 
 **Only tested,** on examples and on thousands of small documents, against slow versions where there is one:
-- Which links are kept when sets weigh the same, or when some gaps allow no padding. The order is in NOTES.md.
+- Which links are kept when sets weigh the same, or when there are more than two columns and some gaps allow no padding. The rules are above and in NOTES.md.
 - Padding is shared by stretch, and makes no column longer than it has to be.
 - The pace of scrolling between links, and at links that a column can't bring up to the reading line before its end.
 - The order of a layout's lists, and which `Problem` is reported.

@@ -24,6 +24,8 @@ pub type ScrollMap = scrolling.ScrollMap
 
 // Lays the columns out for print. It keeps the heaviest links that don't cross, and pads the gaps
 // so that the two blocks of each start at the same height, with no column longer than it has to be.
+// Closed gaps win over links. With more than two columns, the kept links may then not be the
+// heaviest that the gaps allow, as README.md explains.
 pub fn pad(columns: [List<Block>], links: [Link]) -> Layout fails Problem {
   claim succeeds == input.is_valid(columns, links)
   claim if succeeds { padding.are_stacked(columns, result.tops) }
