@@ -4,13 +4,15 @@
 None.
 
 ## Rules that must always hold
-1. In print, two blocks that a kept link joins start at exactly the same height.
-2. My blocks stay in order and never overlap, and no space goes into a gap that I closed to it.
+1. In print, two blocks that a kept link joins start at exactly the same height, and in a book on the same page.
+2. My blocks stay in order and never overlap, and neither space nor a page break goes into a gap that I closed.
 3. Every link that I pass comes back once, as kept or as discarded.
 4. The links that are kept never cross, and if every gap allows padding, no set that doesn't cross is heavier. With two columns in print, no set of links that don't cross, and that my gaps allow to be level, is heavier than the set that's kept.
 5. Scrolling one column forward never moves another backward.
 6. If a column can scroll, scrolling it back to its start takes all the others to theirs, and all reach their ends together.
 7. A column that can't scroll never moves the others.
+8. Nothing is lost or runs off a page: each block's pieces add up to its height, and a column's pieces are in order, inside their pages, and never overlap.
+9. A book keeps and discards exactly the links that the strip does, even if it then has no layout.
 
 ## Other rules
 - A link joins neighboring columns. To tie the first column to the third, link both to a block of the second.
@@ -26,3 +28,8 @@ None.
 - Ending together comes before being level. A linked block that its column can't bring up to the reading line, or only at its very end, keeps its band but may not pass the line with its partner.
 - If blocks with no height put several linked blocks at one offset, scrolling that column to it levels the first of them.
 - An offset past a column's start or end counts as that start or end. A column that fits in the viewport stays at 0.
+- The two lines on each side of a cut are the block's, and not the piece's. So where a page holds fewer than three lines, a middle piece may be a single line.
+- A block's height needn't be a whole number of lines. What's left over goes with its last piece, and if that can't fit on a page, the block is too tall.
+- A block with no height has one piece, which may be at the very foot of a page. At the top of one it counts as the first thing there, so the next block keeps its gap.
+- A page is counted even if nothing is on it, which can only happen to page 0.
+- If several blocks that are held to one page run off it, the problem names the highest of them in the leftmost column.
