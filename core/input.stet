@@ -3,10 +3,12 @@
 // Lengths are whole numbers, in any unit, so that "level" can mean exactly equal.
 pub type Length = Int where it >= 0
 pub type Weight = Int where it >= 0
+pub type PageHeight = Int where it >= 1
 
 // A passage, and the gap above it. `gap` is the space that's always there. `stretch` is the gap's
-// share of any padding that's needed, and a gap whose stretch is 0 allows none.
-pub data Block { height: Length, gap: Length = 0, stretch: Weight = 1 }
+// share of any padding that's needed, and a gap whose stretch is 0 allows none. A page may
+// end between two of its lines, unless `line_height` is 0.
+pub data Block { height: Length, gap: Length = 0, stretch: Weight = 1, line_height: Length = 0 }
 
 // Says that block `left` of `column` corresponds to block `right` of the next column. Columns and
 // blocks are counted from 0.
