@@ -9,6 +9,8 @@ import ./core/layout
 import ./core/padding
 import ./core/scrolling
 
+pub type BlockId = input.BlockId
+
 pub type Length = input.Length
 pub type Weight = input.Weight
 pub type Block = input.Block

@@ -20,8 +20,16 @@ pub spec fn clash(a: Link, b: Link) -> Bool {
     and ((a.left <= b.left and a.right >= b.right) or (a.left >= b.left and a.right <= b.right))
 }
 
-// no_such_block holds the position of the link in the caller's list.
-pub type Problem = no_such_block(Size) | too_tall | too_much_stretch | too_much_weight
+pub data BlockId { column: Size, block: Size }
+
+// no_such_block holds the position of the link in the caller's list. does_not_fit is only for
+// pages.
+pub type Problem =
+  | no_such_block(Size)
+  | too_tall
+  | too_much_stretch
+  | too_much_weight
+  | does_not_fit(BlockId)
 
 Problem is Shown {
   fn text(self) -> Text {
@@ -30,6 +38,7 @@ Problem is Shown {
       :too_tall => "the heights and gaps add up to more than 2^60"
       :too_much_stretch => "the stretches add up to more than 2^60"
       :too_much_weight => "the weights add up to more than 2^60"
+      :does_not_fit(id) => "block {id.block} of column {id.column} doesn't fit on a page, alone or with the blocks that it's tied to"
     }
   }
 }

@@ -1,7 +1,7 @@
 // Slow, plain versions of the rules for pages. They call none of the code.
 
 import ./cutting { Piece, Place }
-import ./input { Block }
+import ./input { Block, Link }
 
 fn may_cut(block: Block, depth: Int) -> Bool {
   line = block.line_height
@@ -25,4 +25,57 @@ pub fn pieces(block: Block, start: Place, page_height: Int) -> List<Piece>? {
 pub fn end_of(own: [Piece]) -> Place {
   last = own.last() else panic("a block has a piece")
   Place { page: last.page, top: last.top + last.height }
+}
+
+// The earliest that each block can start with these links level, or none if there's no layout. It
+// starts every block at the top of page 0, and moves blocks on for as long as a rule is broken.
+pub fn earliest_starts(
+  columns: [List<Block>],
+  links: [Link],
+  page_height: Int,
+) -> List<List<Place>>? {
+  var starts = columns.map(blocks => blocks.map(_ => Place { page: 0, top: 0 }))
+
+  // This is enough for each block to start on a new page, after an empty one.
+  most_pages = 1 + columns.flatten().sum(block => 2 + block.height / max(page_height / 2, 1))
+  loop {
+    before = copy starts
+    for column, blocks in columns { try move_on(blocks, edit starts[column], page_height) }
+    for link in links {
+      start = later(starts[link.column][link.left], starts[link.column + 1][link.right])
+      starts[link.column][link.left] = start
+      starts[link.column + 1][link.right] = start
+    }
+
+    if starts == before { return starts }
+    if starts.flatten().any(start => start.page > most_pages) { return none }
+  }
+}
+
+// Returns none if a block can't be anywhere from its start on.
+fn move_on(blocks: [Block], edit starts: [Place], page_height: Int) -> ()? {
+  var end = Place { page: 0, top: 0 }
+  for at, block in blocks {
+    after_gap = Place { page: end.page, top: end.top + block.gap }
+    starts[at] = later(starts[at], after_gap)
+    if pieces(block, starts[at], page_height) is none {
+      starts[at] = Place { page: starts[at].page + 1, top: 0 }
+    }
+
+    if block.stretch == 0 {
+      if at == 0 and starts[at] != after_gap { return none }
+      if at > 0 {
+        top = max(starts[at].top - block.gap - blocks[at - 1].height, 0)
+        starts[at - 1] = later(starts[at - 1], Place { page: starts[at].page, top })
+      }
+    }
+
+    end = end_of(try pieces(block, starts[at], page_height))
+  }
+
+  ()
+}
+
+fn later(a: Place, b: Place) -> Place {
+  if (a.page, a.top) > (b.page, b.top) { a } else { b }
 }

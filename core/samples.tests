@@ -63,6 +63,18 @@ pub fn verse_sample(seed: u64, column_count: Int) -> Sample {
   Sample { columns, links }
 }
 
+// The same document, with line heights for most of its blocks, and a few of those much taller.
+pub fn Sample.with_lines(self, seed: u64) -> Sample {
+  var rng = random.new(seed)
+  columns = @columns.map(each => each.map(block => {
+    line_height = rng.below(4)
+    extra = if line_height > 0 and rng.below(8) == 0 { rng.below(60) } else { 0 }
+    Block { ..block, height: block.height + extra, gap: block.gap * rng.below(6), line_height }
+  }))
+
+  Sample { columns, links: @links }
+}
+
 // The same document, with its lengths, stretches and weights each multiplied until their total is
 // as near to the limit as it can be.
 pub fn Sample.magnified(self) -> Sample {
