@@ -6,7 +6,7 @@ import ./chains
 import ./easing
 import ./input { Block, Link }
 import ./layout { Layout }
-import ./leveling
+import ./leveling { Leveled }
 import ./sheet { Page, Sheet, opens_with_its_gaps }
 import ./spread
 
@@ -62,10 +62,7 @@ pub fn lay_out(columns: [List<Block>], links: [Link]) -> Layout {
 
   sheet = Sheet(columns)
   leveled = leveling.level(sheet, links)
-  anchors = easing.ease(sheet, links, leveled)
-  var tops = List<List<Int>>()
-  for column, blocks in columns { tops.push(place_column(sheet, anchors, column, blocks)) }
-
+  tops = place_columns(sheet, columns, easing.ease(sheet, links, leveled))
   described = layout.describe(columns, links, leveled.kept, tops)
   prove every each in described.discarded {
     if each.reason is :no_room {
@@ -86,6 +83,32 @@ pub fn lay_out(columns: [List<Block>], links: [Link]) -> Layout {
   }
 
   described
+}
+
+// Returns the tops that `lay_out` would, for links that can all be kept. `highest` has them level,
+// with each block as high as it can be, which saves the search for that.
+pub fn pad_from(columns: [List<Block>], links: [Link], highest: [List<Int>]) -> List<List<Int>> {
+  sheet = Sheet(columns)
+  var anchors = List<Int?>.filled(sheet.size(), none)
+  for head in sheet.heads { anchors[head] = 0 }
+  for link in links {
+    (left, right) = sheet.ends(link)
+    anchors[left] = highest[link.column][link.left]
+    anchors[right] = highest[link.column + 1][link.right]
+  }
+
+  leveled = Leveled { kept: List.filled_by(links.size, id => id), tops: anchors }
+  place_columns(sheet, columns, easing.ease(sheet, links, leveled))
+}
+
+fn place_columns(sheet: Sheet, columns: [List<Block>], anchors: [Int?]) -> List<List<Int>> {
+  proved require sheet.fits(anchors), sheet.is_of(columns)
+  claim are_stacked(columns, result)
+  claim every column, tops in result { has_anchors(sheet, anchors, column, tops) }
+
+  var tops = List<List<Int>>()
+  for column, blocks in columns { tops.push(place_column(sheet, anchors, column, blocks)) }
+  tops
 }
 
 fn place_column(sheet: Sheet, anchors: [Int?], column: Int, blocks: [Block]) -> List<Int> {

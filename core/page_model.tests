@@ -79,3 +79,46 @@ fn move_on(blocks: [Block], edit starts: [Place], page_height: Int) -> ()? {
 fn later(a: Place, b: Place) -> Place {
   if (a.page, a.top) > (b.page, b.top) { a } else { b }
 }
+
+// The blocks and links of a strip with only one page's pieces and the links between them. `on_page`
+// has each column's pieces there.
+pub data Excerpt { columns: List<List<Block>>, links: List<Link>, on_page: List<List<Piece>> }
+
+pub fn excerpt(
+  columns: [List<Block>],
+  links: [Link],
+  all_pieces: [List<List<Piece>>],
+  page: Int,
+) -> Excerpt {
+  var strip = List<List<Block>>(), on_page = List<List<Piece>>(), place = Map<(Int, Int), Int>()
+  for column, blocks in columns {
+    var own = List<Block>(), found = List<Piece>()
+    for at, block in blocks {
+      for number, piece in all_pieces[column][at] {
+        if piece.page != page { continue }
+        if number == 0 { place[(column, at)] = own.size }
+        gap = if page > 0 and own.is_empty() { 0 } else { block.gap }
+        own.push(Block {
+          height: piece.height,
+          gap,
+          stretch: if number > 0 { 0 } else { block.stretch },
+        })
+
+        found.push(piece)
+      }
+    }
+
+    strip.push(own)
+    on_page.push(found)
+  }
+
+  between = links.filter_map(link => {
+    Link {
+      ..link,
+      left: try place.get((link.column, link.left)),
+      right: try place.get((link.column + 1, link.right)),
+    }
+  })
+
+  Excerpt { columns: strip, links: between, on_page }
+}
