@@ -3,24 +3,29 @@
 
 pub module
 
+import ./core/book
 import ./core/chains
+import ./core/cutting
 import ./core/input
 import ./core/layout
 import ./core/padding
 import ./core/scrolling
 
-pub type BlockId = input.BlockId
-
 pub type Length = input.Length
 pub type Weight = input.Weight
+pub type PageHeight = input.PageHeight
 pub type Block = input.Block
 pub type Link = input.Link
 pub type Problem = input.Problem
+pub type BlockId = input.BlockId
 pub type Layout = layout.Layout
 pub type Band = layout.Band
 pub type Span = layout.Span
 pub type Discard = layout.Discard
 pub type Reason = layout.Reason
+pub type Book = book.Book
+pub type Piece = cutting.Piece
+pub type PageBand = book.PageBand
 pub type Viewport = scrolling.Viewport
 pub type ScrollMap = scrolling.ScrollMap
 
@@ -59,6 +64,14 @@ pub fn pad(columns: [List<Block>], links: [Link]) -> Layout fails Problem {
 
   input.check(columns, links)
   padding.lay_out(columns, links)
+}
+
+// Lays the columns out on pages, with just the links that `pad` keeps. Each block starts on the
+// earliest page that it can, and is cut between its lines if the rest doesn't fit. No link is
+// discarded and no closed gap is broken to make room, so it fails if they hold too much together.
+pub fn paginate(columns: [List<Block>], links: [Link], page_height: PageHeight) -> Book
+    fails Problem {
+  book.bind(columns, links, pad(columns, links), page_height)
 }
 
 // Returns a mapping that lets the columns scroll together on a screen, with no padding. It keeps

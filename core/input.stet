@@ -22,7 +22,7 @@ pub spec fn clash(a: Link, b: Link) -> Bool {
 
 pub data BlockId { column: Size, block: Size }
 
-// no_such_block holds the position of the link in the caller's list. does_not_fit is only for
+// no_such_block holds the position of the link in the caller's list. The last two are only for
 // pages.
 pub type Problem =
   | no_such_block(Size)
@@ -30,6 +30,7 @@ pub type Problem =
   | too_much_stretch
   | too_much_weight
   | does_not_fit(BlockId)
+  | too_many_pages
 
 Problem is Shown {
   fn text(self) -> Text {
@@ -38,7 +39,8 @@ Problem is Shown {
       :too_tall => "the heights and gaps add up to more than 2^60"
       :too_much_stretch => "the stretches add up to more than 2^60"
       :too_much_weight => "the weights add up to more than 2^60"
-      :does_not_fit(id) => "block {id.block} of column {id.column} doesn't fit on a page, alone or with the blocks that it's tied to"
+      :does_not_fit(id) => "block {id.block} of column {id.column} can't be fitted on a page"
+      :too_many_pages => "the book would have more than 1,000,000 pages"
     }
   }
 }

@@ -1,0 +1,179 @@
+import level { Block, BlockId, Book, Discard, Link, PageBand, Piece, Span, Viewport }
+import ../core/samples { Sample, column, fixed, sample, verse_sample }
+
+// A column's pieces, each as (page, top, height).
+fn pieces(book: Book, of: Int) -> List<(Int, Int, Int)> {
+  book.pieces[of].flatten().map(piece => (piece.page, piece.top, piece.height))
+}
+
+fn tops(book: Book) -> List<List<Int>> { book.pieces.map(blocks => blocks.map(own => own[0].top)) }
+
+fn in_order(count: Int, pair: Int = 0) -> List<Link> {
+  List.filled_by(count, at => Link { column: pair, left: at, right: at })
+}
+
+fn prose(height: Int) -> Block { Block { height, line_height: 10 } }
+fn plain(height: Int) -> Block { Block { height } }
+
+fn spaced(middle: Int) -> List<List<Block>> {
+  columns = [column([40, 30, 20]), column([50, middle, 20])]
+  columns.map(blocks => blocks.map(block => Block { ..block, gap: 5 }))
+}
+
+test "a block that doesn't fit takes its partner to the next page, where they lose their gaps" {
+  book = level.paginate(spaced(45), in_order(3), 100)
+  expect book.page_count == 2
+  expect pieces(book, 0) == [(0, 5, 40), (1, 0, 30), (1, 50, 20)]
+  expect pieces(book, 1) == [(0, 5, 50), (1, 0, 45), (1, 50, 20)]
+}
+
+test "a piece may end exactly at the page's foot" {
+  book = level.paginate(spaced(40), in_order(3), 100)
+  expect pieces(book, 0) == [(0, 5, 40), (0, 60, 30), (1, 0, 20)]
+  expect pieces(book, 1) == [(0, 5, 50), (0, 60, 40), (1, 0, 20)]
+}
+
+test "a strip that just fits is one page" {
+  book = level.paginate(spaced(45), in_order(3), 130)
+  expect book.page_count == 1 and tops(book) == [[5, 60, 110], [5, 60, 110]]
+}
+
+test "a block goes on over as many pages as it needs, and its band covers its first piece" {
+  columns: List<List<Block>> = [
+    [plain(55), prose(50), plain(10)],
+    [plain(30), prose(250), plain(10)],
+  ]
+  book = level.paginate(columns, in_order(3), 100)
+  expect book.page_count == 4
+  expect pieces(book, 0)[1..] == [(0, 55, 30), (1, 0, 20), (3, 20, 10)]
+  expect pieces(book, 1)[1..] == [(0, 55, 40), (1, 0, 100), (2, 0, 90), (3, 0, 20), (3, 20, 10)]
+  (left, right) = (Span { top: 55, bottom: 85 }, Span { top: 55, bottom: 95 })
+  expect book.bands[1] == PageBand { link: 1, column: 0, page: 0, left, right }
+}
+
+// The pieces of a paragraph below another block, and then those of its partner.
+fn paragraph_and_partner(above: Int, height: Int) -> List<(Int, Int, Int)> {
+  book = level.paginate([[plain(above), prose(height)], column([30, 10])], in_order(2), 100)
+  pieces(book, 0)[1..] + pieces(book, 1)[1..]
+}
+
+test "a paragraph is only cut with two lines on each side, and otherwise goes over whole" {
+  expect paragraph_and_partner(75, 40) == [(0, 75, 20), (1, 0, 20), (0, 75, 10)]
+  expect paragraph_and_partner(75, 30) == [(1, 0, 30), (1, 0, 10)]
+  expect paragraph_and_partner(85, 50) == [(1, 0, 50), (1, 0, 10)]
+}
+
+test "a heading goes over with its paragraph, and so do the partners in two other columns" {
+  columns: List<List<Block>> = [
+    [plain(70), Block { height: 10, gap: 6 }, Block { ..prose(60), gap: 2, stretch: 0 }],
+    [plain(50), Block { height: 30, gap: 6 }],
+    [plain(20), Block { height: 20, gap: 6 }],
+  ]
+
+  links = in_order(1) + [Link { left: 2, right: 1 }] + in_order(2, pair: 1)
+  book = level.paginate(columns, links, 100)
+  expect pieces(book, 0) == [(0, 0, 70), (1, 0, 10), (1, 12, 60)]
+  expect pieces(book, 1) == [(0, 0, 50), (1, 12, 30)]
+  expect pieces(book, 2) == [(0, 0, 20), (1, 12, 20)]
+}
+
+test "padding below a continuation is shared by stretch" {
+  columns: List<List<Block>> = [
+    [prose(120), plain(10), Block { height: 10, stretch: 3 }],
+    [prose(160), plain(20)],
+  ]
+  book = level.paginate(columns, in_order(1) + [Link { left: 2, right: 1 }], 100)
+  expect pieces(book, 0) == [(0, 0, 100), (1, 0, 20), (1, 27, 10), (1, 60, 10)]
+  expect pieces(book, 1) == [(0, 0, 100), (1, 0, 60), (1, 60, 20)]
+}
+
+test "stanzas go over whole, with the links that the strip keeps" {
+  lines = List.filled(3, fixed(14))
+  book = level.paginate([column([50, 14]) + lines, column([40, 28]) + lines], in_order(5), 100)
+  expect book.discarded == [Discard { link: 1, reason: :no_room }]
+  expect tops(book) == [[0, 14, 28, 42, 56], [0, 0, 28, 42, 56]]
+  expect pieces(book, each(0, 1)).map(piece => piece.0) == [0, 1, 1, 1, 1]
+}
+
+test "a block that's too tall has no layout, and nor has one that a closed gap keeps whole" {
+  expect level.paginate([column([101])], [], 100) fails :does_not_fit(BlockId {
+    column: 0,
+    block: 0,
+  })
+
+  expect level.paginate([[prose(120), fixed(10)]], [], 100) fails :does_not_fit(BlockId {
+    column: 0,
+    block: 1,
+  })
+}
+
+test "a link that holds too much on one page is a problem, and isn't discarded" {
+  columns: List<List<Block>> = [[plain(50), fixed(10)], [plain(10), fixed(50)]]
+  links = [Link { left: 1, right: 0 }]
+  expect level.paginate(columns, links, 100) fails :does_not_fit(BlockId { column: 1, block: 1 })
+  expect tops(level.paginate(columns, links, 110)) == [[0, 50], [50, 60]]
+}
+
+test "a column's first block can only leave page 0 if its gap is open" {
+  block = Block { height: 80, gap: 30 }
+  expect level.paginate([[Block { ..block, stretch: 0 }]], [], 100) fails :does_not_fit(BlockId {
+    column: 0,
+    block: 0,
+  })
+
+  book = level.paginate([[block]], [], 100)
+  expect book.page_count == 2 and pieces(book, 0) == [(1, 0, 80)]
+}
+
+test "without blocks there are no pages" {
+  expect level.paginate([[], []], [], 100)
+    == Book { page_count: 0, pieces: [[], []], bands: [], discarded: [] }
+  expect level.paginate([], [], 100).page_count == 0
+}
+
+test "a book may have a million pages, and no more" {
+  expect level.paginate([[Block { height: 2_000_000, line_height: 1 }]], [], 2).page_count
+    == 1_000_000
+  height = each(2_000_001, 1 << 60)
+  expect level.paginate([[Block { height, line_height: 1 }]], [], 2) fails :too_many_pages
+}
+
+test "a block with no height may be at the foot of a page, or the first thing on one" {
+  columns: List<List<Block>> = [
+    column([100, 0]) + [Block { height: 0, gap: 1 }, Block { height: 10, gap: 5 }],
+  ]
+  expect pieces(level.paginate(columns, [], 100), 0)
+    == [(0, 0, 100), (0, 100, 0), (1, 0, 0), (1, 5, 10)]
+}
+
+test "what the strip refuses is refused" {
+  expect level.paginate([column([101]), []], in_order(1), 100) fails :no_such_block(0)
+  expect level.paginate([column([1 << 60, 1])], [], 100) fails :too_tall
+}
+
+test "a document whose strip fits on a page has the strip's tops, even at the limits" {
+  for seed in 0..u64(1000) {
+    for drawn in [sample(seed).with_lines(seed), verse_sample(seed, 4), sample(seed).magnified()] {
+      strip = level.pad(drawn.columns, drawn.links)
+      for page_height in [max(strip.height, 1), Int.max_value()] {
+        book = level.paginate(drawn.columns, drawn.links, page_height)
+        expect book.page_count <= 1 and tops(book) == strip.tops
+      }
+    }
+  }
+}
+
+test "the strip and scrolling ignore line heights" {
+  for seed in 0..u64(300) {
+    Sample { columns, links } = sample(seed).with_lines(seed)
+    without = columns.map(blocks => blocks.map(block => Block { ..block, line_height: 0 }))
+    expect level.pad(columns, links) == level.pad(without, links)
+    viewport = Viewport { height: 20 }
+    (map, plain_map) =
+      (level.scroll(columns, links, viewport), level.scroll(without, links, viewport))
+    expect map.layout == plain_map.layout and map.ends == plain_map.ends
+    for offset in 0..=map.ends[0] {
+      expect map.offsets(0, offset) == plain_map.offsets(0, offset)
+    }
+  }
+}
