@@ -2,6 +2,7 @@
 
 import ./cutting { Piece, Place }
 import ./input { Block, Link }
+import ./model
 
 fn may_cut(block: Block, depth: Int) -> Bool {
   line = block.line_height
@@ -121,4 +122,54 @@ pub fn excerpt(
   })
 
   Excerpt { columns: strip, links: between, on_page }
+}
+
+// Every way to say which of the first few pages each block starts on, with each column in order.
+pub fn ways_to_break(sizes: [Int], page_count: Int) -> List<List<List<Int>>> {
+  size = sizes.last() else return [[]]
+  var own: List<List<Int>> = [[]]
+  for _ in 0..size {
+    own = own.flat_map(pages => {
+      from = pages.last() else 0
+      List.filled_by(page_count - from, step => pages + [from + step])
+    })
+  }
+
+  ways_to_break(sizes[..sizes.size - 1], page_count)
+    .flat_map(way => own.map(pages => way + [pages]))
+}
+
+// Whether the rules let the blocks start on these pages. It fills one page at a time, as a strip.
+pub fn allows(columns: [List<Block>], links: [Link], pages: [List<Int>], page_height: Int) -> Bool {
+  if links.any(link => pages[link.column][link.left] != pages[link.column + 1][link.right]) {
+    return false
+  }
+
+  // Until its page is filled, a block is whole and at the top.
+  var all_pieces = List.filled_by(columns.size, column => List.filled_by(pages[column].size, at => {
+    List.filled(1, Piece { page: pages[column][at], top: 0, height: columns[column][at].height })
+  }))
+
+  for page in 0..=(pages.flatten().max() else 0) {
+    alone = excerpt(columns, links, all_pieces, page)
+    tops = model.highest_tops(alone.columns, alone.links) else return false
+    for column, blocks in columns {
+      for at, block in blocks {
+        if pages[column][at] != page { continue }
+        from_last = pages[column][at..].count(other => other == page)
+        top = tops[column][tops[column].size - from_last]
+        all_pieces[column][at] = pieces(block, Place { page, top }, page_height) else return false
+        above = if at == 0 {
+          [Piece { page: 0, top: 0, height: 0 }]
+        } else {
+          all_pieces[column][at - 1]
+        }
+
+        if end_of(above).page > page { return false }
+        if block.stretch == 0 and above[0].page != page { return false }
+      }
+    }
+  }
+
+  true
 }

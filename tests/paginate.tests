@@ -1,4 +1,6 @@
 import level { Block, BlockId, Book, Discard, Link, PageBand, Piece, Span, Viewport }
+import random
+import ../core/page_model
 import ../core/samples { Sample, column, fixed, sample, verse_sample }
 
 // A column's pieces, each as (page, top, height).
@@ -176,4 +178,48 @@ test "the strip and scrolling ignore line heights" {
       expect map.offsets(0, offset) == plain_map.offsets(0, offset)
     }
   }
+}
+
+// Two or three columns with six blocks between them, for pages 10 high.
+fn tiny_sample(seed: u64) -> Sample {
+  var rng = random.new(seed), links = List<Link>()
+  count = 2 + rng.below(2)
+  size = 6 / count
+  columns = List.filled_by(count, _ => List.filled_by(size, _ => Block {
+    height: rng.below(7) + rng.below(4) / 3 * rng.below(12),
+    gap: rng.below(3),
+    stretch: rng.below(4),
+    line_height: rng.below(4),
+  }))
+
+  for _ in 0..4 {
+    links.push(Link { column: rng.below(count - 1), left: rng.below(size), right: rng.below(size) })
+  }
+
+  Sample { columns, links }
+}
+
+test "no way to break the pages starts any block earlier, and there's none if the call fails" {
+  var laid_out = 0, refused = 0
+  for seed in 0..u64(400) {
+    Sample { columns, links } = tiny_sample(seed)
+    kept = level.pad(columns, links).bands.map(band => links[band.link])
+    ways = page_model.ways_to_break(columns.map(blocks => blocks.size), 4)
+    allowed = ways.filter(way => page_model.allows(columns, kept, way, 10))
+    book = level.paginate(columns, links, 10) catch :does_not_fit(_) {
+      expect allowed.is_empty()
+      refused += 1
+      continue
+    }
+
+    pages = book.pieces.map(blocks => blocks.map(own => own[0].page))
+    expect page_model.allows(columns, kept, pages, 10)
+    for way in allowed {
+      for at, page in way.flatten() { expect pages.flatten()[at] <= page }
+    }
+
+    if book.page_count > 1 { laid_out += 1 }
+  }
+
+  expect laid_out > 100 and refused > 100
 }
