@@ -122,6 +122,57 @@ fn run_couplets(edit rng: Rng, size: Int) {
   check_pace("couplets with rising weights", columns, rising)
 }
 
+fn check_paging(name: Str, columns: [List<Block>], links: [Link], page_height: Int) {
+  strip = time_to_pad(columns, links)
+  start = Clock.monotonic()
+  book = level.paginate(columns, links, page_height)
+  taken = Clock.monotonic() - start
+  Console.print("{name}: {book.page_count} pages in {taken}, of which the strip is {strip}")
+  if taken > strip * 3 + 2s { panic("paging was slow") }
+}
+
+// Prose with a line height, and a closed gap above every `period`th block.
+fn novel(edit rng: Rng, size: Int, period: Int) -> List<Block> {
+  List.filled_by(size, at => Block {
+    height: 14 * (1 + rng.below(8)),
+    gap: 4,
+    stretch: if at % period == period - 1 { 0 } else { 1 },
+    line_height: 14,
+  })
+}
+
+fn run_books(edit rng: Rng, size: Int) {
+  for period in [size + 1, 10, 3] {
+    columns = List.filled_by(3, _ => novel(edit rng, size, period))
+    links = links_for(edit rng, columns, 1000, 0)
+    for page_height in [700, 1 << 40] {
+      check_paging("one gap in {period} closed", columns, links, page_height)
+    }
+  }
+
+  open = List.filled_by(3, _ => novel(edit rng, size, size + 1))
+  check_paging("three lines to a page", open, links_for(edit rng, open, 1, 0), 42)
+
+  // The outer columns are stanzas that take turns at the middle one's blocks, so the whole document
+  // is one tangle. It has to go over to page 1 as well, after a preface.
+  stanza = [Block { height: 40 }] + List.filled(size - 1, Block { height: 40, stretch: 0 })
+  tangled = [[Block { height: 40 * size }] + stanza, text(edit rng, 2 * size, 10, 0), stanza]
+  turns = List.filled_by(size, at => Link { left: 1 + at, right: 2 * at })
+    + List.filled_by(size, at => Link { column: 1, left: 2 * at + 1, right: at })
+  check_paging("one tangle", tangled, turns, 41 * size)
+
+  wide = List.filled_by(500, _ => novel(edit rng, 100, 101))
+  check_paging("500 columns", wide, links_for(edit rng, wide, 1, 0), 200)
+
+  longest = Block { height: 2_000_000, line_height: 1 }
+  check_paging("the most pages", List.filled(3, [longest]), [Link { left: 0, right: 0 }], 2)
+
+  // Making the other columns' pieces first would take 24 GB.
+  too_long = List<List<Block>>.filled(1000, [longest]) + [[Block { ..longest, height: 1 << 59 }]]
+  _ = level.paginate(too_long, [], 2) catch :too_many_pages { return }
+  panic("too many pages were allowed")
+}
+
 fn main() {
   var rng = random.new(1)
   size = 30_000
@@ -155,4 +206,5 @@ fn main() {
   run_fans(edit rng, 10_000)
   run_pairs(edit rng, size)
   run_couplets(edit rng, size)
+  run_books(edit rng, size)
 }
