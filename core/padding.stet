@@ -88,10 +88,24 @@ pub fn lay_out(columns: [List<Block>], links: [Link]) -> Layout {
 // Returns the tops that `lay_out` would, for links that can all be kept. `highest` has them level,
 // with each block as high as it can be, which saves the search for that.
 pub fn pad_from(columns: [List<Block>], links: [Link], highest: [List<Int>]) -> List<List<Int>> {
+  require is_padding(columns, links, highest)
+
   sheet = Sheet(columns)
+  spec page = page_of(sheet, columns, highest)
+  proof page_fits(sheet, columns, highest)
   var anchors = List<Int?>.filled(sheet.size(), none)
-  for head in sheet.heads { anchors[head] = 0 }
-  for link in links {
+  for at, head in sheet.heads {
+    invariant is_part_of(anchors, page) and sheet.heads[..at].all(done => anchors[done] == 0)
+
+    anchors[head] = 0
+  }
+
+  for at, link in links {
+    invariant is_part_of(anchors, page) and sheet.heads.all(head => anchors[head] == 0)
+    invariant every done in links[..at] {
+      anchors[sheet.left_of(done)] is not none and anchors[sheet.right_of(done)] is not none
+    }
+
     (left, right) = sheet.ends(link)
     anchors[left] = highest[link.column][link.left]
     anchors[right] = highest[link.column + 1][link.right]
@@ -99,6 +113,24 @@ pub fn pad_from(columns: [List<Block>], links: [Link], highest: [List<Int>]) -> 
 
   leveled = Leveled { kept: List.filled_by(links.size, id => id), tops: anchors }
   place_columns(sheet, columns, easing.ease(sheet, links, leveled))
+}
+
+fn is_padding(columns: [List<Block>], links: [Link], tops: [List<Int>]) -> Bool {
+  claim if result {
+    are_stacked(columns, tops) and links.all(link => is_level(link, tops))
+  }
+
+  if tops.size != columns.size { return false }
+  for column, blocks in columns {
+    own = tops[column]
+    if own.size != blocks.size { return false }
+    for at, block in blocks {
+      added = own[at] - block.gap - if at == 0 { 0 } else { own[at - 1] + blocks[at - 1].height }
+      if added < 0 or (added > 0 and block.stretch == 0) { return false }
+    }
+  }
+
+  links.all(link => tops[link.column][link.left] == tops[link.column + 1][link.right])
 }
 
 fn place_columns(sheet: Sheet, columns: [List<Block>], anchors: [Int?]) -> List<List<Int>> {

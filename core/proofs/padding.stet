@@ -49,6 +49,12 @@ spec fn page_of(sheet: Sheet, columns: [List<Block>], tops: [List<Int>]) -> Page
   }
 }
 
+// Each of these anchors is where the page has it.
+spec fn is_part_of(anchors: [Int?], page: Page) -> Bool {
+  anchors.size == page.tops.size
+    and every node, top in anchors { top is none or top == page.tops[node] }
+}
+
 proof fn page_fits(sheet: Sheet, columns: [List<Block>], tops: [List<Int>]) {
   require sheet.is_of(columns), are_stacked(columns, tops)
   claim sheet.fits(page_of(sheet, columns, tops).tops)
