@@ -71,6 +71,13 @@ pub fn pad(columns: [List<Block>], links: [Link]) -> Layout fails Problem {
 // discarded and no closed gap is broken to make room, so it fails if they hold too much together.
 pub fn paginate(columns: [List<Block>], links: [Link], page_height: PageHeight) -> Book
     fails Problem {
+  claim (succeeds or fails Problem.does_not_fit(_) or fails Problem.too_many_pages)
+    == input.is_valid(columns, links)
+  claim if succeeds { result.has_links_of(pad(columns, links)) }
+  claim if succeeds { result.has_level_bands(links) }
+  claim if succeeds { result.has_flowed(columns, page_height) }
+  claim if succeeds { result.page_count <= 1_000_000 }
+
   book.bind(columns, links, pad(columns, links), page_height)
 }
 

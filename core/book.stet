@@ -2,6 +2,7 @@
 
 import ./breaks
 import ./cutting { Piece, Place }
+import ./flow
 import ./input { Block, Link, PageHeight, Problem }
 import ./layout { Discard, Layout, Span }
 import ./runs
@@ -20,10 +21,52 @@ pub data Book {
   discarded: List<Discard>,
 }
 
+// Every column's pieces are as `flow` describes, and are on the book's pages.
+pub spec fn Book.has_flowed(self, columns: [List<Block>], page_height: Int) -> Bool {
+  @pieces.size == columns.size and every column, blocks in columns {
+    flow.is_flowed(blocks, @pieces[column], page_height)
+      and flow.are_in_order(@pieces[column])
+      and @pieces[column].all(own => own.all(piece => piece.page < @page_count))
+  }
+}
+
+// It has the strip's kept and discarded links, in the same order.
+pub spec fn Book.has_links_of(self, strip: Layout) -> Bool {
+  @bands.map(band => band.link) == strip.kept() and @discarded == strip.discarded
+}
+
+// Each band covers the first pieces of its link's two blocks, which start level on its page.
+pub spec fn Book.has_level_bands(self, links: [Link]) -> Bool {
+  every band in @bands {
+    links.get(band.link) is some(link)
+      and band.column == link.column
+      and @is_first_piece(link.column, link.left, band.page, band.left)
+      and @is_first_piece(link.column + 1, link.right, band.page, band.right)
+      and band.left.top == band.right.top
+  }
+}
+
+spec fn Book.is_first_piece(self, column: Int, block: Int, page: Int, side: Span) -> Bool {
+  @pieces.get(column) is some(blocks)
+    and blocks.get(block) is some(own)
+    and own.first() is some(piece)
+    and piece.page == page
+    and piece.top == side.top
+    and piece.top + piece.height == side.bottom
+}
+
 // `strip` is the layout of these columns and links without pages.
 pub fn bind(columns: [List<Block>], links: [Link], strip: Layout, page_height: PageHeight) -> Book
     fails Problem {
   proved require input.is_valid(columns, links), strip.has_true_bands(columns, links)
+  claim if fails {
+    fails Problem.does_not_fit(_) or fails Problem.too_many_pages
+  }
+
+  claim if succeeds { result.has_links_of(strip) and result.has_level_bands(links) }
+  claim if succeeds {
+    result.has_flowed(columns, page_height) and result.page_count <= 1_000_000
+  }
 
   earliest = breaks.earliest_starts(columns, links, strip, page_height)
   page_count = count_pages(columns, earliest, page_height)
@@ -31,9 +74,12 @@ pub fn bind(columns: [List<Block>], links: [Link], strip: Layout, page_height: P
 
   kept = strip.bands.map(band => links[band.link])
   starts = runs.pad_pages(columns, kept, earliest, page_height)
-  pieces = List.filled_by(columns.size, column => {
-    cut_column(columns[column], starts[column], page_height)
-  })
+
+  // The search for the starts isn't proved, so what's made from them is checked.
+  var pieces = List<List<List<Piece>>>()
+  for column, blocks in columns {
+    pieces.push(cut_column(blocks, starts[column], page_height, page_count))
+  }
 
   bands = strip.bands.map(band => band_for(band.link, links[band.link], pieces))
   Book { page_count, pieces, bands, discarded: strip.discarded }
@@ -49,12 +95,26 @@ fn count_pages(columns: [List<Block>], starts: [List<Place>], page_height: PageH
   count
 }
 
-fn cut_column(blocks: [Block], starts: [Place], page_height: PageHeight) -> List<List<Piece>> {
-  List.filled_by(blocks.size, at => cutting.cut(blocks[at], starts[at], page_height))
+fn cut_column(
+  blocks: [Block],
+  starts: [Place],
+  page_height: PageHeight,
+  page_count: Int,
+) -> List<List<Piece>> {
+  claim flow.is_flowed(blocks, result, page_height) and flow.are_in_order(result)
+  claim result.all(own => own.all(piece => piece.page < page_count))
+
+  var pieces = List<List<Piece>>()
+  for at, block in blocks { pieces.push(cutting.cut(block, starts[at], page_height)) }
+  if not flow.check(blocks, pieces, page_height) { panic("blocks follow as their gaps allow") }
+  if pieces.any(own => own[0].page + own.size > page_count) { panic("padding adds no page") }
+  proof flow.never_overlaps(blocks, pieces, page_height)
+  pieces
 }
 
 fn band_for(id: Size, link: Link, pieces: [List<List<Piece>>]) -> PageBand {
   (left, right) = (pieces[link.column][link.left][0], pieces[link.column + 1][link.right][0])
+  if left.page != right.page or left.top != right.top { panic("linked blocks start level") }
   PageBand { link: id, column: link.column, page: left.page, left: span(left), right: span(right) }
 }
 

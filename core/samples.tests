@@ -87,6 +87,7 @@ pub fn Sample.magnified(self) -> Sample {
       height: block.height * length,
       gap: block.gap * length,
       stretch: block.stretch * stretch,
+      line_height: block.line_height * length,
     }
   }))
 

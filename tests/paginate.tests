@@ -165,6 +165,25 @@ test "a document whose strip fits on a page has the strip's tops, even at the li
   }
 }
 
+test "a book ends with its last piece and passes its own checks, even at the limits" {
+  var books = 0
+  for seed in 0..u64(1000) {
+    small = sample(seed).with_lines(seed)
+    for drawn in [small, small.magnified()] {
+      page_height = 1 + level.pad(drawn.columns, drawn.links).height / (2 + Int(seed % 4))
+      book = level.paginate(drawn.columns, drawn.links, page_height) catch :does_not_fit(_) {
+        continue
+      }
+
+      expect book.page_count
+        == (book.pieces.flatten().flatten().map(piece => piece.page + 1).max() else 0)
+      books += 1
+    }
+  }
+
+  expect books > 500
+}
+
 test "the strip and scrolling ignore line heights" {
   for seed in 0..u64(300) {
     Sample { columns, links } = sample(seed).with_lines(seed)
