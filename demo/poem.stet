@@ -51,6 +51,7 @@ pub fn blocks(column: [Passage]) -> List<Block> {
     height: each.lines.size * line_height + 8,
     gap: 6,
     stretch: each.stretch,
+    line_height,
   })
 }
 
