@@ -28,7 +28,7 @@ None.
 - Ending together comes before being level. A linked block that its column can't bring up to the reading line, or only at its very end, keeps its band but may not pass the line with its partner.
 - If blocks with no height put several linked blocks at one offset, scrolling that column to it levels the first of them.
 - An offset past a column's start or end counts as that start or end. A column that fits in the viewport stays at 0.
-- The two lines on each side of a cut are the block's, and not the piece's. So where a page holds fewer than three lines, a middle piece may be a single line.
+- The two lines on each side of a cut are the block's, and not the piece's. So where a page holds fewer than four lines, a middle piece may be a single line.
 - A block's height needn't be a whole number of lines. What's left over goes with its last piece, and if that can't fit on a page, the block is too tall.
 - A block with no height has one piece, which may be at the very foot of a page. At the top of one it counts as the first thing there, so the next block keeps its gap.
 - A page is counted even if nothing is on it, which can only happen to page 0.

@@ -1,6 +1,6 @@
 # level
 
-Keeps matching passages of two or more columns level, such as a text, its translation and a commentary. You pass each column's block heights, and weighted links between blocks of neighboring columns. It keeps the heaviest links that don't cross, and then either pads the gaps for print, or maps scroll positions for a screen.
+Keeps matching passages of two or more columns level, such as a text, its translation and a commentary. You pass each column's block heights, and weighted links between blocks of neighboring columns. It keeps the heaviest links that don't cross, and then either pads the gaps for print, on one strip or on pages, or maps scroll positions for a screen.
 
 Add it to a project with `stet add PATH/TO/level local/level`.
 
@@ -8,8 +8,9 @@ Add it to a project with `stet add PATH/TO/level local/level`.
 import local/level { Block, Link, Viewport }
 
 fn main() {
-  original: List<Block> = [Block { height: 20 }, Block { height: 20 }, Block { height: 60 }]
-  translation: List<Block> = [Block { height: 90 }, Block { height: 70 }]
+  paragraph = Block { height: 60, line_height: 10 }
+  original: List<Block> = [Block { height: 20 }, Block { height: 20 }, paragraph]
+  translation: List<Block> = [Block { height: 90 }, Block { height: 70, line_height: 10 }]
   columns: List<List<Block>> = [original, translation]
   links: List<Link> = [
     Link { left: 0, right: 0, weight: 5 },
@@ -17,10 +18,16 @@ fn main() {
     Link { left: 1, right: 0 },
   ]
 
-  page = level.pad(columns, links)
-  Console.print("{page.tops}")  // [[0, 45, 90], [0, 90]]
-  for discard in page.discarded {
+  strip = level.pad(columns, links)
+  Console.print("{strip.tops}")  // [[0, 45, 90], [0, 90]]
+  for discard in strip.discarded {
     Console.print("link {discard.link}: {discard.reason}")  // link 2: it shares a block with link 0
+  }
+
+  book = level.paginate(columns, links, 120)
+  for piece in book.pieces[0][2] {
+    // page 0: 30 high at 90, and then page 1: 30 high at 0
+    Console.print("page {piece.page}: {piece.height} high at {piece.top}")
   }
 
   map = level.scroll(columns, links, Viewport { height: 50 })
@@ -30,18 +37,18 @@ fn main() {
 }
 ```
 
-demo/main.stet draws a poem in three columns, in both ways. To see it, run `stet run demo/main.stet > poem.svg`.
+demo/main.stet draws a poem in three columns, in all three ways. To see it, run `stet run demo/main.stet > poem.svg`.
 
 ## What you pass
 Lengths are whole numbers, in a unit of your choice. For fractions of a pixel, use a finer unit, such as 1/64.
 
 | Type | Fields |
 |-|-|
-| `Block` | `height`. `gap` (0) is space that's always above it. `stretch` (1) is that gap's share of any padding, and 0 allows none: use it to keep a paragraph under its heading, or a first block at the top of the page. |
+| `Block` | `height`. `gap` (0) is space that's always above it. `stretch` (1) is that gap's share of any padding, and 0 allows none: use it to keep a paragraph under its heading, or a first block at the top of the page. `line_height` (0) lets `paginate` cut the block between its lines, and with 0 it's never cut. The other calls ignore it. |
 | `Link` | Joins block `left` of `column` (0) to block `right` of the next column, with a `weight` (1). |
 | `Viewport` | The `height` that a column shows, and the `reading_line` (0), measured from its top, on which linked blocks are level. |
 
-Both calls fail with a `Problem` if a link names a block that doesn't exist, or if the lengths, the stretches or the weights add up to more than 2^60. A negative one of those, a reading line below the viewport, or scrolling a column that doesn't exist is the caller's bug, and panics.
+All three calls fail with a `Problem` if a link names a block that doesn't exist, or if the lengths, the stretches or the weights add up to more than 2^60. `paginate` has two more problems, which are under Pages. A negative length, line height, stretch or weight, a page height below 1, a reading line below the viewport, or scrolling a column that doesn't exist is the caller's bug, and panics.
 
 ## What you get
 `pad(columns, links)` returns a `Layout`:
@@ -52,6 +59,15 @@ Both calls fail with a `Problem` if a link names a block that doesn't exist, or 
 | `height` | Where the longest column ends. |
 | `bands` | A connector for each kept link: its place in your list, its `column`, and the `top` and `bottom` of its `left` and `right` blocks. |
 | `discarded` | Each other link's place in your list, and the reason. It `crosses` a kept link or `shares_block` with one, or there's `no_room`, since it needs padding in a gap that allows none. |
+
+`paginate(columns, links, page_height)` returns a `Book`:
+
+| Field | What it holds |
+|-|-|
+| `page_count` | The number of pages, which is 0 if there are no blocks. |
+| `pieces[column][block]` | The block's pieces in order, each with its `page` (from 0), its `top` on that page, and its `height`. |
+| `bands` | The links that `pad` keeps. Each band also has its `page`, and covers the first piece of each of its blocks. |
+| `discarded` | Just what `pad` discards, with the same reasons. |
 
 `scroll(columns, links, viewport)` returns a `ScrollMap`. Make a new one when the heights or the viewport change.
 
@@ -70,28 +86,49 @@ Closed gaps win over links, so `pad` may keep other links than `scroll` does.
 
 NOTES.md has the rules for ties and other corner cases.
 
+## Pages
+- **Placing.** Every block starts on the earliest page that it can. If one has to go over, its partners go too, with whatever closed gaps tie to them. After page 0, a block that's the first thing in its column on a page loses its `gap`.
+- **Cutting.** A block may be cut a whole number of lines from its top, with at least two lines' height of it on each side. It's only cut when the rest doesn't fit, at the lowest such place that does, and it goes on at the very top of the next page.
+- **Closed gaps.** A block whose `stretch` is 0 starts just its gap below the block above, on the same page, and that block is never cut. If it's its column's first, it starts at its gap on page 0.
+- **Padding.** Each page is padded as a strip of its own pieces and links would be, where a continuation is a closed first block with no gap. So unused space stays at the foot.
+
+**A document that has a strip may have no layout on pages,** since `paginate` never discards a link or breaks a closed gap to get by. It then fails with `does_not_fit`, which has the `column` and `block` of one that's too tall, or of one among blocks that closed gaps and kept links hold to a page where they can't fit. Give that block a line height, open a gap near it, drop a link or use a taller page. A book of more than 1,000,000 pages fails with `too_many_pages`.
+
 ## Speed
 Four columns of 30,000 blocks with 270,000 links take about 0.1 s, and a scroll lookup takes under a microsecond. With closed gaps, `pad` takes about 0.5 s for those, and about 0.1 s for two such columns with 90,000 links, whatever share is closed. With more than two columns, these shapes are known to be much slower:
 - Where closed gaps tie a long run of links together, `pad` can take quadratic time. It takes 2 s for 20,000 links whose weights rise all the way down. Columns of 30,000 blocks, with every other one wholly closed, have taken up to 1.5 s for three and 6 s for eight.
 - If many links on one block have no room because of a third column, `pad` lays the whole document out again for each. That's 6 s for 1,000 of them in columns of 30,000 blocks, and it multiplies the first cost.
 - A row of linked blocks can take time that's quadratic in the number of columns: 0.4 s for 20 rows across 2,000.
 
-## What's proved
-These hold for every call that returns. The claims are on `pad` and `scroll` in level.stet, and on `ScrollMap` and the lemmas below it in core/scrolling.stet.
+`paginate` calls `pad` once, and adds under 0.1 s for three columns of 30,000 blocks with 60,000 links, even if they're all tied together. Three columns of a million pages take under 0.1 s too.
 
-**Both calls**
+## What's proved
+These hold for every call that returns. The claims are on `pad`, `paginate` and `scroll` in level.stet, and on `ScrollMap` and the lemmas below it in core/scrolling.stet.
+
+**Both `pad` and `scroll`**
 - Every link comes back exactly once, as a band or as discarded, and a band covers the two blocks that its link names.
 - Kept links never cross, and no two between the same columns share a block.
 - If a link is discarded because it `crosses` another or `shares_block` with it, that's true, and the other is kept.
 - A layout's `height` is where its longest column ends.
 - A call fails with a `Problem` for just the input listed above.
 
-**In print**
+**On a strip**
 - The two blocks of a kept link start at exactly the same height.
 - Each column keeps its order, its blocks don't overlap, and a gap that allows no padding gets none.
 - A link is only discarded with `no_room` if no padding that the gaps allow could level it along with the kept ones. So no discarded link could have been kept as well.
 - With two columns, no set of links that don't cross, and that the gaps allow to be level all at once, is heavier than the kept ones.
 - If every gap allows padding, no set of links that don't cross is heavier than the kept ones, and nothing is discarded with `no_room`.
+
+**On pages**
+- The kept and the discarded links, with their reasons and order, are exactly the strip's. A band covers the first pieces of its link's blocks, and has their page.
+- Each block's pieces add up to its height, and lie between the top and the foot of their pages.
+- A block is only cut where its lines allow, when the rest doesn't fit below where it is, and at the lowest such place that does. It goes on at the very top of the next page.
+- A book has at most 1,000,000 pages. Input that `pad` refuses fails with one of `pad`'s problems, and any other can only fail with the two for pages.
+
+The search for where blocks start isn't proved. So these rules are **checked on every call,** which would panic if one were broken. It's proved that no book gets past the check without them.
+- The two blocks of a kept link start on the same page, at exactly the same height.
+- A column's pieces are in order, never overlap, and are on pages that the book has.
+- Neither space nor a page break goes into a closed gap, and the block above one isn't cut.
 
 **On a screen**
 - No set of links that don't cross is heavier than the kept ones, whatever the gaps allow, and nothing is discarded with `no_room`.
@@ -103,12 +140,14 @@ These hold for every call that returns. The claims are on `pad` and `scroll` in 
 - If a column can scroll, scrolling it to its start or its end takes all the others to theirs, and none that can scroll gets to its end sooner. One may still be at its start after another has left.
 - Asking a `ScrollMap` for offsets or a position never panics, if the column exists.
 
-**Where the proofs stop.** They rely on the claims of std and of the bitset and graph packages. The graph search that groups blocks which move together isn't proved, so its answer is checked on every call, which would panic if it were wrong. The rules above rest on that check. Nothing proves that `pad` and `scroll` return. Their sums and indexes are guarded at run time, and a document of hundreds of millions of blocks is too large for the graph package, and panics.
+**Where the proofs stop.** They rely on the claims of std and of the bitset and graph packages. The graph search that groups blocks which move together isn't proved, so its answer is checked on every call, which would panic if it were wrong. The rules above rest on that check. Nothing proves that the three calls return. Their sums and indexes are guarded at run time, and a document of hundreds of millions of blocks is too large for the graph package, and panics.
 
 **Only tested,** on examples and on thousands of small documents, against slow versions where there is one:
 - Which links are kept when sets weigh the same, or when there are more than two columns and some gaps allow no padding. The rules are above and in NOTES.md.
 - Padding is shared by stretch, and makes no column longer than it has to be.
+- On pages, each block starts on the earliest page that it can, each page is padded as its strip would be, and the book ends with its last piece.
+- `paginate` only fails with `does_not_fit` if there's no layout, and with `too_many_pages` if there would be. Which block it names is only tested on examples.
 - The pace of scrolling between links, and at links that a column can't bring up to the reading line before its end.
 - The order of a layout's lists, and which `Problem` is reported.
-- `pad` and `scroll` finish on valid input without a panic, even with totals at the limit of 2^60.
+- The three calls finish on valid input without a panic, even with totals at the limit of 2^60.
 - The shared bar is no longer than the columns' `ends` put together.
