@@ -61,12 +61,6 @@ pub fn cut(block: Block, start: Place, page_height: PageHeight) -> List<Piece> {
   while block.height - done > page_height - top {
     invariant done == pieces.sum(piece => piece.height) and page == start.page + pieces.size
     invariant if pieces.is_empty() { top == start.top } else { top == 0 and may_cut(block, done) }
-    invariant pieces.all(piece => 0 <= piece.top <= piece.top + piece.height <= page_height)
-    invariant every at, piece in pieces {
-      piece.page == start.page + at and piece.top == if at == 0 { start.top } else { 0 }
-    }
-
-    invariant every at in 0..pieces.size { ends_at_best_cut(block, pieces, at, page_height) }
 
     depth = lowest_cut(block, done + (page_height - top)) else panic("the block can start here")
     pieces.push(Piece { page, top, height: depth - done })

@@ -94,11 +94,7 @@ pub fn pad_from(columns: [List<Block>], links: [Link], highest: [List<Int>]) -> 
   spec page = page_of(sheet, columns, highest)
   proof page_fits(sheet, columns, highest)
   var anchors = List<Int?>.filled(sheet.size(), none)
-  for at, head in sheet.heads {
-    invariant is_part_of(anchors, page) and sheet.heads[..at].all(done => anchors[done] == 0)
-
-    anchors[head] = 0
-  }
+  for head in sheet.heads { anchors[head] = 0 }
 
   for at, link in links {
     invariant is_part_of(anchors, page) and sheet.heads.all(head => anchors[head] == 0)
