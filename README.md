@@ -121,13 +121,13 @@ These hold for every call that returns. The claims are on `pad`, `paginate` and 
 
 **On pages**
 - The kept and the discarded links, with their reasons and order, are exactly the strip's. A band covers the first pieces of its link's blocks, and has their page.
-- Each block's pieces add up to its height, and lie between the top and the foot of their pages.
+- Each block's pieces add up to its height.
 - A block is only cut where its lines allow, when the rest doesn't fit below where it is, and at the lowest such place that does. It goes on at the very top of the next page.
 - A book has at most 1,000,000 pages. Input that `pad` refuses fails with one of `pad`'s problems, and any other can only fail with the two for pages.
 
 The search for where blocks start isn't proved. So these rules are **checked on every call,** which would panic if one were broken. It's proved that no book gets past the check without them.
 - The two blocks of a kept link start on the same page, at exactly the same height.
-- A column's pieces are in order, never overlap, and are on pages that the book has.
+- A column's pieces are in order, never overlap, and lie between the top and the foot of pages that the book has.
 - Neither space nor a page break goes into a closed gap, and the block above one isn't cut.
 
 **On a screen**
