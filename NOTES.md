@@ -1,7 +1,7 @@
 # Notes
 
 ## Open questions
-None.
+- What should happen when closed gaps hold a marked block on the same page as the block above it? Its own gap may be closed, or a partner's, or kept links may tie both blocks to one stanza. The ticket for marks doesn't say, and no book could keep rules 2, 9 and 10 together. So `paginate` fails with `does_not_fit`, rather than ignore the mark, break the gap or discard a link.
 
 ## Rules that must always hold
 1. In print, two blocks that a kept link joins start at exactly the same height, and in a book on the same page.
@@ -13,6 +13,7 @@ None.
 7. A column that can't scroll never moves the others.
 8. Nothing is lost or runs off a page: each block's pieces add up to its height, and a column's pieces are in order, inside their pages, and never overlap.
 9. A book keeps and discards exactly the links that the strip does, even if it then has no layout.
+10. In a book, a block that I marked, and every block that kept links join to it, has nothing of its own column above it on the page where it starts.
 
 ## Other rules
 - A link joins neighboring columns. To tie the first column to the third, link both to a block of the second.
@@ -32,4 +33,5 @@ None.
 - A block's height needn't be a whole number of lines. What's left over goes with its last piece, and if that can't fit on a page, the block is too tall.
 - A block with no height has one piece, which may be at the very foot of a page. At the top of one it counts as the first thing there, so the next block keeps its gap.
 - A page is counted even if nothing is on it, which can only happen to page 0.
-- If several blocks that are held to one page run off it, the problem names the highest of them in the leftmost column.
+- If several blocks that are held to one page run off it, or count as marked and can't be first on it, the problem names the highest of them in the leftmost column.
+- A closed gap passes no mark on. The partners of a paragraph that's tied under a marked heading start on the heading's page, but needn't be first there.
