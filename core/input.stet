@@ -7,8 +7,15 @@ pub type PageHeight = Int where it >= 1
 
 // A passage, and the gap above it. `gap` is the space that's always there. `stretch` is the gap's
 // share of any padding that's needed, and a gap whose stretch is 0 allows none. A page may
-// end between two of its lines, unless `line_height` is 0.
-pub data Block { height: Length, gap: Length = 0, stretch: Weight = 1, line_height: Length = 0 }
+// end between two of its lines, unless `line_height` is 0. `starts_page` marks it as the first
+// thing in its column on its page, along with every block that kept links join to it.
+pub data Block {
+  height: Length,
+  gap: Length = 0,
+  stretch: Weight = 1,
+  line_height: Length = 0,
+  starts_page: Bool = false,
+}
 
 // Says that block `left` of `column` corresponds to block `right` of the next column. Columns and
 // blocks are counted from 0.

@@ -28,6 +28,19 @@ pub fn end_of(own: [Piece]) -> Place {
   Place { page: last.page, top: last.top + last.height }
 }
 
+// The same columns, with a mark on every block that these links join to a marked one.
+pub fn with_joined_marks(columns: [List<Block>], links: [Link]) -> List<List<Block>> {
+  var marked = copy columns
+  loop {
+    uneven = links.first_where(link => {
+      marked[link.column][link.left].starts_page != marked[link.column + 1][link.right].starts_page
+    }) else return marked
+
+    marked[uneven.column][uneven.left].starts_page = true
+    marked[uneven.column + 1][uneven.right].starts_page = true
+  }
+}
+
 // The earliest that each block can start with these links level, or none if there's no layout. It
 // starts every block at the top of page 0, and moves blocks on for as long as a rule is broken.
 pub fn earliest_starts(

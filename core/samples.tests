@@ -10,6 +10,9 @@ pub fn column(heights: [Int]) -> List<Block> { heights.map(height => Block { hei
 // A block whose gap allows no padding.
 pub fn fixed(height: Int) -> Block { Block { height, stretch: 0 } }
 
+// A block that's marked to start a page.
+pub fn chapter(height: Int) -> Block { Block { height, starts_page: true } }
+
 // Up to five short columns, some of them empty. Sizes are small, so that ties and exact fits are
 // common. Each column has its own share of gaps that allow no padding, from none to all.
 pub fn sample(seed: u64) -> Sample {
@@ -75,6 +78,17 @@ pub fn Sample.with_lines(self, seed: u64) -> Sample {
   Sample { columns, links: @links }
 }
 
+// The same document, with from a half to a sixteenth of its blocks marked to start a page.
+pub fn Sample.with_marks(self, seed: u64) -> Sample {
+  var rng = random.new(~seed)
+  odds = 2 + rng.below(15)
+  columns = @columns.map(each => each.map(block => {
+    Block { ..block, starts_page: rng.below(odds) == 0 }
+  }))
+
+  Sample { columns, links: @links }
+}
+
 // The same document, with its lengths, stretches and weights each multiplied until their total is
 // as near to the limit as it can be.
 pub fn Sample.magnified(self) -> Sample {
@@ -84,6 +98,7 @@ pub fn Sample.magnified(self) -> Sample {
   weight = factor(@links.sum(link => link.weight))
   columns = @columns.map(each => each.map(block => {
     Block {
+      ..block,
       height: block.height * length,
       gap: block.gap * length,
       stretch: block.stretch * stretch,
