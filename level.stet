@@ -67,8 +67,10 @@ pub fn pad(columns: [List<Block>], links: [Link]) -> Layout fails Problem {
 }
 
 // Lays the columns out on pages, with just the links that `pad` keeps. Each block starts on the
-// earliest page that it can, and is cut between its lines if the rest doesn't fit. No link is
-// discarded and no closed gap is broken to make room, so it fails if they hold too much together.
+// earliest page that it can, and is cut between its lines if the rest doesn't fit. A block that's
+// marked `starts_page`, or that kept links join to one, is the first thing in its column on its
+// page. No link is discarded and no closed gap is broken, so it fails if they hold too much
+// together, or hold a marked block on the page of the one above.
 pub fn paginate(columns: [List<Block>], links: [Link], page_height: PageHeight) -> Book
     fails Problem {
   claim (succeeds or fails Problem.does_not_fit(_) or fails Problem.too_many_pages)

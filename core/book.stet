@@ -5,6 +5,7 @@ import ./cutting { Piece, Place }
 import ./flow
 import ./input { Block, Link, PageHeight, Problem }
 import ./layout { Discard, Layout, Span }
+import ./marks
 import ./runs
 
 const max_pages = 1_000_000
@@ -68,11 +69,12 @@ pub fn bind(columns: [List<Block>], links: [Link], strip: Layout, page_height: P
     result.has_flowed(columns, page_height) and result.page_count <= 1_000_000
   }
 
-  earliest = breaks.earliest_starts(columns, links, strip, page_height)
+  kept = strip.bands.map(band => links[band.link])
+  marked = marks.pass_on(columns, kept)
+  earliest = breaks.earliest_starts(columns, links, strip, marked, page_height)
   page_count = count_pages(columns, earliest, page_height)
   if page_count > max_pages { fail :too_many_pages }
 
-  kept = strip.bands.map(band => links[band.link])
   starts = runs.pad_pages(columns, kept, earliest, page_height)
 
   // The search for the starts isn't proved, so what's made from them is checked.

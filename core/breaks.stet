@@ -2,7 +2,8 @@
 //
 // The blocks of a tangle all start on one page, since none can be on an earlier page than a block
 // that pushes it. So the tangles are placed from the top down, each on the page where the blocks
-// above it end, or else on the next. That one is empty, so no later page would have more room.
+// above it end, or else on the next. That one is empty, so no later page would have more room,
+// or less above a marked block.
 
 import ./cutting { Place }
 import ./input { Block, BlockId, Link, PageHeight, Problem }
@@ -14,6 +15,7 @@ import ./tangles
 // that it's linked to, and `start` is none until its tangle has been tried on a page.
 data Node {
   block: Block,
+  is_marked: Bool = false,
   strip_top: Int,
   tangle: u32,
   left: Size? = none,
@@ -26,11 +28,13 @@ data Push { node: Size, drop: Int }
 
 type Placer { sheet: Sheet, page_height: PageHeight, nodes: List<Node> }
 
-// `strip` is the layout of these columns and links without pages.
+// `strip` is the layout of these columns and links without pages. `marked` says which blocks have
+// to start a page, by their own marks or through links.
 pub fn earliest_starts(
   columns: [List<Block>],
   links: [Link],
   strip: Layout,
+  marked: [List<Bool>],
   page_height: PageHeight,
 ) -> List<List<Place>> fails Problem {
   proved require input.is_valid(columns, links), strip.has_true_bands(columns, links)
@@ -49,6 +53,7 @@ pub fn earliest_starts(
     for at, block in blocks {
       nodes.push(Node {
         block,
+        is_marked: marked[column][at],
         strip_top: strip.tops[column][at],
         tangle: tangled.labels[nodes.size],
       })
@@ -132,6 +137,13 @@ fn Placer.is_tangled_with_next(self, node: Size) -> Bool {
 // A block that's tangled with the next one mustn't be cut, but then that one wouldn't fit.
 fn Placer.fits(self, node: Size) -> Bool {
   cutting.can_start(@nodes[node].block, @start(node).top, @page_height)
+    and (not @nodes[node].is_marked or @is_first_on_page(node))
+}
+
+// If the block above is in the same tangle, it's on this page, and may not fit or have an end.
+fn Placer.is_first_on_page(self, node: Size) -> Bool {
+  if @sheet.is_head(node - 1) { return true }
+  not @is_tangled_with_next(node - 1) and @end(node - 1).page < @start(node).page
 }
 
 fn Placer.start(self, node: Size) -> Place {

@@ -1,10 +1,12 @@
+import ./marks
 import ./padding
 import ./page_model
 import ./samples { Sample, column, fixed, sample, verse_sample }
 
 fn starts(columns: [List<Block>], links: [Link], page_height: Int) -> List<List<(Int, Int)>> {
   input.check(columns, links)
-  found = earliest_starts(columns, links, padding.lay_out(columns, links), page_height)
+  unmarked = columns.map(blocks => blocks.map(_ => false))
+  found = earliest_starts(columns, links, padding.lay_out(columns, links), unmarked, page_height)
   found.map(each => each.map(start => (start.page, start.top)))
 }
 
@@ -30,19 +32,22 @@ test "the problem names the highest block that runs off the page, in the leftmos
 }
 
 test "blocks start as early as the model says, and there's a problem just if it has no layout" {
+  has_marks = each(false, true)
   var laid_out = 0, refused = 0
   for seed in 0..u64(1000) {
     for drawn in [sample(seed), verse_sample(seed, 3)] {
-      Sample { columns, links } = drawn.with_lines(seed)
+      lined = drawn.with_lines(seed)
+      Sample { columns, links } = if has_marks { lined.with_marks(seed) } else { lined }
       page_height = 10 + Int(seed % 70)
       input.check(columns, links)
       strip = padding.lay_out(columns, links)
       kept = strip.bands.map(band => links[band.link])
+      marked = marks.pass_on(columns, kept)
       if page_model.earliest_starts(columns, kept, page_height) is some(expected) {
-        expect earliest_starts(columns, links, strip, page_height) == expected
+        expect earliest_starts(columns, links, strip, marked, page_height) == expected
         if expected.flatten().any(start => start.page > 0) { laid_out += 1 }
       } else {
-        expect earliest_starts(columns, links, strip, page_height) fails :does_not_fit(_)
+        expect earliest_starts(columns, links, strip, marked, page_height) fails :does_not_fit(_)
         refused += 1
       }
     }

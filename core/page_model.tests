@@ -48,13 +48,14 @@ pub fn earliest_starts(
   links: [Link],
   page_height: Int,
 ) -> List<List<Place>>? {
+  marked = with_joined_marks(columns, links)
   var starts = columns.map(blocks => blocks.map(_ => Place { page: 0, top: 0 }))
 
   // This is enough for each block to start on a new page, after an empty one.
   most_pages = 1 + columns.flatten().sum(block => 2 + block.height / max(page_height / 2, 1))
   loop {
     before = copy starts
-    for column, blocks in columns { try move_on(blocks, edit starts[column], page_height) }
+    for column, blocks in marked { try move_on(blocks, edit starts[column], page_height) }
     for link in links {
       start = later(starts[link.column][link.left], starts[link.column + 1][link.right])
       starts[link.column][link.left] = start
@@ -72,6 +73,10 @@ fn move_on(blocks: [Block], edit starts: [Place], page_height: Int) -> ()? {
   for at, block in blocks {
     after_gap = Place { page: end.page, top: end.top + block.gap }
     starts[at] = later(starts[at], after_gap)
+    if block.starts_page and at > 0 {
+      starts[at] = later(starts[at], Place { page: end.page + 1, top: 0 })
+    }
+
     if pieces(block, starts[at], page_height) is none {
       starts[at] = Place { page: starts[at].page + 1, top: 0 }
     }
@@ -158,6 +163,8 @@ pub fn allows(columns: [List<Block>], links: [Link], pages: [List<Int>], page_he
     return false
   }
 
+  marked = with_joined_marks(columns, links)
+
   // Until its page is filled, a block is whole and at the top.
   var all_pieces = List.filled_by(columns.size, column => List.filled_by(pages[column].size, at => {
     List.filled(1, Piece { page: pages[column][at], top: 0, height: columns[column][at].height })
@@ -180,6 +187,7 @@ pub fn allows(columns: [List<Block>], links: [Link], pages: [List<Int>], page_he
 
         if end_of(above).page > page { return false }
         if block.stretch == 0 and above[0].page != page { return false }
+        if marked[column][at].starts_page and at > 0 and end_of(above).page == page { return false }
       }
     }
   }

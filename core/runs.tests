@@ -1,17 +1,25 @@
 import ./breaks
+import ./marks
 import ./page_model
 import ./samples { Sample, sample, verse_sample }
 
 test "each page is padded as a strip of its own pieces and links is" {
+  // Marks leave fewer pages with padding to share, so it takes more documents to see as many.
+  (has_marks, count) = each((false, 1000), (true, 4000))
   var eased = 0
-  for seed in 0..u64(1000) {
+  for seed in 0..u64(count) {
     for drawn in [sample(seed), verse_sample(seed, 4)] {
-      Sample { columns, links } = drawn.with_lines(seed)
+      lined = drawn.with_lines(seed)
+      Sample { columns, links } = if has_marks { lined.with_marks(seed) } else { lined }
       page_height = 20 + Int(seed % 90)
       input.check(columns, links)
       strip = padding.lay_out(columns, links)
       kept = strip.bands.map(band => links[band.link])
-      earliest = breaks.earliest_starts(columns, links, strip, page_height) catch _ { continue }
+      marked = marks.pass_on(columns, kept)
+      earliest = breaks.earliest_starts(columns, links, strip, marked, page_height) catch _ {
+        continue
+      }
+
       starts = pad_pages(columns, kept, earliest, page_height)
       pieces = List.filled_by(columns.size, column => List.filled_by(columns[column].size, at => {
         cutting.cut(columns[column][at], starts[column][at], page_height)

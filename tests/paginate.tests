@@ -1,7 +1,7 @@
 import level { Block, BlockId, Book, Discard, Link, PageBand, Piece, Span, Viewport }
 import random
 import ../core/page_model
-import ../core/samples { Sample, column, fixed, sample, verse_sample }
+import ../core/samples { Sample, chapter, column, fixed, sample, verse_sample }
 
 // A column's pieces, each as (page, top, height).
 fn pieces(book: Book, of: Int) -> List<(Int, Int, Int)> {
@@ -17,9 +17,12 @@ fn in_order(count: Int, pair: Int = 0) -> List<Link> {
 fn prose(height: Int) -> Block { Block { height, line_height: 10 } }
 fn plain(height: Int) -> Block { Block { height } }
 
-fn spaced(middle: Int) -> List<List<Block>> {
-  columns = [column([40, 30, 20]), column([50, middle, 20])]
+fn with_gaps(columns: [List<Block>]) -> List<List<Block>> {
   columns.map(blocks => blocks.map(block => Block { ..block, gap: 5 }))
+}
+
+fn spaced(middle: Int) -> List<List<Block>> {
+  with_gaps([column([40, 30, 20]), column([50, middle, 20])])
 }
 
 test "a block that doesn't fit takes its partner to the next page, where they lose their gaps" {
@@ -146,6 +149,104 @@ test "a block with no height may be at the foot of a page, or the first thing on
   ]
   expect pieces(level.paginate(columns, [], 100), 0)
     == [(0, 0, 100), (0, 100, 0), (1, 0, 0), (1, 5, 10)]
+}
+
+test "a marked block and its partner start a page, whichever of them has the mark" {
+  var columns = with_gaps([column([30, 10, 20]), column([40, 15, 20])])
+  (left, right) = each((true, false), (false, true), (true, true))
+  columns[0][1].starts_page = left
+  columns[1][1].starts_page = right
+  book = level.paginate(columns, in_order(3), 100)
+  expect book.page_count == 2
+  expect pieces(book, 0) == [(0, 5, 30), (1, 0, 10), (1, 20, 20)]
+  expect pieces(book, 1) == [(0, 5, 40), (1, 0, 15), (1, 20, 20)]
+  expect level.pad(columns, in_order(3)).tops == [[5, 50, 70], [5, 50, 70]]
+}
+
+test "a mark reaches across columns, and waits for the last piece of a cut block" {
+  columns: List<List<Block>> = [[plain(30), chapter(10)], column([40, 10]), [prose(130), plain(10)]]
+  book = level.paginate(columns, in_order(2) + in_order(2, pair: 1), 100)
+  expect book.page_count == 3
+  expect pieces(book, 0) == [(0, 0, 30), (2, 0, 10)]
+  expect pieces(book, 1) == [(0, 0, 40), (2, 0, 10)]
+  expect pieces(book, 2) == [(0, 0, 100), (1, 0, 30), (2, 0, 10)]
+}
+
+test "a mark doesn't move a block that's first anyway, but a block with no height is something" {
+  blocks: List<Block> = [
+    Block { ..chapter(20), gap: 5 },
+    plain(75),
+    chapter(10),
+    chapter(0),
+    chapter(10),
+  ]
+  book = level.paginate([blocks], [], 100)
+  expect book.page_count == 4
+  expect pieces(book, 0) == [(0, 5, 20), (0, 25, 75), (1, 0, 10), (2, 0, 0), (3, 0, 10)]
+}
+
+test "a marked first block goes over with a partner that has a preface" {
+  columns: List<List<Block>> = [[Block { ..chapter(10), gap: 5 }], column([40, 10])]
+  book = level.paginate(columns, [Link { left: 0, right: 1 }], 100)
+  expect book.page_count == 2
+  expect pieces(book, 0) == [(1, 0, 10)]
+  expect pieces(book, 1) == [(0, 0, 40), (1, 0, 10)]
+}
+
+test "a discarded link passes no mark on" {
+  columns: List<List<Block>> = [[plain(20), chapter(20)], column([20, 20, 20, 20])]
+  links = [Link { left: 0, right: 2, weight: 5 }, Link { left: 1, right: 1 }]
+  book = level.paginate(columns, links, 100)
+  expect book.page_count == 2 and book.discarded == [Discard { link: 1, reason: :crosses(0) }]
+  expect pieces(book, 0) == [(0, 40, 20), (1, 0, 20)]
+  expect pieces(book, 1) == [(0, 0, 20), (0, 20, 20), (0, 40, 20), (0, 60, 20)]
+}
+
+test "a marked block may be cut" {
+  columns: List<List<Block>> = [
+    [plain(10), Block { ..chapter(110), line_height: 10 }, plain(10)],
+    column([10, 30, 10]),
+  ]
+  book = level.paginate(columns, in_order(3), 100)
+  expect book.page_count == 3
+  expect pieces(book, 0) == [(0, 0, 10), (1, 0, 90), (2, 0, 20), (2, 20, 10)]
+  expect pieces(book, 1) == [(0, 0, 10), (1, 0, 30), (2, 20, 10)]
+  (left, right) = (Span { top: 0, bottom: 90 }, Span { top: 0, bottom: 30 })
+  expect book.bands[1] == PageBand { link: 1, column: 0, page: 1, left, right }
+}
+
+test "a closed gap takes a paragraph over with its marked heading, but passes no mark on" {
+  columns: List<List<Block>> = [[plain(10), chapter(10), fixed(10)], [prose(120), plain(10)]]
+  book = level.paginate(columns, [Link { left: 2, right: 1 }], 100)
+  expect pieces(book, 0) == [(0, 0, 10), (1, 10, 10), (1, 20, 10)]
+  expect pieces(book, 1) == [(0, 0, 100), (1, 0, 20), (1, 20, 10)]
+}
+
+test "a marked block with a closed gap has no layout, unless it's its column's first" {
+  closed = Block { ..chapter(10), gap: 5, stretch: 0 }
+  expect pieces(level.paginate([[closed]], [], 100), 0) == [(0, 5, 10)]
+  expect level.paginate([[plain(10), closed]], [], 100) fails :does_not_fit(BlockId {
+    column: 0,
+    block: 1,
+  })
+}
+
+test "a mark that reaches a closed gap is a problem, and its link isn't discarded" {
+  columns: List<List<Block>> = [[plain(10), chapter(10)], [plain(10), fixed(10)]]
+  links = [Link { left: 1, right: 1 }]
+  expect level.paginate(columns, links, 100) fails :does_not_fit(BlockId { column: 1, block: 1 })
+}
+
+test "a mark between two links to one stanza is a problem" {
+  columns: List<List<Block>> = [[plain(10), chapter(10), plain(10)], [plain(30), fixed(10)]]
+  links = in_order(1) + [Link { left: 2, right: 1 }]
+  expect level.paginate(columns, links, 100) fails :does_not_fit(BlockId { column: 0, block: 1 })
+}
+
+test "a marked block can't leave page 0 if its partner is closed at the top of it" {
+  columns: List<List<Block>> = [[plain(10), chapter(10)], [Block { ..fixed(10), gap: 10 }]]
+  links = [Link { left: 1, right: 0 }]
+  expect level.paginate(columns, links, 100) fails :does_not_fit(BlockId { column: 0, block: 1 })
 }
 
 test "what the strip refuses is refused" {
