@@ -267,9 +267,11 @@ test "a document whose strip fits on a page has the strip's tops, even at the li
 }
 
 test "a book ends with its last piece and passes its own checks, even at the limits" {
+  has_marks = each(false, true)
   var books = 0
   for seed in 0..u64(1000) {
-    small = sample(seed).with_lines(seed)
+    lined = sample(seed).with_lines(seed)
+    small = if has_marks { lined.with_marks(seed) } else { lined }
     for drawn in [small, small.magnified()] {
       page_height = 1 + level.pad(drawn.columns, drawn.links).height / (2 + Int(seed % 4))
       book = level.paginate(drawn.columns, drawn.links, page_height) catch :does_not_fit(_) {
@@ -285,10 +287,13 @@ test "a book ends with its last piece and passes its own checks, even at the lim
   expect books > 500
 }
 
-test "the strip and scrolling ignore line heights" {
+test "the strip and scrolling ignore line heights and marks" {
   for seed in 0..u64(300) {
-    Sample { columns, links } = sample(seed).with_lines(seed)
-    without = columns.map(blocks => blocks.map(block => Block { ..block, line_height: 0 }))
+    Sample { columns, links } = sample(seed).with_lines(seed).with_marks(seed)
+    without = columns.map(blocks => blocks.map(block => {
+      Block { ..block, line_height: 0, starts_page: false }
+    }))
+
     expect level.pad(columns, links) == level.pad(without, links)
     viewport = Viewport { height: 20 }
     (map, plain_map) =
@@ -298,6 +303,35 @@ test "the strip and scrolling ignore line heights" {
       expect map.offsets(0, offset) == plain_map.offsets(0, offset)
     }
   }
+}
+
+// Whether each block is the first thing in its column on its page.
+fn are_first(own: [List<Piece>]) -> List<Bool> {
+  List.filled_by(own.size, at => at == 0 or page_model.end_of(own[at - 1]).page < own[at][0].page)
+}
+
+test "marking blocks that are first on their pages anyway, with their partners, changes nothing" {
+  var books = 0
+  for seed in 0..u64(1000) {
+    Sample { columns, links } = verse_sample(seed, 2).with_lines(seed)
+    book = level.paginate(columns, links, 8) catch :does_not_fit(_) { continue }
+    firsts = book.pieces.map(own => are_first(own))
+    var marked = copy columns
+    for side, own in firsts {
+      for at, is_first in own { marked[side][at].starts_page = is_first }
+    }
+
+    for band in book.bands {
+      Link { left, right, .. } = links[band.link]
+      if not firsts[0][left] { marked[1][right].starts_page = false }
+      if not firsts[1][right] { marked[0][left].starts_page = false }
+    }
+
+    expect level.paginate(marked, links, 8) == book
+    if marked.any(blocks => blocks[1..].any(block => block.starts_page)) { books += 1 }
+  }
+
+  expect books > 100
 }
 
 // Two or three columns with six blocks between them, for pages 10 high.
@@ -320,9 +354,11 @@ fn tiny_sample(seed: u64) -> Sample {
 }
 
 test "no way to break the pages starts any block earlier, and there's none if the call fails" {
+  has_marks = each(false, true)
   var laid_out = 0, refused = 0
   for seed in 0..u64(400) {
-    Sample { columns, links } = tiny_sample(seed)
+    tiny = tiny_sample(seed)
+    Sample { columns, links } = if has_marks { tiny.with_marks(seed) } else { tiny }
     kept = level.pad(columns, links).bands.map(band => links[band.link])
     ways = page_model.ways_to_break(columns.map(blocks => blocks.size), 4)
     allowed = ways.filter(way => page_model.allows(columns, kept, way, 10))
