@@ -173,6 +173,35 @@ fn run_books(edit rng: Rng, size: Int) {
   panic("too many pages were allowed")
 }
 
+fn with_chapters(blocks: [Block], period: Int) -> List<Block> {
+  List.filled_by(blocks.size, at => Block { ..blocks[at], starts_page: at % period == 0 })
+}
+
+// Only an outer column is marked, so the marks have as far to go as they can.
+fn run_chapters(edit rng: Rng, size: Int) {
+  for count in [3, 500] {
+    unmarked = List.filled_by(count, _ => novel(edit rng, 3 * size / count, size + 1))
+    var links = links_for(edit rng, unmarked, 1, 0)
+    rng.shuffle(edit links)
+    for (column, period) in [(0, 50), (0, 1), (count - 1, 1)] {
+      var columns = copy unmarked
+      columns[column] = with_chapters(columns[column], period)
+      check_paging(
+        "one block in {period} marked in column {column} of {count}",
+        columns,
+        links,
+        700,
+      )
+    }
+  }
+
+  blank = Block { height: 0, starts_page: true }
+  longest = level.paginate([List.filled(1_000_000, blank)], [], 700)
+  if longest.page_count != 1_000_000 { panic("a mark didn't get just one page") }
+  _ = level.paginate([List.filled(1_000_001, blank)], [], 700) catch :too_many_pages { return }
+  panic("too many marked pages were allowed")
+}
+
 fn main() {
   var rng = random.new(1)
   size = 30_000
@@ -207,4 +236,5 @@ fn main() {
   run_pairs(edit rng, size)
   run_couplets(edit rng, size)
   run_books(edit rng, size)
+  run_chapters(edit rng, size)
 }
