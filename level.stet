@@ -78,6 +78,7 @@ pub fn paginate(columns: [List<Block>], links: [Link], page_height: PageHeight) 
   claim if succeeds { result.has_links_of(pad(columns, links)) }
   claim if succeeds { result.has_level_bands(links) }
   claim if succeeds { result.has_flowed(columns, page_height) }
+  claim if succeeds { result.keeps_marks(columns, links) }
   claim if succeeds { result.page_count <= 1_000_000 }
 
   book.bind(columns, links, pad(columns, links), page_height)

@@ -1,9 +1,10 @@
 // Lays columns out on pages.
 
 import ./breaks
+import ./chains
 import ./cutting { Piece, Place }
 import ./flow
-import ./input { Block, Link, PageHeight, Problem }
+import ./input { Block, BlockId, Link, PageHeight, Problem }
 import ./layout { Discard, Layout, Span }
 import ./marks
 import ./runs
@@ -56,15 +57,27 @@ spec fn Book.is_first_piece(self, column: Int, block: Int, page: Int, side: Span
     and piece.top + piece.height == side.bottom
 }
 
+// A marked block, and every block that kept links join to it, has nothing of its own column above
+// it on the page where it starts.
+pub spec fn Book.keeps_marks(self, columns: [List<Block>], links: [Link]) -> Bool {
+  @bands.all(band => band.link < links.size) and every path: List<BlockId> {
+    if marks.leads_from_mark(columns, @bands.map(band => links[band.link]), path) {
+      path.all(id => @pieces.get(id.column) is some(own) and flow.is_first_on_page(own, id.block))
+    }
+  }
+}
+
 // `strip` is the layout of these columns and links without pages.
 pub fn bind(columns: [List<Block>], links: [Link], strip: Layout, page_height: PageHeight) -> Book
     fails Problem {
   proved require input.is_valid(columns, links), strip.has_true_bands(columns, links)
+  proved require chains.are_apart(links, strip.kept())
   claim if fails {
     fails Problem.does_not_fit(_) or fails Problem.too_many_pages
   }
 
   claim if succeeds { result.has_links_of(strip) and result.has_level_bands(links) }
+  claim if succeeds { result.keeps_marks(columns, links) }
   claim if succeeds {
     result.has_flowed(columns, page_height) and result.page_count <= 1_000_000
   }
@@ -80,7 +93,7 @@ pub fn bind(columns: [List<Block>], links: [Link], strip: Layout, page_height: P
   // The search for the starts isn't proved, so what's made from them is checked.
   var pieces = List<List<List<Piece>>>()
   for column, blocks in columns {
-    pieces.push(cut_column(blocks, starts[column], page_height, page_count))
+    pieces.push(cut_column(blocks, marked[column], starts[column], page_height, page_count))
   }
 
   bands = strip.bands.map(band => band_for(band.link, links[band.link], pieces))
@@ -99,18 +112,21 @@ fn count_pages(columns: [List<Block>], starts: [List<Place>], page_height: PageH
 
 fn cut_column(
   blocks: [Block],
+  marked: [Bool],
   starts: [Place],
   page_height: PageHeight,
   page_count: Int,
 ) -> List<List<Piece>> {
   claim flow.is_flowed(blocks, result, page_height) and flow.are_in_order(result)
   claim result.all(own => own.all(piece => piece.page < page_count))
+  claim flow.keeps_marks(marked, result)
 
   var pieces = List<List<Piece>>()
   for at, block in blocks { pieces.push(cutting.cut(block, starts[at], page_height)) }
   if not flow.check(blocks, pieces, page_height) { panic("blocks follow as their gaps allow") }
   if pieces.any(own => own[0].page + own.size > page_count) { panic("padding adds no page") }
   proof flow.never_overlaps(blocks, pieces, page_height)
+  if not flow.check_marks(marked, pieces) { panic("a marked block is first on its page") }
   pieces
 }
 

@@ -70,3 +70,27 @@ pub proof fn never_overlaps(blocks: [Block], pieces: [List<Piece>], page_height:
     never_overlaps(blocks[..blocks.size - 1], pieces[..blocks.size - 1], page_height)
   }
 }
+
+pub spec fn keeps_marks(marked: [Bool], pieces: [List<Piece>]) -> Bool {
+  every at, is_marked in marked { not is_marked or is_first_on_page(pieces, at) }
+}
+
+// Every piece of the blocks above this one is on a page before the one where it starts.
+pub spec fn is_first_on_page(pieces: [List<Piece>], at: Int) -> Bool {
+  pieces.get(at) is some(own)
+    and own.first() is some(first)
+    and pieces[..at].all(above => above.all(piece => piece.page < first.page))
+}
+
+pub fn check_marks(marked: [Bool], pieces: [List<Piece>]) -> Bool {
+  proved require are_in_order(pieces), pieces.all(own => own.size > 0)
+  require marked.size == pieces.size
+  claim result == keeps_marks(marked, pieces)
+
+  for at in 1..marked.size {
+    above = pieces[at - 1]
+    if marked[at] and above[above.size - 1].page == pieces[at][0].page { return false }
+  }
+
+  true
+}
