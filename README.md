@@ -44,7 +44,7 @@ Lengths are whole numbers, in a unit of your choice. For fractions of a pixel, u
 
 | Type | Fields |
 |-|-|
-| `Block` | `height`. `gap` (0) is space that's always above it. `stretch` (1) is that gap's share of any padding, and 0 allows none: use it to keep a paragraph under its heading, or a first block at the top of the page. `line_height` (0) lets `paginate` cut the block between its lines, and with 0 it's never cut. The other calls ignore it. |
+| `Block` | `height`. `gap` (0) is space that's always above it. `stretch` (1) is that gap's share of any padding, and 0 allows none: use it to keep a paragraph under its heading, or a first block at the top of the page. `line_height` (0) lets `paginate` cut the block between its lines, and with 0 it's never cut. `starts_page` (false) marks it to start a new page, as a chapter does. The other calls ignore those two. |
 | `Link` | Joins block `left` of `column` (0) to block `right` of the next column, with a `weight` (1). |
 | `Viewport` | The `height` that a column shows, and the `reading_line` (0), measured from its top, on which linked blocks are level. |
 
@@ -90,9 +90,14 @@ NOTES.md has the rules for ties and other corner cases.
 - **Placing.** Every block starts on the earliest page that it can. If one has to go over, its partners go too, with whatever closed gaps tie to them. After page 0, a block that's the first thing in its column on a page loses its `gap`.
 - **Cutting.** A block may be cut a whole number of lines from its top, with at least two lines' height of it on each side. It's only cut when the rest doesn't fit, at the lowest such place that does, and it goes on at the very top of the next page.
 - **Closed gaps.** A block whose `stretch` is 0 starts just its gap below the block above, on the same page, and that block is never cut. If it's its column's first, it starts at its gap on page 0.
+- **Marks.** A block such as `Block { height: 40, starts_page: true }` is the first thing in its column on its page. Mark a chapter once: every block that kept links join to it, directly or across several columns, counts as marked too. A discarded link passes nothing on, and a column that the mark doesn't reach carries on down its page.
+  - A marked block still starts on the earliest page that it can, so its own mark doesn't move one that's first there anyway. A block with no height counts as something on a page, and so does the last piece of a cut block.
+  - Like any block that's first on a page, it loses its `gap` after page 0, and may be padded or cut. The space that it leaves on the page before stays empty.
 - **Padding.** Each page is padded as a strip of its own pieces and links would be, where a continuation is a closed first block with no gap. So unused space stays at the foot.
 
 **A document that has a strip may have no layout on pages,** since `paginate` never discards a link or breaks a closed gap to get by. It then fails with `does_not_fit`, which has the `column` and `block` of one that's too tall, or of one among blocks that closed gaps and kept links hold to a page where they can't fit. Give that block a line height, open a gap near it, drop a link or use a taller page. A book of more than 1,000,000 pages fails with `too_many_pages`.
+
+**A mark doesn't break a closed gap either.** If closed gaps and kept links hold a block that counts as marked on the same page as the block above it, the call fails with `does_not_fit`, however tall the page is. So mark a chapter's heading, and not a paragraph that's tied under it, and leave the gaps above the heading and its partners open.
 
 ## Speed
 Four columns of 30,000 blocks with 270,000 links take about 0.1 s, and a scroll lookup takes under a microsecond. With closed gaps, `pad` takes about 0.5 s for those, and about 0.1 s for two such columns with 90,000 links, whatever share is closed. With more than two columns, these shapes are known to be much slower:
@@ -100,7 +105,7 @@ Four columns of 30,000 blocks with 270,000 links take about 0.1 s, and a scroll 
 - If many links on one block have no room because of a third column, `pad` lays the whole document out again for each. That's 6 s for 1,000 of them in columns of 30,000 blocks, and it multiplies the first cost.
 - A row of linked blocks can take time that's quadratic in the number of columns: 0.4 s for 20 rows across 2,000.
 
-`paginate` calls `pad` once, and adds under 0.1 s for three columns of 30,000 blocks with 60,000 links, even if they're all tied together. Three columns of a million pages take under 0.1 s too.
+`paginate` calls `pad` once, and adds under 0.1 s for three columns of 30,000 blocks with 60,000 links, even if they're all tied together or all marked. Three columns that are each one block of a million pages take under 0.1 s too, and a column of a million marked blocks takes about 1 s.
 
 ## What's proved
 These hold for every call that returns. The claims are on `pad`, `paginate` and `scroll` in level.stet, and on `ScrollMap` and the lemmas below it in core/scrolling.stet.
@@ -129,6 +134,7 @@ The search for where blocks start isn't proved. So these rules are **checked on 
 - The two blocks of a kept link start on the same page, at exactly the same height.
 - A column's pieces are in order, never overlap, and lie between the top and the foot of pages that the book has.
 - Neither space nor a page break goes into a closed gap, and the block above one isn't cut.
+- A marked block, and every block that kept links join to it, has nothing of its own column above it on the page where it starts.
 
 **On a screen**
 - No set of links that don't cross is heavier than the kept ones, whatever the gaps allow, and nothing is discarded with `no_room`.
@@ -146,6 +152,7 @@ The search for where blocks start isn't proved. So these rules are **checked on 
 - Which links are kept when sets weigh the same, or when there are more than two columns and some gaps allow no padding. The rules are above and in NOTES.md.
 - Padding is shared by stretch, and makes no column longer than it has to be.
 - On pages, each block starts on the earliest page that it can, each page is padded as its strip would be, and the book ends with its last piece.
+- A mark is passed to no block that kept links don't join to it, and `pad` and `scroll` ignore marks.
 - `paginate` only fails with `does_not_fit` if there's no layout, and with `too_many_pages` if there would be. Which block it names is only tested on examples.
 - The pace of scrolling between links, and at links that a column can't bring up to the reading line before its end.
 - The order of a layout's lists, and which `Problem` is reported.
