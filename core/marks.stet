@@ -47,6 +47,8 @@ pub fn pass_on(columns: [List<Block>], kept: [Link]) -> List<List<Bool>> {
   }
 
   var marked = columns.map(blocks => blocks.map(block => block.starts_page))
+  if not marked.any(own => own.has(true)) { return marked }
+
   from_left = kept.sorted_by(link => link.column)
   for at, link in from_left {
     invariant has_own_marks(marked, columns)
