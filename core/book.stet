@@ -93,10 +93,16 @@ pub fn bind(columns: [List<Block>], links: [Link], strip: Layout, page_height: P
   // The search for the starts isn't proved, so what's made from them is checked.
   var pieces = List<List<List<Piece>>>()
   for column, blocks in columns {
+    invariant pieces.size == column
+    invariant every done in 0..column { flow.keeps_marks(marked[done], pieces[done]) }
+
     pieces.push(cut_column(blocks, marked[column], starts[column], page_height, page_count))
   }
 
   bands = strip.bands.map(band => band_for(band.link, links[band.link], pieces))
+
+  // Marks were passed along the links that the book reports. The proof is far slower without this.
+  prove bands.map(band => links[band.link]) == kept
   Book { page_count, pieces, bands, discarded: strip.discarded }
 }
 
