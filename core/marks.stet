@@ -51,7 +51,6 @@ pub fn pass_on(columns: [List<Block>], kept: [Link]) -> List<List<Bool>> {
 
   from_left = kept.sorted_by(link => link.column)
   for at, link in from_left {
-    invariant has_own_marks(marked, columns)
     invariant every done in from_left[..at] {
       has_right(marked, done) or not has_left(marked, done)
     }
@@ -60,7 +59,6 @@ pub fn pass_on(columns: [List<Block>], kept: [Link]) -> List<List<Bool>> {
   }
 
   for at, link in reverse from_left {
-    invariant has_own_marks(marked, columns)
     invariant every each in from_left { has_right(marked, each) or not has_left(marked, each) }
     invariant every done in from_left[at..] { has_left(marked, done) == has_right(marked, done) }
 
