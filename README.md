@@ -128,9 +128,10 @@ These hold for every call that returns. The claims are on `pad`, `paginate` and 
 - The kept and the discarded links, with their reasons and order, are exactly the strip's. A band covers the first pieces of its link's blocks, and has their page.
 - Each block's pieces add up to its height.
 - A block is only cut where its lines allow, when the rest doesn't fit below where it is, and at the lowest such place that does. It goes on at the very top of the next page.
-- A book has at most 1,000,000 pages. Input that `pad` refuses fails with one of `pad`'s problems, and any other can only fail with the two for pages.
+- A book has at most 1,000,000 pages.
+- Input that `pad` refuses fails with one of `pad`'s problems. Any other can only fail with `does_not_fit` or `too_many_pages`, but when it does is only tested.
 
-The search for where blocks start isn't proved. So these rules are **checked on every call,** which would panic if one were broken. It's proved that no book gets past the check without them.
+The search for where blocks start isn't proved. So these rules are **checked on every call,** which would panic if one were broken. It's proved that the check catches any book that breaks one.
 - The two blocks of a kept link start on the same page, at exactly the same height.
 - A column's pieces are in order, never overlap, and lie between the top and the foot of pages that the book has.
 - Neither space nor a page break goes into a closed gap, and the block above one isn't cut.
@@ -138,11 +139,11 @@ The search for where blocks start isn't proved. So these rules are **checked on 
 
 **On a screen**
 - No set of links that don't cross is heavier than the kept ones, whatever the gaps allow, and nothing is discarded with `no_room`.
-- The layout has each column in order with no padding. Its item of `ends` is its height less the viewport's, or 0 if it fits.
-- Scrolling a column or the shared bar forward never moves any column backward, or outside 0 to its item of `ends`. That holds too when the reader changes from one column to another.
+- The layout has each column in order with no padding. A column's end, in `ends`, is its height less the viewport's, or 0 if it fits.
+- Scrolling a column or the shared bar forward never moves any column backward, or past its start or its end. That holds too when the reader changes from one column to another.
 - A column that can't scroll never moves the others: `offsets` and `position_of` are none for it at any offset, and never for any other column.
 - The scrolled column stays where it's put.
-- Scrolling a block of a kept link to the reading line brings its partner exactly there too. A partner that starts above the line waits at its column's start. That's if neither column has to be at its end for it, the scrolled one has left its start, and the scrolled block is the first that starts at its height.
+- Scrolling a block of a kept link to the reading line brings its partner in the neighboring column exactly there too. A partner that starts above the line waits at its column's start. The rule doesn't apply if either column would have to scroll to its end or beyond, if the scrolled one is still at its start, or if an earlier block of that column starts at the same height.
 - If a column can scroll, scrolling it to its start or its end takes all the others to theirs, and none that can scroll gets to its end sooner. One may still be at its start after another has left.
 - Asking a `ScrollMap` for offsets or a position never panics, if the column exists.
 
@@ -151,9 +152,10 @@ The search for where blocks start isn't proved. So these rules are **checked on 
 **Only tested,** on examples and on thousands of small documents, against slow versions where there is one:
 - Which links are kept when sets weigh the same, or when there are more than two columns and some gaps allow no padding. The rules are above and in NOTES.md.
 - Padding is shared by stretch, and makes no column longer than it has to be.
-- On pages, each block starts on the earliest page that it can, each page is padded as its strip would be, and the book ends with its last piece.
+- On pages, each block starts on the earliest page that it can, a block that's first on a page loses its gap after page 0, each page is padded as its strip would be, and the book ends with its last piece.
 - A mark is passed to no block that kept links don't join to it, and `pad` and `scroll` ignore marks.
 - `paginate` only fails with `does_not_fit` if there's no layout, and with `too_many_pages` if there would be. Which block it names is only tested on examples.
+- Blocks that are joined through a middle column pass the reading line together.
 - The pace of scrolling between links, and at links that a column can't bring up to the reading line before its end.
 - The order of a layout's lists, and which `Problem` is reported.
 - The three calls finish on valid input without a panic, even with totals at the limit of 2^60.
