@@ -122,6 +122,25 @@ fn run_couplets(edit rng: Rng, size: Int) {
   check_pace("couplets with rising weights", columns, rising)
 }
 
+// Lines that wrap at every `period`th. `stretch` is for all but the first, so 0 makes it a poem
+// that may only be padded at the top.
+fn wrapped_lines(size: Int, period: Int, stretch: Int) -> List<Block> {
+  List.filled_by(size, at => Block {
+    height: if at % period == 0 { 28 } else { 14 },
+    stretch: if at == 0 { 1 } else { stretch },
+  })
+}
+
+fn run_poem(edit rng: Rng) {
+  columns = [wrapped_lines(8000, 7, 0), wrapped_lines(8000, 11, 1), wrapped_lines(8000, 5, 1)]
+  start = Clock.monotonic()
+  layout = level.pad(columns, links_for(edit rng, columns, 1, 0))
+  taken = Clock.monotonic() - start
+  Console.print("a poem beside two open columns: {taken}")
+  if layout.bands.size != 8010 { panic("the poem kept other links") }
+  if taken > 10s { panic("the poem was slow") }
+}
+
 fn check_paging(name: Str, columns: [List<Block>], links: [Link], page_height: Int) {
   strip = time_to_pad(columns, links)
   start = Clock.monotonic()
@@ -237,4 +256,5 @@ fn main() {
   run_couplets(edit rng, size)
   run_books(edit rng, size)
   run_chapters(edit rng, size)
+  run_poem(edit rng)
 }
