@@ -89,10 +89,13 @@ fn run_fans(edit rng: Rng, size: Int) {
   }
 }
 
+fn opened(columns: [List<Block>]) -> List<List<Block>> {
+  columns.map(blocks => blocks.map(block => Block { ..block, stretch: 1 }))
+}
+
 // Two columns should cost about as much as they would with every gap open.
 fn check_pace(name: Str, columns: [List<Block>], links: [Link]) {
-  open = columns.map(blocks => blocks.map(block => Block { ..block, stretch: 1 }))
-  (usual, taken) = (time_to_pad(open, links), time_to_pad(columns, links))
+  (usual, taken) = (time_to_pad(opened(columns), links), time_to_pad(columns, links))
   if taken > usual * 20 + 1s {
     Log.line("{name}: {taken}, not {usual}")
     panic("closed gaps slowed pad down")
@@ -139,6 +142,21 @@ fn run_poem(edit rng: Rng) {
   Console.print("a poem beside two open columns: {taken}")
   if layout.bands.size != 8010 { panic("the poem kept other links") }
   if taken > 10s { panic("the poem was slow") }
+}
+
+// However poems and open columns are mixed, the time should be no worse than quadratic: each line
+// may cost a fraction of what the whole document would with every gap open.
+fn run_poems(edit rng: Rng, size: Int) {
+  for count in [3, 4] {
+    for mix in 0..1 << count {
+      stretches = List.filled_by(count, column => (mix >> column) & 1)
+      columns = stretches.map(stretch => wrapped_lines(size, 3 + rng.below(10), stretch))
+      links = links_for(edit rng, columns, 1, 0)
+      (usual, taken) = (time_to_pad(opened(columns), links), time_to_pad(columns, links))
+      Console.print("columns with stretches {stretches}: {taken}, and {usual} if all are open")
+      if taken > usual * (size / 10) + 1s { panic("poems took more than quadratic time") }
+    }
+  }
 }
 
 fn check_paging(name: Str, columns: [List<Block>], links: [Link], page_height: Int) {
@@ -256,5 +274,6 @@ fn main() {
   run_couplets(edit rng, size)
   run_books(edit rng, size)
   run_chapters(edit rng, size)
+  run_poems(edit rng, 4000)
   run_poem(edit rng)
 }
