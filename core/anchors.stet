@@ -190,7 +190,8 @@ type Push {
 }
 
 // Pushes an anchor down to the level of the goal, along with all that has to follow it. The search
-// is breadth first, since whatever makes that impossible is usually close by.
+// is breadth first, since whatever makes that impossible is usually close by. But that can move the
+// same anchors over and over, so it changes order once it has made two moves for every node.
 fn Anchors.push_down(edit self, sheet: Sheet, start: Size, goal: Size) -> Bool {
   proved require are_at_rest(sheet, @nodes), start < sheet.count(), goal < sheet.count()
   proved require @nodes[start].is_member,
@@ -204,6 +205,7 @@ fn Anchors.push_down(edit self, sheet: Sheet, start: Size, goal: Size) -> Bool {
   }
 
   var push = Push { goal, start: proof_only(start), before: proof_only(@nodes) }
+  var is_finished = false
   @lower(sheet, edit push, start, @nodes[goal].top)
   while push.queue.pop_front() is some(node) {
     invariant push.is_under_way(sheet, @nodes)
@@ -214,6 +216,10 @@ fn Anchors.push_down(edit self, sheet: Sheet, start: Size, goal: Size) -> Bool {
 
     @nodes[node].is_queued = false
     if not push.is_stuck { @lower_neighbors(sheet, edit push, node) }
+    if push.moved.size > 2 * @nodes.size and not is_finished {
+      @finish_furthest_first(sheet, edit push)
+      is_finished = true
+    }
   }
 
   if push.is_stuck {
@@ -226,6 +232,33 @@ fn Anchors.push_down(edit self, sheet: Sheet, start: Size, goal: Size) -> Bool {
 
   not push.is_stuck
 }
+
+// No anchor pushes another further than it has dropped itself. So if the one that has dropped the
+// furthest goes first, each only has one turn, as in Dijkstra's search. They're left in the queue,
+// with nothing more to push.
+fn Anchors.finish_furthest_first(edit self, sheet: Sheet, edit push: Push) {
+  proved require push.is_under_way(sheet, @nodes)
+  claim identical(@members, old @members) and push.continues(old push)
+  claim push.is_under_way(sheet, @nodes) and are_queued_if_moved(@nodes, old @nodes)
+
+  var origins = @nodes.map(anchor => anchor.top)
+  for move in reverse push.moved { origins[move.node] = move.top }
+
+  var drops = Heap.of(push.queue.map(node => (@nodes[node].top - origins[node], node)), is_further)
+  while not push.is_stuck and drops.pop(is_further) is some((drop, next)) {
+    invariant identical(@members, old @members) and push.continues(old push)
+    invariant push.is_under_way(sheet, @nodes) and are_queued_if_moved(@nodes, old @nodes)
+
+    if not @nodes[next].is_queued or drop < @nodes[next].top - origins[next] { continue }
+    done = push.moved.size
+    @lower_neighbors(sheet, edit push, next)
+    for Move { node, .. } in push.moved[done..] {
+      drops.push((@nodes[node].top - origins[node], node), is_further)
+    }
+  }
+}
+
+fn is_further(a: (Int, Size), b: (Int, Size)) -> Bool { a.0 > b.0 }
 
 fn Anchors.undo(edit self, moved: [Move]) {
   claim identical(@members, old @members) and have_one_shape(@nodes, old @nodes)
@@ -244,15 +277,16 @@ fn Anchors.undo(edit self, moved: [Move]) {
   }
 }
 
-fn Anchors.lower_neighbors(edit self, sheet: Sheet, edit push: Push, node: Size) {
+// A long push takes half as long again unless this is inline.
+inline fn Anchors.lower_neighbors(edit self, sheet: Sheet, edit push: Push, node: Size) {
   proved require push.is_under_way(sheet, @nodes), node < @nodes.size, @nodes[node].is_member
   claim identical(@members, old @members) and push.continues(old push)
   claim push.is_under_way(sheet, @nodes) and are_queued_if_moved(@nodes, old @nodes)
   claim push.is_stuck or @nodes[node].is_queued or pushes_nothing(sheet, @nodes, node)
 
   anchor = @nodes[node]
-  if anchor.left is some(left) { @lower(sheet, edit push, left, anchor.top) }
-  if anchor.right is some(right) { @lower(sheet, edit push, right, anchor.top) }
+  if anchor.left is some(left) { @lower(sheet, edit push, left, anchor.top, is_linked: true) }
+  if anchor.right is some(right) { @lower(sheet, edit push, right, anchor.top, is_linked: true) }
   if anchor.below is some(below) {
     @lower(sheet, edit push, below, anchor.top + sheet.distance(node, below))
   }
@@ -262,8 +296,16 @@ fn Anchors.lower_neighbors(edit self, sheet: Sheet, edit push: Push, node: Size)
   }
 }
 
-// Moves an anchor down to `top`, unless it's already that low.
-fn Anchors.lower(edit self, sheet: Sheet, edit push: Push, node: Size, top: Int) {
+// Moves an anchor down to `top`, unless it's already that low. A linked one goes to the front of
+// the queue, so that a row is level before the row below it has its turn.
+fn Anchors.lower(
+  edit self,
+  sheet: Sheet,
+  edit push: Push,
+  node: Size,
+  top: Int,
+  is_linked: Bool = false,
+) {
   proved require push.is_under_way(sheet, @nodes), node < @nodes.size, @nodes[node].is_member
   proved require push.may_lower(node, top)
   proved require every page: Page {
@@ -283,6 +325,7 @@ fn Anchors.lower(edit self, sheet: Sheet, edit push: Push, node: Size, top: Int)
 
   push.moved.push(Move { node, top: anchor.top })
   anchor.top = top
-  if not anchor.is_queued { push.queue.push_back(node) }
+  if anchor.is_queued { return }
+  if is_linked { push.queue.push_front(node) } else { push.queue.push_back(node) }
   anchor.is_queued = true
 }

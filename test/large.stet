@@ -159,6 +159,20 @@ fn run_poems(edit rng: Rng, size: Int) {
   }
 }
 
+// A gloss that's only linked at every fourth line gives a push shortcuts past the other columns.
+fn time_glossed_poem(edit rng: Rng, size: Int) -> Duration {
+  columns = [wrapped_lines(size, 7, 0)] + [11, 5, 13].map(period => wrapped_lines(size, period, 1))
+  links = links_for(edit rng, columns, 1, 0).filter(link => link.column < 2 or link.left % 4 == 0)
+  time_to_pad(columns, links)
+}
+
+// Four times the lines take 16 times as long if the time is quadratic, and 64 if it's cubic.
+fn run_glossed_poem(edit rng: Rng) {
+  (short, long) = (time_glossed_poem(edit rng, 1000), time_glossed_poem(edit rng, 4000))
+  Console.print("a poem with a gloss: {short} for 1,000 lines, and {long} for 4,000")
+  if long > short * 32 + 5s { panic("a poem with a gloss took more than quadratic time") }
+}
+
 fn check_paging(name: Str, columns: [List<Block>], links: [Link], page_height: Int) {
   strip = time_to_pad(columns, links)
   start = Clock.monotonic()
@@ -276,4 +290,5 @@ fn main() {
   run_chapters(edit rng, size)
   run_poems(edit rng, 4000)
   run_poem(edit rng)
+  run_glossed_poem(edit rng)
 }
