@@ -108,8 +108,20 @@ test "a block that's too tall has no layout, and nor has one that a closed gap k
 
   expect level.paginate([[prose(120), fixed(10)]], [], 100) fails :does_not_fit(BlockId {
     column: 0,
-    block: 1,
+    block: 0,
   })
+}
+
+// The block that the problem names, if there's no layout on pages 100 high.
+fn blamed(columns: [List<Block>], links: [Link]) -> BlockId? {
+  _ = level.paginate(columns, links, 100) catch :does_not_fit(id) { return id }
+  none
+}
+
+test "a block that's kept whole is blamed if it doesn't fit whole, and otherwise the next is" {
+  tied = Block { ..prose(60), stretch: 0 }
+  expect blamed([[plain(60), tied, fixed(10)]], []) == BlockId { column: 0, block: 1 }
+  expect blamed([[prose(each(95, 100)), fixed(10)]], []) == BlockId { column: 0, block: 1 }
 }
 
 test "a link that holds too much on one page is a problem, and isn't discarded" {
