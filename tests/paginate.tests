@@ -1,5 +1,7 @@
 import level { Block, BlockId, Book, Discard, Link, PageBand, Piece, Span, Viewport }
 import random
+import ../core/cutting { Place }
+import ../core/model
 import ../core/page_model
 import ../core/samples { Sample, chapter, column, fixed, sample, verse_sample }
 
@@ -122,6 +124,48 @@ test "a block that's kept whole is blamed if it doesn't fit whole, and otherwise
   tied = Block { ..prose(60), stretch: 0 }
   expect blamed([[plain(60), tied, fixed(10)]], []) == BlockId { column: 0, block: 1 }
   expect blamed([[prose(each(95, 100)), fixed(10)]], []) == BlockId { column: 0, block: 1 }
+}
+
+// The first block that runs off a page 100 high, when all of them have to start on it. So only a
+// column's last block may be cut.
+fn first_to_run_off(columns: [List<Block>], highest: [List<Int>]) -> BlockId? {
+  for side, blocks in columns {
+    for at, block in blocks {
+      own = page_model.pieces(block, Place { page: 0, top: highest[side][at] }, 100)
+      fits = own is some(found) and (found.size == 1 or at == blocks.size - 1)
+      if not fits { return BlockId { column: side, block: at } }
+    }
+  }
+
+  none
+}
+
+test "of blocks that are held to one page, the highest that runs off it is blamed, from the left" {
+  var refused = 0
+  for seed in 0..u64(2000) {
+    // One column is a stanza, and holds the others by the links at their first and last blocks.
+    var rng = random.new(seed)
+    (count, size) = (1 + rng.below(3), 2 + rng.below(3))
+    stanza = rng.below(count)
+    columns = List.filled_by(count, side => List.filled_by(size, at => Block {
+      height: 5 * rng.below(if side == stanza or at == size - 1 { 25 } else { 15 }),
+      stretch: if side == stanza and at > 0 { 0 } else { rng.below(4) },
+      line_height: 5 * rng.below(4),
+    }))
+
+    links = [0, size - 1].flat_map(at => List.filled_by(count - 1, pair => Link {
+      column: pair,
+      left: at,
+      right: at,
+    }))
+
+    highest = model.highest_tops(columns, links) else continue
+    expected = first_to_run_off(columns, highest)
+    expect blamed(columns, links) == expected
+    if expected is not none { refused += 1 }
+  }
+
+  expect refused > 500
 }
 
 test "a link that holds too much on one page is a problem, and isn't discarded" {
