@@ -33,5 +33,5 @@
 - A block's height needn't be a whole number of lines. What's left over goes with its last piece, and if that can't fit on a page, the block is too tall.
 - A block with no height has one piece, which may be at the very foot of a page. At the top of one it counts as the first thing there, so the next block keeps its gap.
 - A page is counted even if nothing is on it, which can only happen to page 0.
-- If several blocks that are held to one page run off it, or count as marked and can't be first on it, the problem names the highest of them in the leftmost column.
+- If several blocks that are held to one page run off it, or count as marked and can't be first on it, the problem names the highest of them in the leftmost column. A block that closed gaps and kept links keep from being cut runs off the page if it doesn't fit whole, whatever its line height.
 - A closed gap passes no mark on. The partners of a paragraph that's tied under a marked heading start on the heading's page, but needn't be first there.

@@ -134,9 +134,11 @@ fn Placer.is_tangled_with_next(self, node: Size) -> Bool {
   @nodes.get(node + 1)?.tangle == @nodes[node].tangle and not @sheet.is_head(node + 1)
 }
 
-// A block that's tangled with the next one mustn't be cut, but then that one wouldn't fit.
+// A block that's tangled with the next one can't be cut, since that one starts on the same page.
 fn Placer.fits(self, node: Size) -> Bool {
-  cutting.can_start(@nodes[node].block, @start(node).top, @page_height)
+  var block = @nodes[node].block
+  if @is_tangled_with_next(node) { block.line_height = 0 }
+  cutting.can_start(block, @start(node).top, @page_height)
     and (not @nodes[node].is_marked or @is_first_on_page(node))
 }
 
