@@ -250,3 +250,28 @@ test "if every column fits the viewport, only the shared bar gives an answer" {
   expect map.offsets(scrolled, offset) is none and map.position_of(scrolled, offset) is none
   expect map.length == 0 and map.offsets_at(0) == [0, 0]
 }
+
+// Columns whose first two blocks are linked in order, in a viewport that's 800 high.
+fn linked_map(heights: [List<Int>]) -> ScrollMap {
+  links = List.filled_by(heights.size - 1, pair => diagonal(pair, [0, 1])).flatten()
+  level.scroll(heights.map(each => column(each)), links, Viewport { height: 800 })
+}
+
+test "a link that one column can't bring to the reading line keeps its band, and sets no pace" {
+  map = linked_map([[1200, 600], [20, 1780]])
+  expect map.layout.bands.size == 2 and map.ends == [1000, 1000]
+  expect map.offsets(0, 500) == [500, 500] and map.offsets(1, 20) == [20, 20]
+  expect linked_map([[4980, 20], [2000, 20, 7180]]).offsets(0, 1000) == [1000, 2000]
+  expect linked_map([[20, 1780], [20, 1780], [1200, 600]]).offsets(0, 500) == [500, 500, 500]
+}
+
+test "a middle block that can't reach the reading line sets no pace" {
+  first = each(20, 980)
+  map = linked_map([[first, 1800 - first], [1200, 600], [first, 1800 - first]])
+  expect map.offsets(0, 500) == [500, 500, 500]
+}
+
+test "a middle block that can't reach the reading line still joins the blocks on either side" {
+  (first, second) = each((1200, 600), (10, 10))
+  expect scroll_to(linked_map([[200, 1600], [first, second], [600, 1200]]), 0, 200)[2] == 600
+}
