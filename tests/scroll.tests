@@ -275,3 +275,57 @@ test "a middle block that can't reach the reading line still joins the blocks on
   (first, second) = each((1200, 600), (10, 10))
   expect scroll_to(linked_map([[200, 1600], [first, second], [600, 1200]]), 0, 200)[2] == 600
 }
+
+fn can_reach(map: ScrollMap, viewport: Viewport, at: Int, block: Int) -> Bool {
+  max(map.layout.tops[at][block] - viewport.reading_line, 0) < map.ends[at]
+}
+
+// Every column's offset at each position of the shared bar.
+fn all_offsets(map: ScrollMap) -> List<List<Int>> {
+  List.filled_by(map.length + 1, position => map.offsets_at(position))
+}
+
+test "two columns scroll just as they would without the links that either can't reach" {
+  var dropped = 0
+  for seed in 0..u64(3000) {
+    drawn = sample(seed)
+    (columns, links) = (drawn.columns.first_items(2), drawn.links.filter(link => link.column == 0))
+    viewport = viewport_for(seed)
+    map = level.scroll(columns, links, viewport)
+    reached = map.layout.bands.map(band => links[band.link]).filter(link => {
+      can_reach(map, viewport, 0, link.left) and can_reach(map, viewport, 1, link.right)
+    })
+
+    without = level.scroll(columns, reached, viewport)
+    expect all_offsets(map) == all_offsets(without)
+    for scrolled, end in map.ends {
+      for offset in 0..=end {
+        expect map.offsets(scrolled, offset) == without.offsets(scrolled, offset)
+      }
+    }
+
+    dropped += map.layout.bands.size - reached.size
+  }
+
+  expect dropped > 1000
+}
+
+test "links through middle blocks that are out of reach work as if they went straight across" {
+  for seed in 0..u64(2000) {
+    drawn = sample(seed)
+    [left, right, third, ..] = drawn.columns else continue
+    viewport = viewport_for(seed)
+    links = drawn.links.filter(link => link.column == 0)
+
+    // These last blocks have no height, so they're at the column's very end.
+    middle = third + column(List.filled(left.size, 0))
+    straight = level.scroll([left, right, middle], links, viewport)
+    through = straight.layout.bands.map(band => links[band.link]).flat_map(link => {
+      block = third.size + link.left
+      [Link { ..link, right: block }, Link { ..link, column: 1, left: block }]
+    })
+
+    expect all_offsets(level.scroll([left, middle, right], through, viewport))
+      == all_offsets(straight).map(offsets => [0, 2, 1].map(at => offsets[at]))
+  }
+}
