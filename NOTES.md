@@ -14,6 +14,7 @@
 8. Nothing is lost or runs off a page: each block's pieces add up to its height, and a column's pieces are in order, inside their pages, and never overlap.
 9. A book keeps and discards exactly the links that the strip does, even if it then has no layout.
 10. In a book, a block that I marked, and every block that kept links join to it, has nothing of its own column above it on the page where it starts.
+11. With two columns, a kept link that either of them can't bring to the reading line before its end changes no offset.
 
 ## Other rules
 - A link joins neighboring columns. To tie the first column to the third, link both to a block of the second.
@@ -26,7 +27,7 @@
 - Scrolling ignores `stretch`, so it never discards a link for lack of room.
 - A column whose linked block starts on or above the reading line waits at its start until the partner gets to the line. If the reader scrolls the waiting column, its first step takes the others that far.
 - A column with more left to scroll makes it up evenly after the last link that both can bring to the reading line. So beside a column with an appendix, the last passage drifts out of level from its first line.
-- Ending together comes before being level. A linked block that its column can't bring up to the reading line, or only at its very end, keeps its band but may not pass the line with its partner.
+- Ending together comes before being level. A linked block that its column can't bring up to the reading line, or only at its very end, keeps its band but may not pass the line with its partner. It has no say in the pace, though in a middle column it still joins the blocks on either side.
 - If blocks with no height put several linked blocks at one offset, scrolling that column to it levels the first of them.
 - An offset past a column's start or end counts as that start or end. A column that fits in the viewport stays at 0.
 - The two lines on each side of a cut are the block's, and not the piece's. So where a page holds fewer than four lines, a middle piece may be a single line.

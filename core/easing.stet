@@ -8,7 +8,6 @@
 part proofs/easing
 
 import ./input { Link }
-import ./leveling { Leveled }
 import ./sheet { Sheet }
 import ./tangles
 
@@ -20,30 +19,81 @@ data Room { length: Int, stretch: Int }
 
 const no_room = Room { length: 0, stretch: 0 }
 
-// Returns the new top of each anchor.
-pub fn ease(sheet: Sheet, links: [Link], leveled: Leveled) -> List<Int?> {
-  proved require leveling.are_level(sheet, links, leveled.kept, leveled.tops)
-  claim leveling.are_level(sheet, links, leveled.kept, result)
-  claim every node, top in result { (top is none) == (leveled.tops[node] is none) }
+// The same nodes are anchors, the gaps allow them, and the chain's links that were level still are.
+pub spec fn is_moved_from(
+  sheet: Sheet,
+  links: [Link],
+  chain: [Size],
+  before: [Int?],
+  tops: [Int?],
+) -> Bool {
+  sheet.fits(tops)
+    and before.size == tops.size
+    and (every node, top in tops { (top is none) == (before[node] is none) })
+    and every id in chain {
+      links.get(id) is some(link)
+        and sheet.has_link(link)
+        and if before[sheet.left_of(link)] == before[sheet.right_of(link)] {
+          tops[sheet.left_of(link)] == tops[sheet.right_of(link)]
+        }
+    }
+}
 
-  tangled = tangles.tangles(sheet, links, leveled.kept)
-  tangle = tangled.labels
-  (found, pinned) = find_springs(sheet, leveled.tops, tangle, proof_only(tangled.count))
+// Returns the new top of each anchor. In `tops`, each is as high as it can be.
+pub fn ease(sheet: Sheet, links: [Link], chain: [Size], tops: [Int?]) -> List<Int?> {
+  proved require sheet.fits(tops), chain.all(id => id < links.size and sheet.has_link(links[id]))
+  claim is_moved_from(sheet, links, chain, tops, result)
+
+  tangled = tangles.tangles(sheet, links, chain)
+  (found, pinned) = find_springs(sheet, tops, tangled.labels, proof_only(tangled.count))
   springs = with_common_stretch(found)
   drops = share_rooms(springs, find_rooms(tangled.count, springs, pinned))
-  eased =
-    List.filled_by(sheet.size(), node => leveled.tops[node].map(top => top + drops[tangle[node]]))
-  prove every b in 0..eased.size {
+  moved(sheet, tops, tangled.labels, springs, drops)
+}
+
+// Moves each tangle up until it meets the anchors above it, as it can once others are taken out.
+pub fn raise(sheet: Sheet, links: [Link], chain: [Size], tops: [Int?]) -> List<Int?> {
+  proved require sheet.fits(tops), chain.all(id => id < links.size and sheet.has_link(links[id]))
+  claim is_moved_from(sheet, links, chain, tops, result)
+
+  tangled = tangles.tangles(sheet, links, chain)
+  (springs, _) = find_springs(sheet, tops, tangled.labels, proof_only(tangled.count))
+  from_top = springs.sorted_by(spring => spring.below)
+  var drops = List.filled(tangled.count, 0)
+  for at, spring in from_top {
+    invariant drops.size == tangled.count and from_top[..at].all(done => absorbs(done, drops))
+    invariant sheet.heads.all(head => drops[tangled.labels[head]] == 0)
+
+    pushed = drops[spring.above] - spring.padding
+    is_first = from_top.get(at - 1)?.below != spring.below
+    if is_first or pushed > drops[spring.below] { drops[spring.below] = pushed }
+  }
+
+  moved(sheet, tops, tangled.labels, springs, drops)
+}
+
+fn moved(sheet: Sheet, tops: [Int?], tangle: [u32], springs: [Spring], drops: [Int]) -> List<Int?> {
+  proved require sheet.fits(tops), tangles.are_in_order(sheet, tangle)
+  proved require has_springs(sheet, tops, tangle, springs, sheet.count())
+  proved require tangle.all(label => label < drops.size),
+    springs.all(spring => absorbs(spring, drops))
+  proved require sheet.heads.all(head => drops[tangle[head]] == 0)
+  claim sheet.fits(result) and every node, top in result {
+    if tops[node] is some(before) { top == before + drops[tangle[node]] } else { top is none }
+  }
+
+  after = List.filled_by(sheet.size(), node => tops[node].map(top => top + drops[tangle[node]]))
+  prove every b in 0..after.size {
     every a in 0..b {
-      if eased[a] is some(above) and eased[b] is some(below) { sheet.allows(a, above, b, below) }
+      if after[a] is some(above) and after[b] is some(below) { sheet.allows(a, above, b, below) }
     }
   } by {
     if sheet.column_of(a) == sheet.column_of(b) {
-      drops_add_up(sheet, leveled.tops, tangle, springs, drops, a, b)
+      drops_add_up(sheet, tops, tangle, springs, drops, a, b)
     }
   }
 
-  eased
+  after
 }
 
 // Returns the springs, and the tangles that are pinned, since they hold a column's head or its last

@@ -6,7 +6,7 @@ import ./chains
 import ./easing
 import ./input { Block, Link }
 import ./layout { Layout }
-import ./leveling { Leveled }
+import ./leveling
 import ./sheet { Page, Sheet, opens_with_its_gaps }
 import ./spread
 
@@ -62,7 +62,7 @@ pub fn lay_out(columns: [List<Block>], links: [Link]) -> Layout {
 
   sheet = Sheet(columns)
   leveled = leveling.level(sheet, links)
-  tops = place_columns(sheet, columns, easing.ease(sheet, links, leveled))
+  tops = place_columns(sheet, columns, easing.ease(sheet, links, leveled.kept, leveled.tops))
   described = layout.describe(columns, links, leveled.kept, tops)
   prove every each in described.discarded {
     if each.reason is :no_room {
@@ -107,8 +107,8 @@ pub fn pad_from(columns: [List<Block>], links: [Link], highest: [List<Int>]) -> 
     anchors[right] = highest[link.column + 1][link.right]
   }
 
-  leveled = Leveled { kept: List.filled_by(links.size, id => id), tops: anchors }
-  place_columns(sheet, columns, easing.ease(sheet, links, leveled))
+  all = List<Size>.filled_by(links.size, id => id)
+  place_columns(sheet, columns, easing.ease(sheet, links, all, anchors))
 }
 
 fn is_padding(columns: [List<Block>], links: [Link], tops: [List<Int>]) -> Bool {

@@ -8,10 +8,10 @@
 part proofs/scrolling
 
 import ./chains
-import ./easing
 import ./input { Block, Length, Link, clash }
 import ./layout { Layout }
 import ./leveling
+import ./pacing
 import ./sheet { Sheet, opens_with_its_gaps }
 import ./track { Stop, Track }
 
@@ -96,7 +96,7 @@ pub fn map_columns(columns: [List<Block>], links: [Link], viewport: Viewport) ->
   sheet = scrolling_sheet(tops, ends, viewport)
   all_links = links + foot_links(columns)
   leveled = leveling.level(sheet, all_links)
-  positions = easing.ease(sheet, all_links, leveled)
+  positions = pacing.find_positions(sheet, all_links, leveled)
   proof feet_are_level(sheet, columns, links, all_links, leveled.kept, positions, columns.size - 1)
   length = shared_length(sheet, positions)
   tracks = List.filled_by(columns.size, column => find_track(sheet, positions, column, length))

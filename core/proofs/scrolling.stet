@@ -72,7 +72,7 @@ proof fn feet_are_level(
   last: Int,
 ) {
   require are_footed(columns, links, all_links), chains.is_full(all_links, kept)
-  require leveling.are_level(sheet, all_links, kept, positions), sheet.heads.size == columns.size
+  require pacing.are_in_step(sheet, all_links, kept, positions), sheet.heads.size == columns.size
   require every column, blocks in columns {
     sheet.end_of(column) == sheet.heads[column] + blocks.size + 2
   }
@@ -133,12 +133,15 @@ proof fn links_meet(
   kept: [Size],
   viewport: Viewport,
 ) {
-  require leveling.are_level(sheet, links, kept, positions)
+  require pacing.are_in_step(sheet, links, kept, positions)
   require every column in 0..sheet.heads.size { is_mapped(map, sheet, positions, column, viewport) }
   claim every id in kept { map.keeps_level(links[id], viewport) } by {
     link = links[id]
-    meet(map, sheet, positions, link.column, link.left, link.column + 1, link.right, viewport)
-    meet(map, sheet, positions, link.column + 1, link.right, link.column, link.left, viewport)
+    if map.offset_for(link.column, link.left, viewport) is not none
+        and map.offset_for(link.column + 1, link.right, viewport) is not none {
+      meet(map, sheet, positions, link.column, link.left, link.column + 1, link.right, viewport)
+      meet(map, sheet, positions, link.column + 1, link.right, link.column, link.left, viewport)
+    }
   }
 }
 
