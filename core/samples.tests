@@ -89,6 +89,15 @@ pub fn Sample.with_marks(self, seed: u64) -> Sample {
   Sample { columns, links: @links }
 }
 
+// The same document, with its columns in reverse order.
+pub fn Sample.mirrored(self) -> Sample {
+  links = @links.map(link => {
+    Link { ..link, column: @columns.size - 2 - link.column, left: link.right, right: link.left }
+  })
+
+  Sample { columns: @columns.reversed(), links }
+}
+
 // The same document, with its lengths, stretches and weights each multiplied until their total is
 // as near to the limit as it can be.
 pub fn Sample.magnified(self) -> Sample {

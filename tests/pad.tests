@@ -255,6 +255,37 @@ test "if linked columns agree on the shares of a note's padding, their verses ge
   }
 }
 
+// Paragraphs that each span `span` verses of a text and its translation, beside one long note.
+fn prose_beside_note(heights: [Int], span: Int, note_height: Int) -> Sample {
+  last = (heights.size - 1) * span
+  verses = column(List.filled(last + 1, 20))
+  links = List.filled_by(heights.size, at => Link { left: at, right: at * span })
+    + line_by_line(List.filled(last + 1, 1), pair: 1)
+    + [Link { column: 2, left: 0, right: 0 }, Link { column: 2, left: last, right: 1 }]
+  Sample { columns: [column(heights), verses, verses, column([note_height, 20])], links }
+}
+
+// The strip's tops, which a page that holds the strip has too.
+fn tops_in_print(document: Sample, page_height: Int) -> List<List<Int>> {
+  tops = level.pad(document.columns, document.links).tops
+  book = level.paginate(document.columns, document.links, page_height)
+  expect book.pieces.map(blocks => blocks.map(own => own[0].top)) == tops
+  tops
+}
+
+test "verses share a note's padding evenly beside prose of about their height, in either order" {
+  (count, height, span) = each((4, 39, 2), (4, 40, 2), (4, 41, 2), (11, 81, 4))
+  last = (count - 1) * span
+  document = prose_beside_note(List.filled(count, height), span, 100 * last)
+  tops = tops_in_print(document, 100 * last + 100)
+  expect tops[1] == List.filled_by(last + 1, at => 100 * at)
+  expect tops_in_print(document.mirrored(), 100 * last + 100) == tops.reversed()
+}
+
+test "each verse's share is rounded down, so what's left over goes to the lower ones" {
+  expect tops_beside_note(column([10, 10, 10, 10, 10]), 50) == [0, 12, 24, 37, 50]
+}
+
 // This has to finish within the time that a test is allowed.
 test "an introduction that's held at the top of the page can be linked to every verse of a book" {
   verses = 50_000
