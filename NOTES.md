@@ -15,6 +15,7 @@
 9. A book keeps and discards exactly the links that the strip does, even if it then has no layout.
 10. In a book, a block that I marked, and every block that kept links join to it, has nothing of its own column above it on the page where it starts.
 11. With two columns, a kept link that either of them can't bring to the reading line before its end changes no offset.
+12. Linked passages that are alike in their heights, stretches and links get equal padding beside the same longer one, apart from rounding, wherever that keeps my links level, opens no closed gap and makes no column longer.
 
 ## Other rules
 - A link joins neighboring columns. To tie the first column to the third, link both to a block of the second.
@@ -23,7 +24,7 @@
 - If the pairs' own sets can't all be leveled together, their links get the first round of turns, heaviest first. Each later round is for the heaviest set that doesn't cross, among the links that haven't had a turn and could be leveled with those kept so far between their own two columns.
 - Of two links of the same weight in a round, the higher goes first. If they're between different pairs of columns and neither is below the other in a column that they share, it may be either.
 - The gap above a column's first block takes its share of padding like any other. Nothing is padded below a column's last link, so printed columns needn't end together.
-- Linked passages beside a longer one share its padding. The space between two rows of linked blocks gets its share by the column with the most stretch there. Each share is rounded down, so what's left over goes to the lower ones.
+- Linked passages beside a longer one share its padding. The space between two neighboring rows of linked blocks gets its share by the column with the most stretch there. In a plain run of such rows, each share is rounded down, so what's left over goes to the lower ones. Where a column skips some of the rows, their tops are rounded down instead.
 - Scrolling ignores `stretch`, so it never discards a link for lack of room.
 - A column whose linked block starts on or above the reading line waits at its start until the partner gets to the line. If the reader scrolls the waiting column, its first step takes the others that far.
 - A column with more left to scroll makes it up evenly after the last link that both can bring to the reading line. So beside a column with an appendix, the last passage drifts out of level from its first line.

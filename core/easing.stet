@@ -8,16 +8,9 @@
 part proofs/easing
 
 import ./input { Link }
+import ./sharing { Spring }
 import ./sheet { Sheet }
 import ./tangles
-
-// The gaps of a column between an anchor in one tangle and the next anchor, in another.
-data Spring { above: Size, below: Size, padding: Int, stretch: Int }
-
-// How far a tangle can move down, and the stretch between it and whatever stops it.
-data Room { length: Int, stretch: Int }
-
-const no_room = Room { length: 0, stretch: 0 }
 
 // The same nodes are anchors, the gaps allow them, and the chain's links that were level still are.
 pub spec fn is_moved_from(
@@ -45,9 +38,8 @@ pub fn ease(sheet: Sheet, links: [Link], chain: [Size], tops: [Int?]) -> List<In
   claim is_moved_from(sheet, links, chain, tops, result)
 
   tangled = tangles.tangles(sheet, links, chain)
-  (found, pinned) = find_springs(sheet, tops, tangled.labels, proof_only(tangled.count))
-  springs = with_common_stretch(found)
-  drops = share_rooms(springs, find_rooms(tangled.count, springs, pinned))
+  (springs, is_pinned) = find_springs(sheet, tops, tangled.labels, tangled.count)
+  drops = hold_back(springs, is_pinned, sharing.share(springs, is_pinned))
   moved(sheet, tops, tangled.labels, springs, drops)
 }
 
@@ -57,7 +49,7 @@ pub fn raise(sheet: Sheet, links: [Link], chain: [Size], tops: [Int?]) -> List<I
   claim is_moved_from(sheet, links, chain, tops, result)
 
   tangled = tangles.tangles(sheet, links, chain)
-  (springs, _) = find_springs(sheet, tops, tangled.labels, proof_only(tangled.count))
+  (springs, _) = find_springs(sheet, tops, tangled.labels, tangled.count)
   from_top = springs.sorted_by(spring => spring.below)
   var drops = List.filled(tangled.count, 0)
   for at, spring in from_top {
@@ -102,22 +94,19 @@ fn find_springs(
   sheet: Sheet,
   tops: [Int?],
   tangle: [u32],
-  count: ProofOnly<Size>,
-) -> (List<Spring>, List<Size>) {
+  count: Size,
+) -> (List<Spring>, List<Bool>) {
   proved require sheet.fits(tops),
     tangles.are_in_order(sheet, tangle),
     tangle.all(label => label < count)
   spec first = tangle.first() else 0
   claim has_springs(sheet, tops, tangle, result.0, sheet.count())
     and lead_down(result.0, first, count)
-  claim result.0.all(spring => is_held(result.0, result.1, spring.below))
-  claim result.1.all(label => label < count)
+  claim result.1.size == count and sheet.heads.all(head => result.1[tangle[head]])
 
-  var springs = List<Spring>(), pinned = List<Size>()
+  var springs = List<Spring>(), is_pinned = List.filled(count, false)
   for column, head in sheet.heads {
-    invariant springs.all(spring => is_held(springs, pinned, spring.below))
-
-    pinned.push(tangle[head])
+    is_pinned[tangle[head]] = true
     var above = head, above_top = 0
     for node in head + 1..sheet.end(column) {
       invariant has_springs(sheet, tops, tangle, springs, node)
@@ -138,97 +127,29 @@ fn find_springs(
       (above, above_top) = (node, top)
     }
 
-    pinned.push(tangle[above])
+    is_pinned[tangle[above]] = true
   }
 
-  (springs, pinned)
+  (springs, is_pinned)
 }
 
-// Springs between the same two tangles grow together, so they all get the greatest of their
-// stretches. Otherwise their share would depend on which column happened to be the tallest there.
-fn with_common_stretch(springs: [Spring]) -> List<Spring> {
-  claim result.size == springs.size and every at, spring in springs {
-    result[at] == Spring { ..spring, stretch: result[at].stretch }
-      and result[at].stretch >= spring.stretch
-  }
+// Shortens the drops until the springs allow them. Only rounding should call for that, but it also
+// means that the proofs needn't know how padding is shared.
+fn hold_back(springs: [Spring], is_pinned: [Bool], wanted: [Int]) -> List<Int> {
+  proved require lead_down(springs, 0, is_pinned.size)
+  claim result.size == is_pinned.size and springs.all(spring => absorbs(spring, result))
+  claim every at, drop in result { drop == 0 or not is_pinned[at] }
 
-  var greatest = Map<(Size, Size), Int>()
-  for spring in springs {
-    edit stretch = greatest.get_or_insert((spring.above, spring.below), 0)
-    stretch = max(stretch, spring.stretch)
-  }
+  var drops =
+    List.filled_by(is_pinned.size, at => if is_pinned[at] { 0 } else { max(wanted[at], 0) })
+  while springs.any(spring => drops[spring.above] - drops[spring.below] > spring.padding) {
+    invariant every at, drop in drops { drop == 0 or (drop > 0 and not is_pinned[at]) }
 
-  springs.map(spring => {
-    stretch = greatest.get((spring.above, spring.below)) else panic("each spring was counted")
-    Spring { ..spring, stretch }
-  })
-}
+    for spring in springs.sorted_by(each => -each.above) {
+      invariant every at, drop in drops { drop == 0 or (drop > 0 and not is_pinned[at]) }
 
-// Goes from the bottom up. A tangle with no anchors has no room.
-fn find_rooms(tangle_count: Size, springs: [Spring], pinned: [Size]) -> List<Room> {
-  proved require lead_down(springs, 0, tangle_count)
-  proved require springs.all(spring => is_held(springs, pinned, spring.below))
-  claim result.size == tangle_count and are_rooms(springs, result)
-
-  var rooms = List<Room?>.filled(tangle_count, none)
-  for tangle in pinned { rooms[tangle] = no_room }
-
-  from_bottom = springs.sorted_by(spring => -spring.above)
-  for at, spring in from_bottom {
-    invariant rooms.size == tangle_count
-      and pinned.all(each => each < tangle_count and rooms[each] is not none)
-    invariant every known in rooms {
-      if known is some(room) { room.length >= 0 and room.stretch >= 0 }
+      drops[spring.above] = min(drops[spring.above], drops[spring.below] + spring.padding)
     }
-
-    invariant every done in from_bottom[..at] {
-      rooms[done.above] is some(above)
-        and rooms[done.below] is some(below)
-        and above.length <= done.padding + below.length
-    }
-
-    // The springs below this one have had their turn, so the panic can't be reached.
-    prove rooms[spring.below] is not none
-    beyond = rooms[spring.below] else panic("an anchor is pinned or has a spring below it")
-    length = spring.padding + beyond.length
-    if rooms[spring.above] is some(known) and known.length <= length { continue }
-    stretch = if length == 0 { 0 } else { spring.stretch + beyond.stretch }
-    rooms[spring.above] = Room { length, stretch }
-  }
-
-  rooms.map(room => room else no_room)
-}
-
-// Goes from the top down, and returns how far each tangle moves. It goes as far as the ones above
-// push it, and then splits the room that's left between the gaps above it and those below.
-fn share_rooms(springs: [Spring], rooms: [Room]) -> List<Int> {
-  proved require lead_down(springs, 0, rooms.size), are_rooms(springs, rooms)
-  claim result.size == rooms.size and springs.all(spring => absorbs(spring, result))
-  claim every tangle, drop in result { drop == 0 or springs.any(spring => spring.below == tangle) }
-
-  var drops = List.filled(rooms.size, 0)
-  from_top = springs.sorted_by(spring => spring.below)
-  runs = from_top.chunks_by(spring => spring.below)
-  proof splits_into_runs(from_top)
-  prove springs.all(spring => from_top.has(spring)) and from_top.all(spring => springs.has(spring))
-  for at, into in runs {
-    invariant drops.size == rooms.size
-      and every tangle, drop in drops { drop <= rooms[tangle].length }
-    invariant every tangle, drop in drops {
-      drop == 0 or springs.any(spring => spring.below == tangle)
-    }
-
-    invariant every done in 0..at { runs[done].all(spring => absorbs(spring, drops)) }
-
-    prove into.all(spring => springs.has(spring) and spring.below == into[0].below)
-    tightest =
-      into.max_by(spring => drops[spring.above] - spring.padding) else panic("a run has a spring")
-    pushed = drops[tightest.above] - tightest.padding
-    room = rooms[tightest.below]
-    prove pushed <= room.length
-    share =
-      (room.length - pushed).mul_div(tightest.stretch, tightest.stretch + room.stretch, :floor)
-    drops[tightest.below] = pushed + (share else panic("a spring between tangles has stretch"))
   }
 
   drops

@@ -173,6 +173,26 @@ fn run_glossed_poem(edit rng: Rng) {
   if long > short * 32 + 5s { panic("a poem with a gloss took more than quadratic time") }
 }
 
+// A long note gives every linked block room to move, and sparse links make their shares all differ.
+fn run_notes(edit rng: Rng, size: Int) {
+  for percent_closed in [0, 30, 70] {
+    var columns = List.filled_by(4, _ => text(edit rng, size, 100, percent_closed))
+    var links = links_for(edit rng, columns, 1, 0).filter(_ => rng.below(3) == 0)
+    usual = time_to_pad(columns, links)
+    columns.push([Block { height: 200 * size }, Block { height: 10, stretch: 0 }])
+    links.push(Link { column: 3, left: 0, right: 0 })
+    links.push(Link { column: 3, left: size - 1, right: 1 })
+    for stretch in [0, 1] {
+      columns[4][1].stretch = stretch
+      taken = time_to_pad(columns, links)
+      Console.print(
+        "a note beside {percent_closed}% of gaps closed: {taken}, and {usual} without it"
+      )
+      if taken > usual * 10 + 1s { panic("sharing a note's padding was slow") }
+    }
+  }
+}
+
 fn check_paging(name: Str, columns: [List<Block>], links: [Link], page_height: Int) {
   strip = time_to_pad(columns, links)
   start = Clock.monotonic()
@@ -291,4 +311,5 @@ fn main() {
   run_poems(edit rng, 4000)
   run_poem(edit rng)
   run_glossed_poem(edit rng)
+  run_notes(edit rng, size)
 }

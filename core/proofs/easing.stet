@@ -43,53 +43,10 @@ spec fn lead_down(springs: [Spring], first: Int, tangle_count: Int) -> Bool {
   }
 }
 
-// Whatever is below the tangle stops it somewhere.
-spec fn is_held(springs: [Spring], pinned: [Size], tangle: Int) -> Bool {
-  pinned.any(each => each == tangle) or springs.any(spring => spring.above == tangle)
-}
-
-// A tangle that takes all its room leaves those below it enough.
-spec fn are_rooms(springs: [Spring], rooms: [Room]) -> Bool {
-  rooms.all(room => room.length >= 0 and room.stretch >= 0) and every spring in springs {
-    spring.above < spring.below < rooms.size
-      and rooms[spring.above].length <= spring.padding + rooms[spring.below].length
-  }
-}
-
 // The spring has enough padding for the tangle above it to move this much further than the other.
 spec fn absorbs(spring: Spring, drops: [Int]) -> Bool {
   spring.above < spring.below < drops.size
     and drops[spring.above] - drops[spring.below] <= spring.padding
-}
-
-proof fn splits_into_runs(from_top: [Spring]) {
-  require every j in 0..from_top.size {
-    every i in 0..j { from_top[i].below <= from_top[j].below }
-  }
-
-  decreases from_top.size
-
-  spec runs = from_top.chunks_by(spring => spring.below)
-  claim every run in runs {
-    run.all(spring => spring.below == run[0].below and from_top.has(spring))
-  }
-
-  claim every j in 0..runs.size {
-    every i in 0..j { runs[i][0].below < runs[j][0].below }
-  }
-
-  claim every spring in from_top {
-    any run in runs { run.has(spring) }
-  }
-
-  if from_top.size > 0 {
-    rest = from_top[runs[0].size..]
-    prove runs[0] == from_top[..runs[0].size]
-      and runs[1..] == rest.chunks_by(spring => spring.below)
-    prove rest.size == 0 or from_top[0].below < rest[0].below
-    prove every spring in rest { from_top[0].below < spring.below }
-    splits_into_runs(rest)
-  }
 }
 
 // What the springs allow between each anchor and the next adds up to any two.
