@@ -286,6 +286,25 @@ test "each verse's share is rounded down, so what's left over goes to the lower 
   expect tops_beside_note(column([10, 10, 10, 10, 10]), 50) == [0, 12, 24, 37, 50]
 }
 
+// A text and its translation, beside a note whose two blocks are kept together.
+fn beside_closed_note(text: [Block], note_height: Int) -> Sample {
+  links = line_by_line(List.filled(text.size, 1))
+    + [Link { column: 1, left: 0, right: 0 }, Link { column: 1, left: text.size - 1, right: 1 }]
+  Sample { columns: [text, text, stanza([note_height, text[0].height])], links }
+}
+
+test "verses share their padding by stretch beside a note with a closed gap" {
+  (stretch, tops) = each((1, [0, 25, 50, 75, 100]), (3, [0, 20, 60, 80, 100]))
+  var text = column([10; 5])
+  text[2].stretch = stretch
+  expect tops_in_print(beside_closed_note(text, 100), 200)[each(0, 1)] == tops
+}
+
+test "a hundred verses share the padding of a note with a closed gap" {
+  tops = tops_in_print(beside_closed_note(column([20; 101]), 4000), 5000)
+  expect tops[0] == List.filled_by(101, at => 40 * at) and tops[1] == tops[0]
+}
+
 // This has to finish within the time that a test is allowed.
 test "an introduction that's held at the top of the page can be linked to every verse of a book" {
   verses = 50_000
