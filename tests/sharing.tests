@@ -1,6 +1,6 @@
 import level { Block, Link }
 import random
-import ../core/samples { Sample, sample, verse_sample }
+import ../core/samples { Sample, column, fixed, sample, verse_sample }
 
 const copies = 4
 
@@ -55,6 +55,47 @@ test "copies of a passage get the same padding beside a note, however their colu
 
     // Each column can cost a unit in rounding.
     expect greatest_difference(level.pad(columns, links).tops) < columns.size
+  }
+}
+
+test "closing the gap of a note that gets no padding moves nothing" {
+  for seed in 0..u64(1000) {
+    Sample { columns, links } = repeated_passage(seed)
+    var closed = copy columns
+    closed[columns.size - 1][1].stretch = 0
+    expect level.pad(closed, links).tops == level.pad(columns, links).tops
+  }
+}
+
+test "the verses under each of several closed notes are evenly spaced, and so are those between" {
+  for seed in 0..u64(500) {
+    var rng = random.new(seed), notes = List<Block>(), links = List<Link>()
+
+    // This is the distance from each verse to the next, which is 100 unless a note sets it.
+    var steps = List<Int>()
+    for _ in 0..1 + rng.below(4) {
+      (count, step) = (2 + rng.below(4), 10 + rng.below(200))
+      steps.grow_by(rng.below(2), 100)
+      links.push(Link { left: notes.size, right: steps.size })
+      steps.grow_by(count, step)
+      links.push(Link { left: notes.size + 1, right: steps.size })
+      steps.grow_by(1 + rng.below(3), 100)
+      notes.extend([Block { height: count * step }, fixed(10)])
+    }
+
+    verses = column(List.filled(steps.size + 1, 10))
+    links.append(List.filled_by(verses.size, at => Link { column: 1, left: at, right: at }))
+    links.push(Link { column: 2, left: 0, right: 0 })
+    links.push(Link { column: 2, left: steps.size, right: 1 })
+
+    // A last link stops the notes' column from ending early.
+    links.push(Link { left: notes.size, right: steps.size })
+    outer = [
+      Block { height: steps.sum(), stretch: rng.below(2) },
+      Block { height: 10, stretch: rng.below(2) },
+    ]
+    tops = level.pad([notes + column([10]), verses, verses, outer], links).tops[1]
+    expect tops == List.filled_by(verses.size, at => steps[..at].sum())
   }
 }
 
