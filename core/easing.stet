@@ -3,11 +3,12 @@
 // A text and its translation may be linked verse by verse, beside a long note that's linked only at
 // its ends. With every anchor as high as it can be, all the padding for the note lands in one gap,
 // after the last verse. So anchors with room below them are moved down by their share of it.
-// Tangles move as a whole, and no column gets longer.
+// Bodies move as a whole, and no column gets longer.
 
 part proofs/easing
 
 import ./input { Link }
+import ./nesting { Extent }
 import ./sharing { Spring }
 import ./sheet { Sheet }
 import ./tangles
@@ -37,10 +38,11 @@ pub fn ease(sheet: Sheet, links: [Link], chain: [Size], tops: [Int?]) -> List<In
   proved require sheet.fits(tops), chain.all(id => id < links.size and sheet.has_link(links[id]))
   claim is_moved_from(sheet, links, chain, tops, result)
 
-  tangled = tangles.tangles(sheet, links, chain)
-  (springs, is_pinned) = find_springs(sheet, tops, tangled.labels, tangled.count)
-  drops = hold_back(springs, is_pinned, sharing.share(springs, is_pinned))
-  moved(sheet, tops, tangled.labels, springs, drops)
+  bodies = tangles.bodies(sheet, links, chain)
+  (springs, is_pinned) = find_springs(sheet, tops, bodies.labels, bodies.count)
+  extents = find_extents(tops, bodies.labels, bodies.count)
+  wanted = nesting.share(springs, is_pinned, extents)
+  moved(sheet, tops, bodies.labels, springs, hold_back(springs, is_pinned, extents, wanted))
 }
 
 // Moves each tangle up until it meets the anchors above it, as it can once others are taken out.
@@ -64,61 +66,60 @@ pub fn raise(sheet: Sheet, links: [Link], chain: [Size], tops: [Int?]) -> List<I
   moved(sheet, tops, tangled.labels, springs, drops)
 }
 
-fn moved(sheet: Sheet, tops: [Int?], tangle: [u32], springs: [Spring], drops: [Int]) -> List<Int?> {
-  proved require sheet.fits(tops), tangles.are_in_order(sheet, tangle)
-  proved require has_springs(sheet, tops, tangle, springs, sheet.count())
-  proved require tangle.all(label => label < drops.size),
+// `group` has each node's body or tangle, and `drops` has how far each of those moves down.
+fn moved(sheet: Sheet, tops: [Int?], group: [u32], springs: [Spring], drops: [Int]) -> List<Int?> {
+  proved require sheet.fits(tops), tangles.are_held(sheet, group)
+  proved require has_springs(sheet, tops, group, springs, sheet.count())
+  proved require group.all(label => label < drops.size),
     springs.all(spring => absorbs(spring, drops))
-  proved require sheet.heads.all(head => drops[tangle[head]] == 0)
+  proved require sheet.heads.all(head => drops[group[head]] == 0)
   claim sheet.fits(result) and every node, top in result {
-    if tops[node] is some(before) { top == before + drops[tangle[node]] } else { top is none }
+    if tops[node] is some(before) { top == before + drops[group[node]] } else { top is none }
   }
 
-  after = List.filled_by(sheet.size(), node => tops[node].map(top => top + drops[tangle[node]]))
+  after = List.filled_by(sheet.size(), node => tops[node].map(top => top + drops[group[node]]))
   prove every b in 0..after.size {
     every a in 0..b {
       if after[a] is some(above) and after[b] is some(below) { sheet.allows(a, above, b, below) }
     }
   } by {
     if sheet.column_of(a) == sheet.column_of(b) {
-      drops_add_up(sheet, tops, tangle, springs, drops, a, b)
+      drops_add_up(sheet, tops, group, springs, drops, a, b)
     }
   }
 
   after
 }
 
-// Returns the springs, and the tangles that are pinned, since they hold a column's head or its last
+// Returns the springs, and the groups that are pinned, since they hold a column's head or its last
 // anchor.
 fn find_springs(
   sheet: Sheet,
   tops: [Int?],
-  tangle: [u32],
+  group: [u32],
   count: Size,
 ) -> (List<Spring>, List<Bool>) {
-  proved require sheet.fits(tops),
-    tangles.are_in_order(sheet, tangle),
-    tangle.all(label => label < count)
-  spec first = tangle.first() else 0
-  claim has_springs(sheet, tops, tangle, result.0, sheet.count())
-    and lead_down(result.0, first, count)
-  claim result.1.size == count and sheet.heads.all(head => result.1[tangle[head]])
+  proved require sheet.fits(tops), tangles.are_held(sheet, group), group.all(label => label < count)
+  claim has_springs(sheet, tops, group, result.0, sheet.count()) and are_springs(result.0, count)
+  claim if tangles.are_in_order(sheet, group) { lead_down(result.0, group.first() else 0) }
+  claim result.1.size == count and sheet.heads.all(head => result.1[group[head]])
 
   var springs = List<Spring>(), is_pinned = List.filled(count, false)
   for column, head in sheet.heads {
-    is_pinned[tangle[head]] = true
+    is_pinned[group[head]] = true
     var above = head, above_top = 0
     for node in head + 1..sheet.end(column) {
-      invariant has_springs(sheet, tops, tangle, springs, node)
-      invariant lead_down(springs, first, count)
+      invariant has_springs(sheet, tops, group, springs, node)
+      invariant are_springs(springs, count)
+      invariant if tangles.are_in_order(sheet, group) { lead_down(springs, group.first() else 0) }
       invariant head <= above < node and tops[above] == above_top
       invariant every between in above + 1..node { tops[between] is none }
 
       top = tops[node] else continue
-      if tangle[above] != tangle[node] {
+      if group[above] != group[node] {
         springs.push(Spring {
-          above: tangle[above],
-          below: tangle[node],
+          above: group[above],
+          below: group[node],
           padding: top - above_top - sheet.distance(above, node),
           stretch: sheet.stretch(above, node),
         })
@@ -127,16 +128,28 @@ fn find_springs(
       (above, above_top) = (node, top)
     }
 
-    is_pinned[tangle[above]] = true
+    is_pinned[group[above]] = true
   }
 
   (springs, is_pinned)
 }
 
+// A body with no anchors has no springs either, so its extent is never used.
+fn find_extents(tops: [Int?], body: [u32], count: Size) -> List<Extent> {
+  var extents = List.filled(count, Extent { top: Int.max_value(), bottom: 0 })
+  for node, anchor in tops {
+    top = anchor else continue
+    edit own = extents[body[node]]
+    own = Extent { top: min(own.top, top), bottom: max(own.bottom, top) }
+  }
+
+  extents
+}
+
 // Shortens the drops until the springs allow them. Only rounding should call for that, but it also
 // means that the proofs needn't know how padding is shared.
-fn hold_back(springs: [Spring], is_pinned: [Bool], wanted: [Int]) -> List<Int> {
-  proved require lead_down(springs, 0, is_pinned.size)
+fn hold_back(springs: [Spring], is_pinned: [Bool], extents: [Extent], wanted: [Int]) -> List<Int> {
+  proved require are_springs(springs, is_pinned.size)
   claim result.size == is_pinned.size and springs.all(spring => absorbs(spring, result))
   claim every at, drop in result { drop == 0 or not is_pinned[at] }
 
@@ -145,7 +158,7 @@ fn hold_back(springs: [Spring], is_pinned: [Bool], wanted: [Int]) -> List<Int> {
   while springs.any(spring => drops[spring.above] - drops[spring.below] > spring.padding) {
     invariant every at, drop in drops { drop == 0 or (drop > 0 and not is_pinned[at]) }
 
-    for spring in springs.sorted_by(each => -each.above) {
+    for spring in springs.sorted_by(each => -extents[each.above].top) {
       invariant every at, drop in drops { drop == 0 or (drop > 0 and not is_pinned[at]) }
 
       drops[spring.above] = min(drops[spring.above], drops[spring.below] + spring.padding)

@@ -24,7 +24,7 @@ data Joint { drop: Int? = none, up: Route? = none, down: Route? = none }
 // The networks lead from each joint to the springs above it, and to those below.
 type Sharer { springs: List<Spring>, ups: Network, downs: Network, joints: List<Joint> }
 
-// Returns how far each joint moves down. Each spring has to lead to a joint with a greater number.
+// Returns how far each joint moves down. Loose joints have to be numbered from the top.
 // Drops are rounded, so they may take a little more padding than a spring has.
 pub fn share(springs: [Spring], is_pinned: [Bool]) -> List<Int> {
   var sharer = Sharer(springs, is_pinned)

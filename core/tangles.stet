@@ -25,7 +25,7 @@ fn search(sheet: Sheet, links: [Link], chain: [Size]) -> Components {
     if not sheet.is_head(node) and sheet.is_rigid(node - 1, node) { edges.push((node - 1, node)) }
   }
 
-  components(sheet, edges)
+  graph_of(sheet, edges).strongly_connected_components()
 }
 
 // Labels never fall down a column, and don't change across closed gaps. The heads share one.
@@ -52,6 +52,21 @@ pub spec fn are_joined(sheet: Sheet, links: [Link], chain: [Size], labels: [u32]
   }
 }
 
+// Labels don't change across closed gaps, and the heads share one.
+pub spec fn are_held(sheet: Sheet, labels: [u32]) -> Bool {
+  labels.size == sheet.count()
+    and sheet.heads.all(head => labels[head] == labels[0])
+    and every b in 0..labels.size {
+      every a in 0..b { is_held(sheet, labels, a, b) }
+    }
+}
+
+spec fn is_held(sheet: Sheet, labels: [u32], a: Int, b: Int) -> Bool {
+  sheet.column_of(a) != sheet.column_of(b)
+    or labels[a] == labels[b]
+    or sheet.stretch_to(a) < sheet.stretch_to(b)
+}
+
 // Whether the nodes that have one label can move together, and only push those with later ones.
 fn check(sheet: Sheet, links: [Link], chain: [Size], labels: [u32]) -> Bool {
   proved require labels.size == sheet.count()
@@ -62,15 +77,34 @@ fn check(sheet: Sheet, links: [Link], chain: [Size], labels: [u32]) -> Bool {
 
   for node, label in labels {
     invariant every b in 0..node {
-      every a in 0..b { is_in_order(sheet, labels, a, b) }
+      every a in 0..b {
+        sheet.column_of(a) != sheet.column_of(b) or labels[a] <= labels[b]
+      }
+    }
+
+    if not sheet.is_head(node) and label < labels[node - 1] { return false }
+  }
+
+  check_held(sheet, links, chain, labels)
+}
+
+// Whether no link and no closed gap is between two labels.
+fn check_held(sheet: Sheet, links: [Link], chain: [Size], labels: [u32]) -> Bool {
+  proved require labels.size == sheet.count()
+  proved require chain.all(id => id < links.size and sheet.has_link(links[id]))
+  claim if result {
+    are_held(sheet, labels) and are_joined(sheet, links, chain, labels)
+  }
+
+  for node, label in labels {
+    invariant every b in 0..node {
+      every a in 0..b { is_held(sheet, labels, a, b) }
     }
 
     is_right = if sheet.is_head(node) {
       label == labels[0]
-    } else if sheet.is_rigid(node - 1, node) {
-      label == labels[node - 1]
     } else {
-      label >= labels[node - 1]
+      not sheet.is_rigid(node - 1, node) or label == labels[node - 1]
     }
 
     if not is_right { return false }
@@ -82,9 +116,29 @@ fn check(sheet: Sheet, links: [Link], chain: [Size], labels: [u32]) -> Bool {
   })
 }
 
+// A body is a set of nodes that the chain's links and closed gaps hold a fixed distance apart. All
+// the heads are in one.
+pub fn bodies(sheet: Sheet, links: [Link], chain: [Size]) -> Components {
+  proved require chain.all(id => id < links.size and sheet.has_link(links[id]))
+  claim are_held(sheet, result.labels) and are_joined(sheet, links, chain, result.labels)
+
+  var edges: List<(Int, Int)> = chain.map(id => sheet.ends(links[id]))
+  for node in 0..sheet.size() {
+    if sheet.is_head(node) {
+      edges.push((0, node))
+    } else if sheet.is_rigid(node - 1, node) {
+      edges.push((node - 1, node))
+    }
+  }
+
+  found = graph_of(sheet, edges).connected_components()
+  if not check_held(sheet, links, chain, found.labels) { panic("an edge stays in its component") }
+  found
+}
+
 // A row is a set of nodes that the chain's links join. Rows are numbered from the top too.
 pub fn rows(sheet: Sheet, links: [Link], chain: [Size]) -> Components {
-  components(sheet, row_edges(sheet, links, chain))
+  graph_of(sheet, row_edges(sheet, links, chain)).strongly_connected_components()
 }
 
 // Each edge goes from a node to one that can push it.
@@ -106,7 +160,6 @@ fn row_edges(sheet: Sheet, links: [Link], chain: [Size]) -> List<(Int, Int)> {
   edges
 }
 
-fn components(sheet: Sheet, edges: [(Int, Int)]) -> Components {
-  pushers = Graph.from_edges(sheet.size(), edges) else panic("too many blocks for one graph")
-  pushers.strongly_connected_components()
+fn graph_of(sheet: Sheet, edges: [(Int, Int)]) -> Graph {
+  Graph.from_edges(sheet.size(), edges) else panic("too many blocks for one graph")
 }
