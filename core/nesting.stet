@@ -56,10 +56,8 @@ fn share_by_tangle(springs: [Spring], is_pinned: [Bool], tangled: Components) ->
   })
 
   between.retain(spring => spring.above != spring.below)
-  drops = sharing.share(
-    between,
-    List.filled_by(tangled.count, each => is_pinned[tangled.members(each)[0]]),
-  )
+  has_pin = List.filled_by(tangled.count, each => is_pinned[tangled.members(each)[0]])
+  drops = sharing.share(between, has_pin)
   tangle.map(each => drops[each])
 }
 

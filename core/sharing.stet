@@ -26,7 +26,7 @@ type Sharer { springs: List<Spring>, ups: Network, downs: Network, joints: List<
 
 // Returns how far each joint moves down. Loose joints have to be numbered from the top.
 // Drops are rounded, so they may take a little more padding than a spring has.
-pub fn share(springs: [Spring], is_pinned: [Bool]) -> List<Int> {
+pub fn share(take springs: List<Spring>, is_pinned: [Bool]) -> List<Int> {
   var sharer = Sharer(springs, is_pinned)
   loose = sharer.unpinned(List<Size>.filled_by(is_pinned.size, joint => joint))
 
@@ -34,24 +34,27 @@ pub fn share(springs: [Spring], is_pinned: [Bool]) -> List<Int> {
   sharer.pin_up_to(lowest_rate, loose)
   for region in sharer.regions() { sharer.pin_up_to(highest_rate, region) }
 
-  // A joint that's still loose has no springs.
-  var drops = sharer.joints.map(joint => joint.drop else 0)
+  var drops = sharer.joints.map(joint => joint.drop else panic("every loose joint is on a route"))
   sharer.round_runs(loose, edit drops)
   drops
 }
 
-fn Sharer.new(springs: [Spring], is_pinned: [Bool]) -> Sharer {
-  loose =
-    merged(springs.filter(spring => not (is_pinned[spring.above] and is_pinned[spring.below])))
-  downs = network(is_pinned.size, loose)
-  joints = is_pinned.map(each => if each { Joint { drop: 0 } } else { Joint {} })
-  Sharer { springs: loose, ups: downs.reversed(), downs, joints }
+fn Sharer.new(take springs: List<Spring>, is_pinned: [Bool]) -> Sharer {
+  distinct = merged(is_pinned.size, springs)
+  downs = network(is_pinned.size, distinct)
+
+  // A joint with no springs has no anchors, so it stays where it is.
+  joints = List.filled_by(is_pinned.size, at => {
+    if is_pinned[at] or downs.out_edges(at).is_empty() { Joint { drop: 0 } } else { Joint {} }
+  })
+
+  Sharer { springs: distinct, ups: downs.reversed(), downs, joints }
 }
 
 // Springs between the same two joints grow together, so they count as one, with the greatest of
 // their stretches. Otherwise their share would depend on which column happened to be the tallest.
-fn merged(take springs: List<Spring>) -> List<Spring> {
-  springs.sort_by(spring => (spring.above, spring.below))
+fn merged(joint_count: Size, take springs: List<Spring>) -> List<Spring> {
+  springs.sort_by_int(spring => spring.above * joint_count + spring.below)
   var kept = List<Spring>()
   for spring in springs {
     if edit kept.last() is some(last) and (last.above, last.below) == (spring.above, spring.below) {
@@ -77,14 +80,13 @@ fn Sharer.unpinned(self, joints: [Size]) -> List<Size> { joints.filter(joint => 
 // The sets of loose joints that springs connect. Each is shared alone, so that not even its
 // rounding depends on the others, which may be on other pages.
 fn Sharer.regions(self) -> List<List<Size>> {
+  if @joints.all(joint => joint.drop is not none) { return [] }
   inner = @springs.filter(spring => @is_loose(spring.above) and @is_loose(spring.below))
   found = network(@joints.size, inner).graph.connected_components()
   var regions = List<List<Size>>()
   for region in 0..found.count {
     members = found.members(region)
-    if @is_loose(members[0]) and not @downs.out_edges(members[0]).is_empty() {
-      regions.push(members.map(joint => Size(joint)))
-    }
+    if @is_loose(members[0]) { regions.push(members.map(joint => Size(joint))) }
   }
 
   regions
