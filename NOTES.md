@@ -1,7 +1,7 @@
 # Notes
 
 ## Open questions
-- What should happen when closed gaps hold a marked block on the same page as the block above it? Its own gap may be closed, or a partner's, or kept links may tie both blocks to one stanza. The ticket for marks doesn't say, and no book could keep rules 2, 9 and 10 together. So `paginate` fails with `does_not_fit`, rather than ignore the mark, break the gap or discard a link.
+- May rule 12 give way where links overlap a closed gap? That's when linked rows lie between two links that a closed gap holds, and another column's links lead from those rows to one outside. I took it as the overlap for which the ticket allows one simple rule, and README.md gives the rule and its limit. But copies of such a passage can then get unequal padding, where equal padding is possible: about 1 in 5,000 drawn passages with closed gaps did, and up to 3% of those drawn to provoke it. The exact ways that I found would take quadratic time on documents that are fast now.
 
 ## Rules that must always hold
 1. In print, two blocks that a kept link joins start at exactly the same height, and in a book on the same page.
@@ -36,4 +36,5 @@
 - A block with no height has one piece, which may be at the very foot of a page. At the top of one it counts as the first thing there, so the next block keeps its gap.
 - A page is counted even if nothing is on it, which can only happen to page 0.
 - If several blocks that are held to one page run off it, or count as marked and can't be first on it, the problem names the highest of them in the leftmost column. A block that closed gaps and kept links keep from being cut runs off the page if it doesn't fit whole, whatever its line height.
+- If closed gaps hold a marked block on the page of the one above, the book fails with `does_not_fit`. The gap may be its own or a partner's, or kept links may tie both blocks to one stanza.
 - A closed gap passes no mark on. The partners of a paragraph that's tied under a marked heading start on the heading's page, but needn't be first there.

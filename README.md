@@ -86,22 +86,34 @@ Closed gaps win over links, so `pad` may keep other links than `scroll` does.
 
 NOTES.md has the rules for ties and other corner cases.
 
+## How padding is shared
+Gaps share padding by their stretch, and so do linked passages beside a longer one. So passages that are alike get the same, apart from rounding.
+- **No column grows longer than it has to.** Its last link stays as high as it can be, even if that stops its neighbors from sharing padding evenly. To free that link, give the column another one further down.
+- **A closed gap holds just its own two blocks,** and those that are joined to them. Linked passages between them still share their padding by stretch.
+- **Where links overlap, the least padded gaps go first.** Of all the routes down the columns and across their links, the one with the least padding for its stretch shares that by stretch. Its blocks then stay put, and the next does the same. The other gaps take what's left, so they may get more than their stretch calls for. Say that paragraphs of 150, 41 and 41 each span two linked verses of 20, beside a note of 600. The tall paragraph and the last four verses get 74 each, and the first two verses get 92.
+- **Closed gaps are settled from the outside in.** A closed gap first moves as one with all that lies between its blocks, and the padding inside is shared afterward. So if another column's links lead from a row inside to one outside, the shares nearby may be uneven, **even between passages that are alike.** And if closed gaps of two columns overlap, with neither inside the other, they keep the distance that they have when every block is as high as it can be.
+
+## How columns scroll
+- A linked block that its column can't bring to the reading line before its end has no say in the pace. Its link keeps its band. In a middle column it still joins the blocks on either side, which pass the line together.
+- A third column's links can take two columns out of step between their own links, even by more than a screen beside a long note. Link those two more closely.
+
 ## Pages
 - **Placing.** Every block starts on the earliest page that it can. If one has to go over, its partners go too, with whatever closed gaps tie to them. After page 0, a block that's the first thing in its column on a page loses its `gap`.
 - **Cutting.** A block may be cut a whole number of lines from its top, with at least two lines' height of it on each side. It's only cut when the rest doesn't fit, at the lowest such place that does, and it goes on at the very top of the next page.
 - **Closed gaps.** A block whose `stretch` is 0 starts just its gap below the block above, on the same page, and that block is never cut. If it's its column's first, it starts at its gap on page 0.
-- **Marks.** A block such as `Block { height: 40, starts_page: true }` is the first thing in its column on its page. Mark a chapter once: every block that kept links join to it, directly or across several columns, counts as marked too. A discarded link passes nothing on, and a column that the mark doesn't reach carries on down its page.
+- **Marks.** A block such as `Block { height: 40, starts_page: true }` is the first thing in its column on its page. Mark a chapter once: every block that kept links join to it, directly or across several columns, counts as marked too. A discarded link passes nothing on, so mark a heading in each column if its link may be discarded. A column that the mark doesn't reach carries on down its page.
   - A marked block still starts on the earliest page that it can, so its own mark doesn't move one that's first there anyway. A block with no height counts as something on a page, and so does the last piece of a cut block.
-  - Like any block that's first on a page, it loses its `gap` after page 0, and may be padded or cut. The space that it leaves on the page before stays empty.
+  - Like any block that's first on a page, it loses its `gap` after page 0, and may be padded or cut. So a marked heading may be padded down its page, to level a link below it. The space that it leaves on the page before stays empty.
 - **Padding.** Each page is padded as a strip of its own pieces and links would be, where a continuation is a closed first block with no gap. So unused space stays at the foot.
 
-**A document that has a strip may have no layout on pages,** since `paginate` never discards a link or breaks a closed gap to get by. It then fails with `does_not_fit`, which has the `column` and `block` of one that's too tall, or of one among blocks that closed gaps and kept links hold to a page where they can't fit. Give that block a line height, open a gap near it, drop a link or use a taller page. A book of more than 1,000,000 pages fails with `too_many_pages`.
+**A document that has a strip may have no layout on pages,** since `paginate` never discards a link or breaks a closed gap to get by. It then fails with `does_not_fit`, which has the `column` and `block` of one that's too tall, or of one among blocks that closed gaps and kept links hold to a page where they can't fit. A block that they keep from being cut has to fit whole, whatever its line height. Give that block a line height, open a gap near it, drop a link or use a taller page. A book of more than 1,000,000 pages fails with `too_many_pages`.
 
 **A mark doesn't break a closed gap either.** If closed gaps and kept links hold a block that counts as marked on the same page as the block above it, the call fails with `does_not_fit`, however tall the page is. So mark a chapter's heading, and not a paragraph that's tied under it, and leave the gaps above the heading and its partners open.
 
 ## Speed
 Four columns of 30,000 blocks with 270,000 links take about 0.1 s, and a scroll lookup takes under a microsecond. With closed gaps, `pad` takes about 0.5 s for those, and about 0.1 s for two such columns with 90,000 links, whatever share is closed. With more than two columns, these shapes are known to be much slower:
 - Where closed gaps tie a long run of links together, `pad` can take quadratic time. It takes 2 s for 20,000 links whose weights rise all the way down. Columns of 30,000 blocks, with every other one wholly closed, have taken up to 1.5 s for three and 6 s for eight.
+- A poem that may only be padded at the top takes quadratic time too. Beside two open columns, linked line by line, 8,000 lines take 1.5 s. With a fourth column that's linked at every fourth line, 4,000 take 3 s. **An open column between two such poems of 30,000 lines takes about 11 s with 60,000 links, and about two minutes with 660,000.**
 - If many links on one block have no room because of a third column, `pad` lays the whole document out again for each. That's 6 s for 1,000 of them in columns of 30,000 blocks, and it multiplies the first cost.
 - A row of linked blocks can take time that's quadratic in the number of columns: 0.4 s for 20 rows across 2,000.
 
@@ -151,12 +163,12 @@ The search for where blocks start isn't proved. So these rules are **checked on 
 
 **Only tested,** on examples and on thousands of small documents, against slow versions where there is one:
 - Which links are kept when sets weigh the same, or when there are more than two columns and some gaps allow no padding. The rules are above and in NOTES.md.
-- Padding is shared by stretch, and makes no column longer than it has to be.
+- Padding is shared as described above, doesn't depend on the order of the columns if the same links are kept, and makes no column longer than it has to be.
 - On pages, each block starts on the earliest page that it can, a block that's first on a page loses its gap after page 0, each page is padded as its strip would be, and the book ends with its last piece.
 - A mark is passed to no block that kept links don't join to it, and `pad` and `scroll` ignore marks.
-- `paginate` only fails with `does_not_fit` if there's no layout, and with `too_many_pages` if there would be. Which block it names is only tested on examples.
+- `paginate` only fails with `does_not_fit` if there's no layout, and with `too_many_pages` if there would be. It names the highest block that runs off the page, in the leftmost column.
 - Blocks that are joined through a middle column pass the reading line together.
-- The pace of scrolling between links, and at links that a column can't bring up to the reading line before its end.
+- The pace of scrolling between links, and that a block which its column can't bring to the reading line before its end has no say in it.
 - The order of a layout's lists, and which `Problem` is reported.
 - The three calls finish on valid input without a panic, even with totals at the limit of 2^60.
 - The shared bar is no longer than the columns' `ends` put together.

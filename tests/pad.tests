@@ -305,6 +305,20 @@ test "a hundred verses share the padding of a note with a closed gap" {
   expect tops[0] == List.filled_by(101, at => 40 * at) and tops[1] == tops[0]
 }
 
+test "a gloss doesn't grow, though its last link then stops the verses above it from sharing" {
+  verses = column([10; 5])
+  links = [Link { left: 0, right: 3 }]
+    + line_by_line([1; 5], pair: 1)
+    + [Link { column: 2, left: 0, right: 0 }, Link { column: 2, left: 4, right: 1 }]
+  layout = level.pad([column([10]), verses, verses, column([100, 10])], links)
+  expect layout.tops[1] == [0, 10, 20, 30, 100]
+}
+
+test "where links overlap, the route with the least padding for its stretch shares first" {
+  document = prose_beside_note([150, 41, 41, 41], 2, 600)
+  expect tops_in_print(document, 700)[1] == [0, 112, 224, 318, 412, 506, 600]
+}
+
 // This has to finish within the time that a test is allowed.
 test "an introduction that's held at the top of the page can be linked to every verse of a book" {
   verses = 50_000

@@ -329,3 +329,12 @@ test "links through middle blocks that are out of reach work as if they went str
       == all_offsets(straight).map(offsets => [0, 2, 1].map(at => offsets[at]))
   }
 }
+
+test "a long note takes two columns out of step between their own links, until they have more" {
+  verses = column(List.filled(30, 100))
+  columns = [verses, verses, column([100, 5000, 1000])]
+  (links, viewport) = (diagonal(0, [0, 20]) + diagonal(1, [0, 1, 2]), Viewport { height: 800 })
+  expect level.scroll(columns, links, viewport).offsets(0, 1400) == [1400, 194, 4830]
+  closer = level.scroll(columns, links + diagonal(0, [1, 2]), viewport)
+  expect scroll_to(closer, 0, 1400)[1] == 1400
+}
