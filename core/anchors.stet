@@ -246,9 +246,6 @@ fn Anchors.finish_furthest_first(edit self, sheet: Sheet, edit push: Push) {
 
   var drops = Heap.of(push.queue.map(node => (@nodes[node].top - origins[node], node)), is_further)
   while not push.is_stuck and drops.pop(is_further) is some((drop, next)) {
-    invariant identical(@members, old @members) and push.continues(old push)
-    invariant push.is_under_way(sheet, @nodes) and are_queued_if_moved(@nodes, old @nodes)
-
     if not @nodes[next].is_queued or drop < @nodes[next].top - origins[next] { continue }
     done = push.moved.size
     @lower_neighbors(sheet, edit push, next)

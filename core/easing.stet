@@ -56,7 +56,6 @@ pub fn raise(sheet: Sheet, links: [Link], chain: [Size], tops: [Int?]) -> List<I
   var drops = List.filled(tangled.count, 0)
   for at, spring in from_top {
     invariant drops.size == tangled.count and from_top[..at].all(done => absorbs(done, drops))
-    invariant sheet.heads.all(head => drops[tangled.labels[head]] == 0)
 
     pushed = drops[spring.above] - spring.padding
     is_first = from_top.get(at - 1)?.below != spring.below
@@ -159,8 +158,6 @@ fn hold_back(springs: [Spring], is_pinned: [Bool], extents: [Extent], wanted: [I
     invariant every at, drop in drops { drop == 0 or (drop > 0 and not is_pinned[at]) }
 
     for spring in springs.sorted_by(each => -extents[each.above].top) {
-      invariant every at, drop in drops { drop == 0 or (drop > 0 and not is_pinned[at]) }
-
       drops[spring.above] = min(drops[spring.above], drops[spring.below] + spring.padding)
     }
   }

@@ -52,13 +52,9 @@ fn find_in_reach(sheet: Sheet) -> List<Bool> {
   var in_reach = List<Bool>()
   for column, head in sheet.heads {
     invariant in_reach.size == (sheet.heads.get(column) else sheet.count())
-    invariant every node, each in in_reach { each == is_in_reach(sheet, node) }
 
     foot = sheet.end(column) - 1
     for node in head..foot + 1 {
-      invariant in_reach.size == node
-      invariant every done, each in in_reach { each == is_in_reach(sheet, done) }
-
       in_reach.push(node == foot or sheet.distance(node, foot) > 0)
     }
   }

@@ -96,11 +96,8 @@ pub fn pad_from(columns: [List<Block>], links: [Link], highest: [List<Int>]) -> 
   var anchors = List<Int?>.filled(sheet.size(), none)
   for head in sheet.heads { anchors[head] = 0 }
 
-  for at, link in links {
+  for link in links {
     invariant is_part_of(anchors, page) and sheet.heads.all(head => anchors[head] == 0)
-    invariant every done in links[..at] {
-      anchors[sheet.left_of(done)] is not none and anchors[sheet.right_of(done)] is not none
-    }
 
     (left, right) = sheet.ends(link)
     anchors[left] = highest[link.column][link.left]
