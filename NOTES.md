@@ -2,6 +2,7 @@
 
 ## Open questions
 - May rule 12 give way where links overlap a closed gap? That's when linked rows lie between two links that a closed gap holds, and another column's links lead from those rows to one outside. I took it as the overlap for which the ticket allows one simple rule, and README.md gives the rule and its limit. But copies of such a passage can then get unequal padding, where equal padding is possible: about 1 in 5,000 drawn passages with closed gaps did, and up to 3% of those drawn to provoke it. The exact ways that I found would take quadratic time on documents that are fast now.
+- Does "alike" in rule 12 mean alike in every column? I took it so. Two verses beside a much taller paragraph may therefore get more padding than the same verses beside a short one, as in README.md's example.
 
 ## Rules that must always hold
 1. In print, two blocks that a kept link joins start at exactly the same height, and in a book on the same page.

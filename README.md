@@ -87,7 +87,7 @@ Closed gaps win over links, so `pad` may keep other links than `scroll` does.
 NOTES.md has the rules for ties and other corner cases.
 
 ## How padding is shared
-Gaps share padding by their stretch, and so do linked passages beside a longer one. So passages that are alike get the same, apart from rounding.
+Gaps share padding by their stretch, and so do linked passages beside a longer one. So passages that are alike in every column get the same, apart from rounding and the limits below.
 - **No column grows longer than it has to.** Its last link stays as high as it can be, even if that stops its neighbors from sharing padding evenly. To free that link, give the column another one further down.
 - **A closed gap holds just its own two blocks,** and those that are joined to them. Linked passages between them still share their padding by stretch.
 - **Where links overlap, the least padded gaps go first.** Of all the routes down the columns and across their links, the one with the least padding for its stretch shares that by stretch. Its blocks then stay put, and the next does the same. The other gaps take what's left, so they may get more than their stretch calls for. Say that paragraphs of 150, 41 and 41 each span two linked verses of 20, beside a note of 600. The tall paragraph and the last four verses get 74 each, and the first two verses get 92.
