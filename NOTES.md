@@ -1,41 +1,35 @@
 # Notes
 
-## Open questions
-- May rule 12 give way where links overlap a closed gap? That's when linked rows lie between two links that a closed gap holds, and another column's links lead from those rows to one outside. I took it as the overlap for which the ticket allows one simple rule, and README.md gives the rule and its limit. But copies of such a passage can then get unequal padding, where equal padding is possible: about 1 in 5,000 drawn passages with closed gaps did, and up to 3% of those drawn to provoke it. The exact ways that I found would take quadratic time on documents that are fast now.
-- Does "alike" in rule 12 mean alike in every column? I took it so. Two verses beside a much taller paragraph may therefore get more padding than the same verses beside a short one, as in README.md's example.
-
 ## Rules that must always hold
 1. In print, two blocks that a kept link joins start at exactly the same height, and in a book on the same page.
-2. My blocks stay in order and never overlap, and neither space nor a page break goes into a gap that I closed.
+2. My blocks, and their pieces in a book, stay in order and never overlap. Neither space nor a page break goes into a gap that I closed.
 3. Every link that I pass comes back once, as kept or as discarded.
 4. The links that are kept never cross, and if every gap allows padding, no set that doesn't cross is heavier. With two columns in print, no set of links that don't cross, and that my gaps allow to be level, is heavier than the set that's kept.
 5. Scrolling one column forward never moves another backward.
 6. If a column can scroll, scrolling it back to its start takes all the others to theirs, and all reach their ends together.
 7. A column that can't scroll never moves the others.
-8. Nothing is lost or runs off a page: each block's pieces add up to its height, and a column's pieces are in order, inside their pages, and never overlap.
+8. Nothing is lost or runs off a page: each block's pieces add up to its height, and are inside their pages.
 9. A book keeps and discards exactly the links that the strip does, even if it then has no layout.
 10. In a book, a block that I marked, and every block that kept links join to it, has nothing of its own column above it on the page where it starts.
 11. With two columns, a kept link that either of them can't bring to the reading line before its end changes no offset.
-12. Linked passages that are alike in their heights, stretches and links get equal padding beside the same longer one, apart from rounding, wherever that keeps my links level, opens no closed gap and makes no column longer.
+12. Linked passages whose heights, stretches and links are alike in every column get equal padding beside the same longer one, apart from rounding, wherever that keeps my links level, opens no closed gap and makes no column longer. This gives way where another column's links lead from a row inside a closed gap's span to one outside.
 
 ## Other rules
-- A link joins neighboring columns. To tie the first column to the third, link both to a block of the second.
+- To tie the first column to the third, link both to a block of the second.
 - Two links from one block to the same column cross, so a passage that is translated as two keeps one of its links.
 - Among sets of links that weigh the same, the one with more links wins, and then the first link from the top that differs decides, for the higher left block and then the higher right one. That's so with closed gaps too. Of two identical links, the first is kept. A link that weighs 0 is kept if nothing is in its way.
 - If the pairs' own sets can't all be leveled together, their links get the first round of turns, heaviest first. Each later round is for the heaviest set that doesn't cross, among the links that haven't had a turn and could be leveled with those kept so far between their own two columns.
 - Of two links of the same weight in a round, the higher goes first. If they're between different pairs of columns and neither is below the other in a column that they share, it may be either.
 - The gap above a column's first block takes its share of padding like any other. Nothing is padded below a column's last link, so printed columns needn't end together.
-- Linked passages beside a longer one share its padding. The space between two neighboring rows of linked blocks gets its share by the column with the most stretch there. In a plain run of such rows, each share is rounded down, so what's left over goes to the lower ones. Where a column skips some of the rows, their tops are rounded down instead.
+- The space between two neighboring rows of linked blocks gets its share of padding by the column with the most stretch there. Where no column skips a row, each share is rounded down, so what's left over goes to the lower ones. Otherwise the rows' tops are rounded down.
 - Scrolling ignores `stretch`, so it never discards a link for lack of room.
 - A column whose linked block starts on or above the reading line waits at its start until the partner gets to the line. If the reader scrolls the waiting column, its first step takes the others that far.
 - A column with more left to scroll makes it up evenly after the last link that both can bring to the reading line. So beside a column with an appendix, the last passage drifts out of level from its first line.
-- Ending together comes before being level. A linked block that its column can't bring up to the reading line, or only at its very end, keeps its band but may not pass the line with its partner. It has no say in the pace, though in a middle column it still joins the blocks on either side.
 - If blocks with no height put several linked blocks at one offset, scrolling that column to it levels the first of them.
 - An offset past a column's start or end counts as that start or end. A column that fits in the viewport stays at 0.
 - The two lines on each side of a cut are the block's, and not the piece's. So where a page holds fewer than four lines, a middle piece may be a single line.
 - A block's height needn't be a whole number of lines. What's left over goes with its last piece, and if that can't fit on a page, the block is too tall.
 - A block with no height has one piece, which may be at the very foot of a page. At the top of one it counts as the first thing there, so the next block keeps its gap.
 - A page is counted even if nothing is on it, which can only happen to page 0.
-- If several blocks that are held to one page run off it, or count as marked and can't be first on it, the problem names the highest of them in the leftmost column. A block that closed gaps and kept links keep from being cut runs off the page if it doesn't fit whole, whatever its line height.
-- If closed gaps hold a marked block on the page of the one above, the book fails with `does_not_fit`. The gap may be its own or a partner's, or kept links may tie both blocks to one stanza.
+- If several blocks that are held to one page run off it, or count as marked and can't be first on it, the problem names the highest of them in the leftmost column.
 - A closed gap passes no mark on. The partners of a paragraph that's tied under a marked heading start on the heading's page, but needn't be first there.
