@@ -102,6 +102,14 @@ test "stanzas go over whole, with the links that the strip keeps" {
   expect pieces(book, each(0, 1)).map(piece => piece.0) == [0, 1, 1, 1, 1]
 }
 
+test "a note with a closed gap takes its verses over, and they share its padding there" {
+  verses = column([80, 10, 10, 10, 10, 10])
+  links =
+    in_order(6) + [Link { column: 1, left: 1, right: 1 }, Link { column: 1, left: 5, right: 2 }]
+  book = level.paginate([verses, verses, column([80, 100]) + [fixed(10)]], links, 120)
+  expect pieces(book, each(0, 1))[1..] == [0, 25, 50, 75, 100].map(top => (1, top, 10))
+}
+
 test "a block that's too tall has no layout, and nor has one that a closed gap keeps whole" {
   expect level.paginate([column([101])], [], 100) fails :does_not_fit(BlockId {
     column: 0,
@@ -247,6 +255,33 @@ test "a marked first block goes over with a partner that has a preface" {
   expect book.page_count == 2
   expect pieces(book, 0) == [(1, 0, 10)]
   expect pieces(book, 1) == [(0, 0, 40), (1, 0, 10)]
+}
+
+test "a marked heading is padded down its page, to level a link below it" {
+  columns = [10, 80].map(height => column([30]) + [chapter(height), plain(10)])
+  book = level.paginate(columns, [Link { left: 0, right: 0 }, Link { left: 2, right: 2 }], 100)
+  expect pieces(book, 0) == [(0, 0, 30), (1, 35, 10), (1, 80, 10)]
+  expect pieces(book, 1) == [(0, 0, 30), (1, 0, 80), (1, 80, 10)]
+}
+
+test "headings whose link is discarded only both start a page if both are marked" {
+  var columns: List<List<Block>> = [
+    [plain(30), chapter(10), fixed(20), plain(10)],
+    [prose(130), plain(20), fixed(20), plain(10)],
+  ]
+
+  var links = in_order(4)
+  links[2].weight = 2
+  one = level.paginate(columns, links, 100)
+  expect one.page_count == 2 and one.discarded == [Discard { link: 1, reason: :no_room }]
+  expect one.pieces[0][1] == [Piece { page: 1, top: 40, height: 10 }]
+  expect one.pieces[1][1] == [Piece { page: 1, top: 30, height: 20 }]
+
+  columns[1][1].starts_page = true
+  both = level.paginate(columns, links, 100)
+  expect both.page_count == 3 and both.discarded == one.discarded
+  expect both.pieces[0][1] == [Piece { page: 2, top: 10, height: 10 }]
+  expect both.pieces[1][1] == [Piece { page: 2, top: 0, height: 20 }]
 }
 
 test "a discarded link passes no mark on" {

@@ -227,6 +227,20 @@ test "a column waits at its start while the other scrolls through a preface" {
   expect map.offsets(0, 0) == [0, 0] and map.offsets(1, 500) == [0, 500]
 }
 
+test "a column whose linked block starts above the reading line waits for its partner" {
+  columns = [column([200, 1000]), column([500, 1000])]
+  map = level.scroll(columns, diagonal(0, [0, 1]), Viewport { height: 800, reading_line: 300 })
+  expect map.offsets(1, 200) == [0, 200] and map.offsets(0, 0) == [0, 0]
+  expect map.offsets(0, 4) == [4, 205] and map.offsets(0, 200) == [200, 450]
+}
+
+test "scrolling a column to two linked blocks at one offset levels the first" {
+  columns = [column([100, 0, 500]), column([200, 100, 300])]
+  map = level.scroll(columns, diagonal(0, [0, 1, 2]), Viewport { height: 100 })
+  expect map.offsets(0, 100) == [100, 200] and map.offsets(0, 300) == [300, 400]
+  expect map.offsets(1, 250) == [100, 250] and map.offsets(1, 300) == [100, 300]
+}
+
 test "a bounce in a note that fits the viewport doesn't lose the reader's place in a chapter" {
   columns = [column([each(300, 800)]), column([5000])]
   map = level.scroll(columns, diagonal(0, [0]), Viewport { height: 800 })
@@ -274,6 +288,11 @@ test "a middle block that can't reach the reading line sets no pace" {
 test "a middle block that can't reach the reading line still joins the blocks on either side" {
   (first, second) = each((1200, 600), (10, 10))
   expect scroll_to(linked_map([[200, 1600], [first, second], [600, 1200]]), 0, 200)[2] == 600
+}
+
+test "two middle blocks that can't reach the reading line still join the outer ones" {
+  map = linked_map([[200, 1600], [1200, 600], [10, 10], [600, 1200]])
+  expect map.offsets(0, 200) == [200, 428, 0, 600] and map.offsets(3, 600) == [200, 428, 0, 600]
 }
 
 fn can_reach(map: ScrollMap, viewport: Viewport, at: Int, block: Int) -> Bool {
