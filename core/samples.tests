@@ -13,6 +13,21 @@ pub fn fixed(height: Int) -> Block { Block { height, stretch: 0 } }
 // A block that's marked to start a page.
 pub fn chapter(height: Int) -> Block { Block { height, starts_page: true } }
 
+// A column that only allows padding above its first block.
+pub fn stanza(heights: [Int]) -> List<Block> {
+  column(heights[..1]) + heights[1..].map(height => fixed(height))
+}
+
+// Links each of these blocks of column `pair` to the block with its number in the next column.
+pub fn across(blocks: [Int], pair: Int = 0) -> List<Link> {
+  blocks.map(at => Link { column: pair, left: at, right: at })
+}
+
+// The same, for the first `count` blocks.
+pub fn in_order(count: Int, pair: Int = 0) -> List<Link> {
+  across(List.filled_by(count, at => at), pair)
+}
+
 // Up to five short columns, some of them empty. Sizes are small, so that ties and exact fits are
 // common. Each column has its own share of gaps that allow no padding, from none to all.
 pub fn sample(seed: u64) -> Sample {

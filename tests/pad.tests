@@ -1,9 +1,17 @@
 import level { Block, Discard, Layout, Link, Viewport }
 import random
 import ../core/model
-import ../core/samples { Sample, column, fixed, sample, verse_sample }
+import ../core/samples { Sample, across, column, fixed, in_order, sample, stanza, verse_sample }
 
 fn kept(layout: Layout) -> List<Size> { layout.bands.map(band => band.link) }
+
+fn weighted(links: [Link], weights: [Int]) -> List<Link> {
+  List.filled_by(links.size, id => Link { ..links[id], weight: weights[id] })
+}
+
+fn without_room(ids: [Size]) -> List<Discard> {
+  ids.map(link => Discard { link, reason: :no_room })
+}
 
 test "linked blocks start level, and the shorter column is padded" {
   columns = [column([20, 20, 20]), column([90, 10])]
@@ -14,7 +22,7 @@ test "linked blocks start level, and the shorter column is padded" {
 
 test "padding passes through a middle column in both directions" {
   columns = [column([50, 10, 10]), column([10, 10, 10]), column([10, 40, 10])]
-  links = [0, 1].flat_map(pair => [0, 1, 2].map(at => Link { column: pair, left: at, right: at }))
+  links = in_order(3) + in_order(3, pair: 1)
   expect level.pad(columns, links).tops == [[0, 50, 90], [0, 50, 90], [0, 50, 90]]
 }
 
@@ -34,14 +42,14 @@ test "padding for a paragraph goes above the heading that it's kept with" {
 test "of two links that a closed gap keeps from both being level, the lighter or lower gives way" {
   columns = [[Block { height: 10 }, fixed(10)], column([30, 10])]
   (weight, loser) = each((0, 1), (1, 1), (2, 0))
-  layout = level.pad(columns, [Link { left: 0, right: 0 }, Link { left: 1, right: 1, weight }])
-  expect layout.discarded == [Discard { link: loser, reason: :no_room }]
+  layout = level.pad(columns, weighted(in_order(2), [1, weight]))
+  expect layout.discarded == without_room([loser])
 }
 
 test "closed gaps in one column can leave no room in a pair that it isn't part of" {
   columns = [[fixed(10), fixed(10)], column([5, 5]), column([30, 5])]
   links = [Link { left: 1, right: 1, weight: 2 }, Link { column: 1, left: 1, right: 1 }]
-  expect level.pad(columns, links).discarded == [Discard { link: 1, reason: :no_room }]
+  expect level.pad(columns, links).discarded == without_room([1])
 }
 
 test "no columns, one column and empty columns need nothing" {
@@ -198,7 +206,7 @@ test "the reason for discarding a link is true, so none could have been kept as 
 
 // A text and its translation, linked block by block, beside a note that spans all but the last.
 fn tops_beside_note(text: List<Block>, note_height: Int) -> List<Int> {
-  var links = List.filled_by(text.size, at => Link { left: at, right: at })
+  var links = in_order(text.size)
   links.push(Link { column: 1, left: 0, right: 0 })
   links.push(Link { column: 1, left: text.size - 1, right: 1 })
   level.pad([text, text, column([note_height, 10])], links).tops[0]
@@ -230,13 +238,7 @@ test "if linked columns agree on the shares of a note's padding, their verses ge
     for pair in 0..2 + rng.below(3) {
       unit = 1 + rng.below(10)
       columns.push(shares.map(share => Block { height: rng.below(4), stretch: share * unit }))
-      if pair > 0 {
-        links.append(List.filled_by(shares.size, at => Link {
-          column: pair - 1,
-          left: at,
-          right: at,
-        }))
-      }
+      if pair > 0 { links.append(in_order(shares.size, pair - 1)) }
     }
 
     links.push(Link { column: columns.size - 1, left: 0, right: 0 })
@@ -260,7 +262,7 @@ fn prose_beside_note(heights: [Int], span: Int, note_height: Int) -> Sample {
   last = (heights.size - 1) * span
   verses = column(List.filled(last + 1, 20))
   links = List.filled_by(heights.size, at => Link { left: at, right: at * span })
-    + line_by_line(List.filled(last + 1, 1), pair: 1)
+    + in_order(last + 1, pair: 1)
     + [Link { column: 2, left: 0, right: 0 }, Link { column: 2, left: last, right: 1 }]
   Sample { columns: [column(heights), verses, verses, column([note_height, 20])], links }
 }
@@ -288,7 +290,7 @@ test "each verse's share is rounded down, so what's left over goes to the lower 
 
 // A text and its translation, beside a note whose two blocks are kept together.
 fn beside_closed_note(text: [Block], note_height: Int) -> Sample {
-  links = line_by_line(List.filled(text.size, 1))
+  links = in_order(text.size)
     + [Link { column: 1, left: 0, right: 0 }, Link { column: 1, left: text.size - 1, right: 1 }]
   Sample { columns: [text, text, stanza([note_height, text[0].height])], links }
 }
@@ -308,7 +310,7 @@ test "a hundred verses share the padding of a note with a closed gap" {
 test "a gloss doesn't grow, though its last link then stops the verses above it from sharing" {
   verses = column([10; 5])
   links = [Link { left: 0, right: 3 }]
-    + line_by_line([1; 5], pair: 1)
+    + in_order(5, pair: 1)
     + [Link { column: 2, left: 0, right: 0 }, Link { column: 2, left: 4, right: 1 }]
   layout = level.pad([column([10]), verses, verses, column([100, 10])], links)
   expect layout.tops[1] == [0, 10, 20, 30, 100]
@@ -327,35 +329,17 @@ test "an introduction that's held at the top of the page can be linked to every 
   expect layout.discarded.count(each => each.reason is :no_room) == verses
 }
 
-// A column that only allows padding above its first block.
-fn stanza(heights: [Int]) -> List<Block> {
-  column(heights[..1]) + heights[1..].map(height => fixed(height))
-}
-
-fn line_by_line(weights: [Int], pair: Int = 0) -> List<Link> {
-  List.filled_by(weights.size, at => Link {
-    column: pair,
-    left: at,
-    right: at,
-    weight: weights[at],
-  })
-}
-
-fn without_room(ids: [Size]) -> List<Discard> {
-  ids.map(link => Discard { link, reason: :no_room })
-}
-
 // Eight lines, beside a translation whose first line wraps.
 fn octaves() -> List<List<Block>> { [stanza([14; 8]), stanza([28, 14, 14, 14, 14, 14, 14, 14])] }
 
 test "one line that wraps doesn't cost a stanza its other seven links" {
-  layout = level.pad(octaves(), line_by_line([each(1, 7), 1, 1, 1, 1, 1, 1, 1]))
+  layout = level.pad(octaves(), weighted(in_order(8), [each(1, 7), 1, 1, 1, 1, 1, 1, 1]))
   expect layout.discarded == without_room([0]) and layout.height == 126
   expect layout.tops == [[14, 28, 42, 56, 70, 84, 98, 112], [0, 28, 42, 56, 70, 84, 98, 112]]
 }
 
 test "a line that outweighs the rest of its stanza is kept alone" {
-  layout = level.pad(octaves(), line_by_line([8, 1, 1, 1, 1, 1, 1, 1]))
+  layout = level.pad(octaves(), weighted(in_order(8), [8, 1, 1, 1, 1, 1, 1, 1]))
   expect layout.discarded == without_room([1, 2, 3, 4, 5, 6, 7])
   expect layout.tops == [[0, 14, 28, 42, 56, 70, 84, 98], [0, 28, 42, 56, 70, 84, 98, 112]]
 }
@@ -376,20 +360,20 @@ test "print keeps a lighter link of a block than a screen does, if that leaves r
 
 test "of two sets with the same weight and size that the gaps allow, the higher is kept" {
   columns = [stanza([10, 10, 10, 10]), stanza([10, 20, 10, 10])]
-  layout = level.pad(columns, line_by_line([2, 2, 3, 1]))
+  layout = level.pad(columns, weighted(in_order(4), [2, 2, 3, 1]))
   expect layout.discarded == without_room([2, 3])
   expect layout.tops == [[0, 10, 20, 30], [0, 10, 30, 40]]
 }
 
 test "beside a column that can't move, two light links win over a heavy one" {
   columns = [List.filled(4, fixed(20)), column([5, 35, 20, 10])]
-  layout = level.pad(columns, line_by_line([0, 3, 2, 2])[1..])
+  layout = level.pad(columns, weighted(across([1, 2, 3]), [3, 2, 2]))
   expect layout.discarded == without_room([0])
   expect layout.tops == [[0, 20, 40, 60], [0, 5, 40, 60]]
 }
 
 test "a third column follows a stanza and its translation" {
-  links = line_by_line([1; 8]) + line_by_line([1; 8], pair: 1)
+  links = in_order(8) + in_order(8, pair: 1)
   layout = level.pad(octaves() + [column([14; 8])], links)
   expect layout.discarded == without_room([0])
   expect layout.tops[0] == [14, 28, 42, 56, 70, 84, 98, 112]

@@ -3,7 +3,7 @@ import random
 import ../core/cutting { Place }
 import ../core/model
 import ../core/page_model
-import ../core/samples { Sample, chapter, column, fixed, sample, verse_sample }
+import ../core/samples { Sample, across, chapter, column, fixed, in_order, sample, verse_sample }
 
 // A column's pieces, each as (page, top, height).
 fn pieces(book: Book, of: Int) -> List<(Int, Int, Int)> {
@@ -11,10 +11,6 @@ fn pieces(book: Book, of: Int) -> List<(Int, Int, Int)> {
 }
 
 fn tops(book: Book) -> List<List<Int>> { book.pieces.map(blocks => blocks.map(own => own[0].top)) }
-
-fn in_order(count: Int, pair: Int = 0) -> List<Link> {
-  List.filled_by(count, at => Link { column: pair, left: at, right: at })
-}
 
 fn prose(height: Int) -> Block { Block { height, line_height: 10 } }
 fn plain(height: Int) -> Block { Block { height } }
@@ -161,11 +157,7 @@ test "of blocks that are held to one page, the highest that runs off it is blame
       line_height: 5 * rng.below(4),
     }))
 
-    links = [0, size - 1].flat_map(at => List.filled_by(count - 1, pair => Link {
-      column: pair,
-      left: at,
-      right: at,
-    }))
+    links = List.filled_by(count - 1, pair => across([0, size - 1], pair)).flatten()
 
     highest = model.highest_tops(columns, links) else continue
     expected = first_to_run_off(columns, highest)
@@ -259,7 +251,7 @@ test "a marked first block goes over with a partner that has a preface" {
 
 test "a marked heading is padded down its page, to level a link below it" {
   columns = [10, 80].map(height => column([30]) + [chapter(height), plain(10)])
-  book = level.paginate(columns, [Link { left: 0, right: 0 }, Link { left: 2, right: 2 }], 100)
+  book = level.paginate(columns, across([0, 2]), 100)
   expect pieces(book, 0) == [(0, 0, 30), (1, 35, 10), (1, 80, 10)]
   expect pieces(book, 1) == [(0, 0, 30), (1, 0, 80), (1, 80, 10)]
 }

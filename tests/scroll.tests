@@ -1,9 +1,5 @@
 import level { Block, Link, ScrollMap, Span, Viewport }
-import ../core/samples { Sample, column, fixed, sample }
-
-fn diagonal(pair: Int, blocks: [Int]) -> List<Link> {
-  blocks.map(at => Link { column: pair, left: at, right: at })
-}
+import ../core/samples { Sample, across, column, fixed, in_order, sample }
 
 fn scroll_to(map: ScrollMap, scrolled: Int, offset: Int) -> List<Int> {
   map.offsets(scrolled, offset) else panic("the column can scroll")
@@ -11,7 +7,7 @@ fn scroll_to(map: ScrollMap, scrolled: Int, offset: Int) -> List<Int> {
 
 test "linked blocks reach the top together, whichever column is scrolled" {
   columns = [column([100, 100, 300]), column([300, 100, 200])]
-  map = level.scroll(columns, diagonal(0, [1, 2]), Viewport { height: 100 })
+  map = level.scroll(columns, across([1, 2]), Viewport { height: 100 })
   expect map.ends == [400, 500]
   expect map.offsets(0, 50) == [50, 150] and map.offsets(0, 100) == [100, 300]
   expect map.offsets(1, 400) == [200, 400] and map.offsets(1, 450) == [300, 450]
@@ -22,7 +18,7 @@ test "linked blocks reach the top together, whichever column is scrolled" {
 
 test "the layout has no padding, and its bands slant" {
   columns = [[fixed(10), Block { height: 10, gap: 2, stretch: 0 }], column([30, 5])]
-  layout = level.scroll(columns, diagonal(0, [0, 1]), Viewport { height: 5 }).layout
+  layout = level.scroll(columns, in_order(2), Viewport { height: 5 }).layout
   expect layout.tops == [[0, 12], [0, 30]] and layout.height == 35 and layout.discarded.is_empty()
   expect layout.bands[1].left == Span { top: 12, bottom: 22 }
   expect layout.bands[1].right == Span { top: 30, bottom: 35 }
@@ -30,7 +26,7 @@ test "the layout has no padding, and its bands slant" {
 
 test "a middle column that's too short to scroll still carries links across" {
   columns = [column([100, 400]), column([10, 10]), column([300, 400])]
-  map = level.scroll(columns, diagonal(0, [1]) + diagonal(1, [1]), Viewport {
+  map = level.scroll(columns, across([1]) + across([1], pair: 1), Viewport {
     height: 50,
     reading_line: 20,
   })
@@ -41,9 +37,7 @@ test "a middle column that's too short to scroll still carries links across" {
 
 test "a column with no links keeps an even pace beside two that have them" {
   verses = column([100, 100, 100, 100])
-  map = level.scroll([verses, verses, column([1200])], diagonal(0, [0, 1, 2, 3]), Viewport {
-    height: 0,
-  })
+  map = level.scroll([verses, verses, column([1200])], in_order(4), Viewport { height: 0 })
 
   for offset in 0..=400 {
     expect map.offsets(0, offset) == [offset, offset, 3 * offset]
@@ -67,7 +61,7 @@ test "a link to a block that isn't there is refused" {
 test "the largest lengths don't overflow" {
   quarter = 1 << 58
   columns = [column([1, 2 * quarter - 1]), column([2 * quarter - 1, 1])]
-  map = level.scroll(columns, diagonal(0, [1]), Viewport { height: 0 })
+  map = level.scroll(columns, across([1]), Viewport { height: 0 })
   expect map.offsets(0, 1) == [1, 2 * quarter - 1] and map.offsets(1, Int.max_value()) == map.ends
 }
 
@@ -151,7 +145,7 @@ test "it keeps the same links as print would if every gap allowed padding" {
 }
 
 test "a link that only one column can bring to the reading line doesn't make the other jump" {
-  links = diagonal(0, [0, 1])
+  links = in_order(2)
   late = level.scroll([column([400, 801]), column([400, 800])], links, Viewport { height: 800 })
   expect late.offsets(0, 400) == [400, 399] and late.offsets(0, 401) == [401, 400]
 
@@ -162,7 +156,7 @@ test "a link that only one column can bring to the reading line doesn't make the
 
 test "a column with no links doesn't jump as the others reach their ends" {
   verses = column(List.filled(100, 20))
-  links = diagonal(0, List.filled_by(100, at => at))
+  links = in_order(100)
   map = level.scroll([verses, verses, verses], links, Viewport { height: 799 })
   expect map.offsets(0, 1200) == [1200, 1200, 1200] and map.offsets(0, 1201) == map.ends
 }
@@ -229,21 +223,21 @@ test "a column waits at its start while the other scrolls through a preface" {
 
 test "a column whose linked block starts above the reading line waits for its partner" {
   columns = [column([200, 1000]), column([500, 1000])]
-  map = level.scroll(columns, diagonal(0, [0, 1]), Viewport { height: 800, reading_line: 300 })
+  map = level.scroll(columns, in_order(2), Viewport { height: 800, reading_line: 300 })
   expect map.offsets(1, 200) == [0, 200] and map.offsets(0, 0) == [0, 0]
   expect map.offsets(0, 4) == [4, 205] and map.offsets(0, 200) == [200, 450]
 }
 
 test "scrolling a column to two linked blocks at one offset levels the first" {
   columns = [column([100, 0, 500]), column([200, 100, 300])]
-  map = level.scroll(columns, diagonal(0, [0, 1, 2]), Viewport { height: 100 })
+  map = level.scroll(columns, in_order(3), Viewport { height: 100 })
   expect map.offsets(0, 100) == [100, 200] and map.offsets(0, 300) == [300, 400]
   expect map.offsets(1, 250) == [100, 250] and map.offsets(1, 300) == [100, 300]
 }
 
 test "a bounce in a note that fits the viewport doesn't lose the reader's place in a chapter" {
   columns = [column([each(300, 800)]), column([5000])]
-  map = level.scroll(columns, diagonal(0, [0]), Viewport { height: 800 })
+  map = level.scroll(columns, in_order(1), Viewport { height: 800 })
   for offset in -1..=1 {
     expect map.offsets(0, offset) is none and map.position_of(0, offset) is none
   }
@@ -253,13 +247,13 @@ test "a bounce in a note that fits the viewport doesn't lose the reader's place 
 }
 
 test "a column that can scroll by one unit takes the other from its start to its end" {
-  map = level.scroll([column([801]), column([5000])], diagonal(0, [0]), Viewport { height: 800 })
+  map = level.scroll([column([801]), column([5000])], in_order(1), Viewport { height: 800 })
   expect map.offsets(0, 0) == [0, 0] and map.offsets(0, 1) == [1, 4200]
   expect map.position_of(0, 0) == 0 and map.position_of(0, 1) == 4200
 }
 
 test "if every column fits the viewport, only the shared bar gives an answer" {
-  map = level.scroll([column([300]), column([500])], diagonal(0, [0]), Viewport { height: 800 })
+  map = level.scroll([column([300]), column([500])], in_order(1), Viewport { height: 800 })
   (scrolled, offset) = (each(0, 1), each(-1, 0, 1))
   expect map.offsets(scrolled, offset) is none and map.position_of(scrolled, offset) is none
   expect map.length == 0 and map.offsets_at(0) == [0, 0]
@@ -267,7 +261,7 @@ test "if every column fits the viewport, only the shared bar gives an answer" {
 
 // Columns whose first two blocks are linked in order, in a viewport that's 800 high.
 fn linked_map(heights: [List<Int>]) -> ScrollMap {
-  links = List.filled_by(heights.size - 1, pair => diagonal(pair, [0, 1])).flatten()
+  links = List.filled_by(heights.size - 1, pair => in_order(2, pair)).flatten()
   level.scroll(heights.map(each => column(each)), links, Viewport { height: 800 })
 }
 
@@ -352,8 +346,8 @@ test "links through middle blocks that are out of reach work as if they went str
 test "a long note takes two columns out of step between their own links, until they have more" {
   verses = column(List.filled(30, 100))
   columns = [verses, verses, column([100, 5000, 1000])]
-  (links, viewport) = (diagonal(0, [0, 20]) + diagonal(1, [0, 1, 2]), Viewport { height: 800 })
+  (links, viewport) = (across([0, 20]) + in_order(3, pair: 1), Viewport { height: 800 })
   expect level.scroll(columns, links, viewport).offsets(0, 1400) == [1400, 194, 4830]
-  closer = level.scroll(columns, links + diagonal(0, [1, 2]), viewport)
+  closer = level.scroll(columns, links + across([1, 2]), viewport)
   expect scroll_to(closer, 0, 1400)[1] == 1400
 }

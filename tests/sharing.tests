@@ -1,6 +1,6 @@
 import level { Block, Link }
 import random
-import ../core/samples { Sample, column, fixed, sample, verse_sample }
+import ../core/samples { Sample, column, fixed, in_order, sample, verse_sample }
 
 const copies = 4
 
@@ -84,7 +84,7 @@ test "the verses under each of several closed notes are evenly spaced, and so ar
     }
 
     verses = column(List.filled(steps.size + 1, 10))
-    links.append(List.filled_by(verses.size, at => Link { column: 1, left: at, right: at }))
+    links.append(in_order(verses.size, pair: 1))
     links.push(Link { column: 2, left: 0, right: 0 })
     links.push(Link { column: 2, left: steps.size, right: 1 })
 
