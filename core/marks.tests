@@ -1,6 +1,6 @@
 import ./padding
 import ./page_model
-import ./samples { Sample, chapter, column, sample, verse_sample }
+import ./samples { Sample, chapter, column, kept_links, sample, verse_sample }
 
 test "a mark reaches its whole row from any column, whatever order the links are in" {
   var columns = List.filled(4, column([10, 10]))
@@ -21,7 +21,7 @@ test "marks reach just the blocks that the model says" {
     for drawn in [sample(seed), verse_sample(seed, 5)] {
       Sample { columns, links } = drawn.with_marks(seed)
       input.check(columns, links)
-      kept = padding.lay_out(columns, links).bands.map(band => links[band.link])
+      kept = kept_links(padding.lay_out(columns, links), links)
       expected = page_model.with_joined_marks(columns, kept)
       expect pass_on(columns, kept) == expected.map(own => own.map(block => block.starts_page))
       if expected != columns { passed_on += 1 }

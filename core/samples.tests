@@ -2,6 +2,7 @@
 
 import random
 import ./input { Block, Link }
+import ./layout { Layout }
 
 pub data Sample { columns: List<List<Block>>, links: List<Link> }
 
@@ -26,6 +27,13 @@ pub fn across(blocks: [Int], pair: Int = 0) -> List<Link> {
 // The same, for the first `count` blocks.
 pub fn in_order(count: Int, pair: Int = 0) -> List<Link> {
   across(List.filled_by(count, at => at), pair)
+}
+
+// The positions of the links that a layout keeps.
+pub fn kept_ids(layout: Layout) -> List<Size> { layout.bands.map(band => band.link) }
+
+pub fn kept_links(layout: Layout, links: [Link]) -> List<Link> {
+  kept_ids(layout).map(id => links[id])
 }
 
 // Up to five short columns, some of them empty. Sizes are small, so that ties and exact fits are
@@ -102,6 +110,17 @@ pub fn Sample.with_marks(self, seed: u64) -> Sample {
   }))
 
   Sample { columns, links: @links }
+}
+
+// The same document, with every gap open.
+pub fn Sample.opened(self) -> Sample {
+  columns = @columns.map(each => each.map(block => Block { ..block, stretch: 1 }))
+  Sample { columns, links: @links }
+}
+
+// The same document, without any columns after the first two.
+pub fn Sample.first_pair(self) -> Sample {
+  Sample { columns: @columns.first_items(2), links: @links.filter(link => link.column == 0) }
 }
 
 // The same document, with its columns in reverse order.

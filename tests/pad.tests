@@ -1,9 +1,9 @@
 import level { Block, Discard, Layout, Link, Viewport }
 import random
 import ../core/model
-import ../core/samples { Sample, across, column, fixed, in_order, sample, stanza, verse_sample }
-
-fn kept(layout: Layout) -> List<Size> { layout.bands.map(band => band.link) }
+import ../core/samples {
+  Sample, across, column, fixed, in_order, kept_ids, kept_links, sample, stanza, verse_sample,
+}
 
 fn weighted(links: [Link], weights: [Int]) -> List<Link> {
   List.filled_by(links.size, id => Link { ..links[id], weight: weights[id] })
@@ -17,7 +17,7 @@ test "linked blocks start level, and the shorter column is padded" {
   columns = [column([20, 20, 20]), column([90, 10])]
   layout = level.pad(columns, [Link { left: 0, right: 0 }, Link { left: 2, right: 1 }])
   expect layout.tops == [[0, 45, 90], [0, 90]]
-  expect layout.height == 110 and kept(layout) == [0, 1] and layout.discarded.is_empty()
+  expect layout.height == 110 and kept_ids(layout) == [0, 1] and layout.discarded.is_empty()
 }
 
 test "padding passes through a middle column in both directions" {
@@ -80,13 +80,11 @@ test "a document that's magnified to the limits doesn't overflow, and keeps the 
 
 test "if every gap allows padding, the heaviest set is kept" {
   for seed in 0..u64(2000) {
-    drawn = sample(seed)
-    columns = drawn.columns.map(blocks => blocks.map(block => Block { ..block, stretch: 1 }))
-    layout = level.pad(columns, drawn.links)
+    Sample { columns, links } = sample(seed).opened()
+    kept = kept_links(level.pad(columns, links), links)
     for pair in 0..columns.size {
-      weight =
-        layout.bands.filter(band => band.column == pair).sum(band => drawn.links[band.link].weight)
-      expect weight == model.greatest_weight(drawn.links.filter(link => link.column == pair))
+      weight = kept.filter(link => link.column == pair).sum(link => link.weight)
+      expect weight == model.greatest_weight(links.filter(link => link.column == pair))
     }
   }
 }
@@ -95,7 +93,7 @@ test "kept links are level and never cross, and no column is longer than it has 
   for seed in 0..u64(2000) {
     Sample { columns, links } = sample(seed)
     layout = level.pad(columns, links)
-    leveled = kept(layout).map(id => links[id])
+    leveled = kept_links(layout, links)
     for link in leveled {
       expect layout.tops[link.column][link.left] == layout.tops[link.column + 1][link.right]
       expect leveled.count(other => model.clash(link, other)) == 1
@@ -109,9 +107,8 @@ test "kept links are level and never cross, and no column is longer than it has 
 test "two columns keep the heaviest set that the gaps allow, then the largest, then the highest" {
   for seed in 0..u64(2000) {
     for drawn in [sample(seed), verse_sample(seed, 2)] {
-      (columns, links) =
-        (drawn.columns.first_items(2), drawn.links.filter(link => link.column == 0))
-      expect kept(level.pad(columns, links)) == model.best_allowed_sets(columns, links).sorted()
+      Sample { columns, links } = drawn.first_pair()
+      expect kept_ids(level.pad(columns, links)) == model.best_allowed_sets(columns, links).sorted()
     }
   }
 }
@@ -121,7 +118,8 @@ test "each pair of columns keeps just what it would alone, if all of that can be
   for seed in 0..u64(1000) {
     for drawn in [sample(seed), verse_sample(seed, 4)] {
       Sample { columns, links } = drawn
-      (survivors, best) = (kept(level.pad(columns, links)), model.best_allowed_sets(columns, links))
+      (survivors, best) =
+        (kept_ids(level.pad(columns, links)), model.best_allowed_sets(columns, links))
       if model.highest_tops(columns, best.map(id => links[id])) is none {
         expect model.may_keep(columns, links, survivors)
       } else {
@@ -151,7 +149,7 @@ test "where no links cross, each pair's best get room in order of weight, and th
       if model.highest_tops(drawn.columns, tried) is not none { fitting.push(next) }
     }
 
-    expect kept(level.pad(drawn.columns, links)) == fitting.sorted()
+    expect kept_ids(level.pad(drawn.columns, links)) == fitting.sorted()
   }
 }
 
@@ -167,7 +165,7 @@ test "with closed gaps and crossing links, each link gets its turn in the order 
   var second_chances = 0
   for seed in 0..u64(2000) {
     Sample { columns, links } = sample(seed)
-    survivors = kept(level.pad(columns, links))
+    survivors = kept_ids(level.pad(columns, links))
     expect model.may_keep(columns, links, survivors)
 
     first_round = model.best_set(links, List.filled_by(links.size, id => id))
@@ -181,7 +179,7 @@ test "links get their turns in that order when most of their weights tie" {
   for seed in 0..u64(2000) {
     drawn = sample(seed)
     links = drawn.links.map(link => Link { ..link, weight: link.weight % (1 + Int(seed % 2)) })
-    expect model.may_keep(drawn.columns, links, kept(level.pad(drawn.columns, links)))
+    expect model.may_keep(drawn.columns, links, kept_ids(level.pad(drawn.columns, links)))
   }
 }
 
@@ -189,12 +187,12 @@ test "the reason for discarding a link is true, so none could have been kept as 
   for seed in 0..u64(2000) {
     Sample { columns, links } = sample(seed)
     layout = level.pad(columns, links)
-    leveled = kept(layout).map(id => links[id])
+    leveled = kept_links(layout, links)
     for discard in layout.discarded {
       link = links[discard.link]
       match discard.reason {
         :crosses(id) | :shares_block(id) => {
-          expect kept(layout).has(id) and model.clash(link, links[id])
+          expect kept_ids(layout).has(id) and model.clash(link, links[id])
           is_shared = link.left == links[id].left or link.right == links[id].right
           expect is_shared == (discard.reason is :shares_block(_))
         }
@@ -355,7 +353,7 @@ test "print keeps a lighter link of a block than a screen does, if that leaves r
   layout = level.pad(columns, links)
   expect layout.discarded == [Discard { link: 0, reason: :shares_block(1) }]
   expect layout.tops == [[30, 40], [0, 30, 40]]
-  expect kept(level.scroll(columns, links, Viewport { height: 10 }).layout) == [0, 2]
+  expect kept_ids(level.scroll(columns, links, Viewport { height: 10 }).layout) == [0, 2]
 }
 
 test "of two sets with the same weight and size that the gaps allow, the higher is kept" {

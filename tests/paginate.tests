@@ -3,7 +3,9 @@ import random
 import ../core/cutting { Place }
 import ../core/model
 import ../core/page_model
-import ../core/samples { Sample, across, chapter, column, fixed, in_order, sample, verse_sample }
+import ../core/samples {
+  Sample, across, chapter, column, fixed, in_order, kept_links, sample, verse_sample,
+}
 
 // A column's pieces, each as (page, top, height).
 fn pieces(book: Book, of: Int) -> List<(Int, Int, Int)> {
@@ -442,7 +444,7 @@ test "no way to break the pages starts any block earlier, and there's none if th
   for seed in 0..u64(400) {
     tiny = tiny_sample(seed)
     Sample { columns, links } = if has_marks { tiny.with_marks(seed) } else { tiny }
-    kept = level.pad(columns, links).bands.map(band => links[band.link])
+    kept = kept_links(level.pad(columns, links), links)
     ways = page_model.ways_to_break(columns.map(blocks => blocks.size), 4)
     allowed = ways.filter(way => page_model.allows(columns, kept, way, 10))
     book = level.paginate(columns, links, 10) catch :does_not_fit(_) {

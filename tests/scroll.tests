@@ -1,5 +1,5 @@
 import level { Block, Link, ScrollMap, Span, Viewport }
-import ../core/samples { Sample, across, column, fixed, in_order, sample }
+import ../core/samples { Sample, across, column, fixed, in_order, kept_links, sample }
 
 fn scroll_to(map: ScrollMap, scrolled: Int, offset: Int) -> List<Int> {
   map.offsets(scrolled, offset) else panic("the column can scroll")
@@ -137,10 +137,9 @@ test "linked blocks pass the reading line together" {
 
 test "it keeps the same links as print would if every gap allowed padding" {
   for seed in 0..u64(1000) {
-    Sample { columns, links } = sample(seed)
-    open = columns.map(blocks => blocks.map(block => Block { ..block, stretch: 1 }))
-    scrolled = level.scroll(columns, links, viewport_for(seed)).layout
-    expect scrolled.discarded == level.pad(open, links).discarded
+    drawn = sample(seed)
+    scrolled = level.scroll(drawn.columns, drawn.links, viewport_for(seed)).layout
+    expect scrolled.discarded == level.pad(drawn.opened().columns, drawn.links).discarded
   }
 }
 
@@ -168,11 +167,10 @@ fn turning_points(map: ScrollMap, viewport: Viewport, at: Int) -> List<Int> {
 
 test "two columns are never further out of step than their ends or their links call for" {
   for seed in 0..u64(4000) {
-    drawn = sample(seed)
-    if drawn.columns.size < 2 { continue }
-    links = drawn.links.filter(link => link.column == 0)
+    Sample { columns, links } = sample(seed).first_pair()
+    if columns.size < 2 { continue }
     viewport = viewport_for(seed)
-    map = level.scroll(drawn.columns[..2], links, viewport)
+    map = level.scroll(columns, links, viewport)
 
     // How far the right column is ahead at the start, at the end, and with each link level.
     leads =
@@ -187,14 +185,13 @@ test "two columns are never further out of step than their ends or their links c
 
 test "a column with no links keeps an even pace, whatever the viewport" {
   for seed in 0..u64(2000) {
-    drawn = sample(seed)
+    drawn = sample(seed).first_pair()
     if drawn.columns.size < 2 { continue }
 
     // Each link can cost a unit in rounding, so this uses a finer one.
     verses = column(drawn.columns[0].map(block => 1000 * block.height))
     notes = column(drawn.columns[1].map(block => 1000 * block.height))
-    links =
-      drawn.links.filter(link => link.column == 0).map(link => Link { ..link, right: link.left })
+    links = drawn.links.map(link => Link { ..link, right: link.left })
     coarse = viewport_for(seed)
     viewport = Viewport { height: 1000 * coarse.height, reading_line: 1000 * coarse.reading_line }
     map = level.scroll([verses, verses, notes], links, viewport)
@@ -301,11 +298,10 @@ fn all_offsets(map: ScrollMap) -> List<List<Int>> {
 test "two columns scroll just as they would without the links that either can't reach" {
   var dropped = 0
   for seed in 0..u64(3000) {
-    drawn = sample(seed)
-    (columns, links) = (drawn.columns.first_items(2), drawn.links.filter(link => link.column == 0))
+    Sample { columns, links } = sample(seed).first_pair()
     viewport = viewport_for(seed)
     map = level.scroll(columns, links, viewport)
-    reached = map.layout.bands.map(band => links[band.link]).filter(link => {
+    reached = kept_links(map.layout, links).filter(link => {
       can_reach(map, viewport, 0, link.left) and can_reach(map, viewport, 1, link.right)
     })
 
@@ -328,12 +324,12 @@ test "links through middle blocks that are out of reach work as if they went str
     drawn = sample(seed)
     [left, right, third, ..] = drawn.columns else continue
     viewport = viewport_for(seed)
-    links = drawn.links.filter(link => link.column == 0)
+    links = drawn.first_pair().links
 
     // These last blocks have no height, so they're at the column's very end.
     middle = third + column(List.filled(left.size, 0))
     straight = level.scroll([left, right, middle], links, viewport)
-    through = straight.layout.bands.map(band => links[band.link]).flat_map(link => {
+    through = kept_links(straight.layout, links).flat_map(link => {
       block = third.size + link.left
       [Link { ..link, right: block }, Link { ..link, column: 1, left: block }]
     })

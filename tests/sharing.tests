@@ -1,6 +1,6 @@
 import level { Block, Link }
 import random
-import ../core/samples { Sample, column, fixed, in_order, sample, verse_sample }
+import ../core/samples { Sample, column, fixed, in_order, kept_links, sample, verse_sample }
 
 const copies = 4
 
@@ -103,8 +103,7 @@ test "padding doesn't depend on the order of the columns" {
   for seed in 0..u64(1000) {
     for drawn in [sample(seed), verse_sample(seed, 5), repeated_passage(seed)] {
       layout = level.pad(drawn.columns, drawn.links)
-      kept = layout.bands.map(band => drawn.links[band.link])
-      mirrored = Sample { ..drawn, links: kept }.mirrored()
+      mirrored = Sample { ..drawn, links: kept_links(layout, drawn.links) }.mirrored()
       expect level.pad(mirrored.columns, mirrored.links).tops == layout.tops.reversed()
     }
   }
