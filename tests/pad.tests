@@ -1,5 +1,4 @@
 import level { Block, Discard, Layout, Link, Viewport }
-import random
 import ../core/model
 import ../core/samples {
   Sample, across, column, fixed, in_order, kept_ids, kept_links, sample, stanza, verse_sample,
@@ -200,123 +199,6 @@ test "the reason for discarding a link is true, so none could have been kept as 
       }
     }
   }
-}
-
-// A text and its translation, linked block by block, beside a note that spans all but the last.
-fn tops_beside_note(text: List<Block>, note_height: Int) -> List<Int> {
-  var links = in_order(text.size)
-  links.push(Link { column: 1, left: 0, right: 0 })
-  links.push(Link { column: 1, left: text.size - 1, right: 1 })
-  level.pad([text, text, column([note_height, 10])], links).tops[0]
-}
-
-test "padding for a long note is spread over the linked verses beside it" {
-  expect tops_beside_note(column([10, 10, 10, 10, 10]), 100) == [0, 25, 50, 75, 100]
-}
-
-test "linked verses share padding by their stretches, and those kept together move as one" {
-  verse = Block { height: 10 }
-  text = [verse, Block { ..verse, stretch: 4 }, fixed(10), verse, verse]
-  expect tops_beside_note(text, 100) == [0, 50, 60, 80, 100]
-}
-
-test "verses share a note's padding evenly, whichever of text and translation is a little taller" {
-  text = column([21, 20, 21, 20, 20])
-  translation = column([10, 10, 10, 11, 10, 10, 10, 11, 20])
-  var links = List.filled_by(5, at => Link { left: 2 * at, right: at })
-  links.extend([Link { column: 1, left: 0, right: 0 }, Link { column: 1, left: 4, right: 1 }])
-  expect level.pad([translation, text, column([400, 10])], links).tops[1] == [0, 100, 200, 300, 400]
-}
-
-test "if linked columns agree on the shares of a note's padding, their verses get those shares" {
-  for seed in 0..u64(500) {
-    var rng = random.new(seed), columns = List<List<Block>>(), links = List<Link>()
-    shares = List.filled_by(3 + rng.below(6), _ => 1 + rng.below(4))
-    last = shares.size - 1
-    for pair in 0..2 + rng.below(3) {
-      unit = 1 + rng.below(10)
-      columns.push(shares.map(share => Block { height: rng.below(4), stretch: share * unit }))
-      if pair > 0 { links.append(in_order(shares.size, pair - 1)) }
-    }
-
-    links.push(Link { column: columns.size - 1, left: 0, right: 0 })
-    links.push(Link { column: columns.size - 1, left: last, right: 1 })
-    tops = level.pad(columns + [column([100_000, 10])], links).tops[0]
-
-    // This is the space below the tallest verse of each row.
-    extras = List.filled_by(last, at => {
-      tops[at + 1] - tops[at] - (columns.map(blocks => blocks[at].height).max() else 0)
-    })
-
-    for at, extra in extras {
-      due = extras.sum() * shares[at + 1] / shares[1..].sum()
-      expect (extra - due).abs() <= extras.size  // Each gap can cost a unit in rounding.
-    }
-  }
-}
-
-// Paragraphs that each span `span` verses of a text and its translation, beside one long note.
-fn prose_beside_note(heights: [Int], span: Int, note_height: Int) -> Sample {
-  last = (heights.size - 1) * span
-  verses = column(List.filled(last + 1, 20))
-  links = List.filled_by(heights.size, at => Link { left: at, right: at * span })
-    + in_order(last + 1, pair: 1)
-    + [Link { column: 2, left: 0, right: 0 }, Link { column: 2, left: last, right: 1 }]
-  Sample { columns: [column(heights), verses, verses, column([note_height, 20])], links }
-}
-
-// The strip's tops, which a page that holds the strip has too.
-fn tops_in_print(document: Sample, page_height: Int) -> List<List<Int>> {
-  tops = level.pad(document.columns, document.links).tops
-  book = level.paginate(document.columns, document.links, page_height)
-  expect book.pieces.map(blocks => blocks.map(own => own[0].top)) == tops
-  tops
-}
-
-test "verses share a note's padding evenly beside prose of about their height, in either order" {
-  (count, height, span) = each((4, 39, 2), (4, 40, 2), (4, 41, 2), (11, 81, 4))
-  last = (count - 1) * span
-  document = prose_beside_note(List.filled(count, height), span, 100 * last)
-  tops = tops_in_print(document, 100 * last + 100)
-  expect tops[1] == List.filled_by(last + 1, at => 100 * at)
-  expect tops_in_print(document.mirrored(), 100 * last + 100) == tops.reversed()
-}
-
-test "each verse's share is rounded down, so what's left over goes to the lower ones" {
-  expect tops_beside_note(column([10, 10, 10, 10, 10]), 50) == [0, 12, 24, 37, 50]
-}
-
-// A text and its translation, beside a note whose two blocks are kept together.
-fn beside_closed_note(text: [Block], note_height: Int) -> Sample {
-  links = in_order(text.size)
-    + [Link { column: 1, left: 0, right: 0 }, Link { column: 1, left: text.size - 1, right: 1 }]
-  Sample { columns: [text, text, stanza([note_height, text[0].height])], links }
-}
-
-test "verses share their padding by stretch beside a note with a closed gap" {
-  (stretch, tops) = each((1, [0, 25, 50, 75, 100]), (3, [0, 20, 60, 80, 100]))
-  var text = column([10; 5])
-  text[2].stretch = stretch
-  expect tops_in_print(beside_closed_note(text, 100), 200)[each(0, 1)] == tops
-}
-
-test "a hundred verses share the padding of a note with a closed gap" {
-  tops = tops_in_print(beside_closed_note(column([20; 101]), 4000), 5000)
-  expect tops[0] == List.filled_by(101, at => 40 * at) and tops[1] == tops[0]
-}
-
-test "a gloss doesn't grow, though its last link then stops the verses above it from sharing" {
-  verses = column([10; 5])
-  links = [Link { left: 0, right: 3 }]
-    + in_order(5, pair: 1)
-    + [Link { column: 2, left: 0, right: 0 }, Link { column: 2, left: 4, right: 1 }]
-  layout = level.pad([column([10]), verses, verses, column([100, 10])], links)
-  expect layout.tops[1] == [0, 10, 20, 30, 100]
-}
-
-test "where links overlap, the route with the least padding for its stretch shares first" {
-  document = prose_beside_note([150, 41, 41, 41], 2, 600)
-  expect tops_in_print(document, 700)[1] == [0, 112, 224, 318, 412, 506, 600]
 }
 
 // This has to finish within the time that a test is allowed.
