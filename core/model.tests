@@ -46,7 +46,7 @@ pub fn highest_tops(columns: [List<Block>], links: [Link]) -> List<List<Int>>? {
 }
 
 // The heaviest set of these links that don't clash, with ties settled as NOTES.md says.
-pub fn best_set(links: [Link], ids: [Size]) -> List<Size> {
+fn best_set(links: [Link], ids: [Size]) -> List<Size> {
   from_top = ids.sorted_by(id => (links[id].left, links[id].right, id))
   var best = List<Size>()
   for _, pair in from_top.group_by(id => links[id].column) { best.append(best_of(links, pair)) }

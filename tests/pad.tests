@@ -163,12 +163,14 @@ test "a link that only lost to one with no room is kept after all" {
 test "with closed gaps and crossing links, each link gets its turn in the order of the notes" {
   var second_chances = 0
   for seed in 0..u64(2000) {
-    Sample { columns, links } = sample(seed)
-    survivors = kept_ids(level.pad(columns, links))
-    expect model.may_keep(columns, links, survivors)
+    for drawn in [sample(seed), verse_sample(seed, 5)] {
+      Sample { columns, links } = drawn
+      survivors = kept_ids(level.pad(columns, links))
+      expect model.may_keep(columns, links, survivors)
 
-    first_round = model.best_set(links, List.filled_by(links.size, id => id))
-    if survivors.any(id => not first_round.has(id)) { second_chances += 1 }
+      first_round = model.best_allowed_sets(columns, links)
+      if survivors.any(id => not first_round.has(id)) { second_chances += 1 }
+    }
   }
 
   expect second_chances > 200
