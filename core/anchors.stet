@@ -3,12 +3,12 @@
 // An anchor is a column's head or a block with a link. Only anchors have positions, so a long run
 // of blocks without links costs nothing to move. Every anchor is as high as it can be. So the only
 // way to level two is to push the higher one down, and if that pushes the lower one too, or the top
-// of the page, they can't be leveled at all.
+// of the strip, they can't be leveled at all.
 
 part proofs/anchors
 
 import sorted { SortedMap }
-import ./sheet { Page, Sheet }
+import ./sheet { Placing, Sheet }
 
 // `above` and `below` are the nearest anchors in the column, and `left` and `right` are the linked
 // ones.
@@ -35,9 +35,9 @@ spec fn Anchors.is_intact(self, sheet: Sheet) -> Bool {
   is_indexed(@members, @nodes) and are_at_rest(sheet, @nodes)
 }
 
-// The page has all the links so far level too.
-pub spec fn Anchors.is_level_on(self, sheet: Sheet, page: Page) -> Bool {
-  are_level_on(sheet, @nodes, page)
+// The placing has all the links so far level too.
+pub spec fn Anchors.is_level_in(self, sheet: Sheet, placing: Placing) -> Bool {
+  are_level_in(sheet, @nodes, placing)
 }
 
 pub spec fn Anchors.left_of(self, node: Int) -> Size? { @nodes.get(node)?.left }
@@ -73,10 +73,10 @@ pub fn Anchors.join(edit self, sheet: Sheet, left: Size, right: Size) -> Bool {
   proved require not sheet.starts_column(left), not sheet.starts_column(right)
   proved require @right_of(left) is none, @left_of(right) is none
   claim @is_valid(sheet)
-  claim every page: Page {
-    if (old self).is_level_on(sheet, page)
-        and page.tops[left] is not none
-        and page.tops[left] == page.tops[right] {
+  claim every placing: Placing {
+    if (old self).is_level_in(sheet, placing)
+        and placing.tops[left] is not none
+        and placing.tops[left] == placing.tops[right] {
       result
     }
   }
@@ -91,14 +91,14 @@ pub fn Anchors.join(edit self, sheet: Sheet, left: Size, right: Size) -> Bool {
   @add(sheet, left)
   @add(sheet, right)
   (higher, lower) = if @nodes[left].top < @nodes[right].top { (left, right) } else { (right, left) }
-  prove every page: Page {
-    if are_level_on(sheet, old @nodes, page)
-        and page.tops[left] is not none
-        and page.tops[left] == page.tops[right] {
-      is_answer(sheet, @nodes, higher, lower, page)
+  prove every placing: Placing {
+    if are_level_in(sheet, old @nodes, placing)
+        and placing.tops[left] is not none
+        and placing.tops[left] == placing.tops[right] {
+      is_answer(sheet, @nodes, higher, lower, placing)
     }
   } by {
-    prove are_level_on(sheet, @nodes, page) and are_placed_on(@nodes, page)
+    prove are_level_in(sheet, @nodes, placing) and are_placed_in(@nodes, placing)
   }
 
   if not @push_down(sheet, higher, lower) {
@@ -200,8 +200,10 @@ fn Anchors.push_down(edit self, sheet: Sheet, start: Size, goal: Size) -> Bool {
   claim are_at_rest(sheet, @nodes) and have_one_shape(@nodes, old @nodes)
   claim identical(@members, old @members)
   claim if result { @nodes[start].top == @nodes[goal].top } else { @nodes == old @nodes }
-  claim every page: Page {
-    if is_answer(sheet, old @nodes, start, goal, page) { result and are_no_lower(@nodes, page) }
+  claim every placing: Placing {
+    if is_answer(sheet, old @nodes, start, goal, placing) {
+      result and are_no_lower(@nodes, placing)
+    }
   }
 
   var push = Push { goal, start: proof_only(start), before: proof_only(@nodes) }
@@ -305,8 +307,8 @@ fn Anchors.lower(
 ) {
   proved require push.is_under_way(sheet, @nodes), node < @nodes.size, @nodes[node].is_member
   proved require push.may_lower(node, top)
-  proved require every page: Page {
-    if push.has_answer(sheet, page) { push.is_forced(page, node, top) }
+  proved require every placing: Placing {
+    if push.has_answer(sheet, placing) { push.is_forced(placing, node, top) }
   }
 
   claim identical(@members, old @members) and push.continues(old push)

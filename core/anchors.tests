@@ -15,7 +15,7 @@ test "a link pushes down the anchors below it, in every column" {
   expect anchors.tops() == [0, none, 30, 40, 0, none, 30, 40]
 }
 
-test "a link that would have to move the top of the page changes nothing" {
+test "a link that would have to move the top of the strip changes nothing" {
   sheet = Sheet([[fixed(10), fixed(10)], column([30, 5])])
   var anchors = Anchors(sheet)
   expect not anchors.join_link(sheet, Link { left: 1, right: 1 })

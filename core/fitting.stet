@@ -12,7 +12,8 @@ import ./input { Link, Weight }
 import ./sheet { Sheet }
 import ./starts { Start, Starts, is_better }
 
-// The gaps allow each of these links below the top of the page, and below each one that's above it.
+// The gaps allow each of these links below the top of the strip, and below each one that's above
+// it.
 pub spec fn are_allowed(sheet: Sheet, links: [Link], ids: [Size]) -> Bool {
   ids.all(id => id < links.size and may_start(sheet, links[id])) and every a in ids {
     every b in ids {
@@ -98,7 +99,7 @@ pub fn heaviest(sheet: Sheet, links: [Link]) -> List<Size> {
   chain
 }
 
-// For each column, the best of the chains to the next that the top of the page leaves room for.
+// For each column, the best of the chains to the next that the top of the strip leaves room for.
 fn best_starts(sheet: Sheet, links: [Link], found: [Start]) -> List<Start?> {
   proved require links.all(link => sheet.has_link(link)), found.size == links.size
   proved require every id, start in found {

@@ -9,7 +9,7 @@ import ./anchors { Anchors }
 import ./chains
 import ./fitting
 import ./input { Link, clash }
-import ./sheet { Page, Sheet }
+import ./sheet { Placing, Sheet }
 import ./tangles
 
 // `kept` is a chain, and `tops` has the top of each node that's an anchor.
@@ -30,8 +30,8 @@ spec fn is_level(sheet: Sheet, links: [Link], id: Int, tops: [Int?]) -> Bool {
 
 // Nothing that the gaps allow has this link level as well as the kept ones.
 pub spec fn has_no_room(sheet: Sheet, links: [Link], kept: [Size], id: Int) -> Bool {
-  every page: Page {
-    not (are_level(sheet, links, kept, page.tops) and is_level(sheet, links, id, page.tops))
+  every placing: Placing {
+    not (are_level(sheet, links, kept, placing.tops) and is_level(sheet, links, id, placing.tops))
   }
 }
 
@@ -44,8 +44,8 @@ pub spec fn is_settled(sheet: Sheet, links: [Link], kept: [Size], id: Int) -> Bo
 // this.
 pub spec fn none_level_outweighs(sheet: Sheet, links: [Link], weight: Int) -> Bool {
   every other: List<Size> {
-    every page: Page {
-      if chains.are_apart(links, other) and are_level(sheet, links, other, page.tops) {
+    every placing: Placing {
+      if chains.are_apart(links, other) and are_level(sheet, links, other, placing.tops) {
         chains.weight_in(links, other, 0) <= weight
       }
     }
@@ -198,8 +198,8 @@ fn offer(sheet: Sheet, links: [Link], earlier: Leveled, offered: [Size]) -> Leve
   for at, id in turns {
     invariant chains.are_apart(links, kept) and are_clear(links, turns[at..], kept)
     invariant anchors.is_valid(sheet)
-    invariant every page: Page {
-      if are_level(sheet, links, kept, page.tops) { anchors.is_level_on(sheet, page) }
+    invariant every placing: Placing {
+      if are_level(sheet, links, kept, placing.tops) { anchors.is_level_in(sheet, placing) }
     }
 
     invariant turns[..at].all(done => kept.has(done) or has_no_room(sheet, links, kept, done))

@@ -7,7 +7,7 @@ import ./easing
 import ./input { Block, Link }
 import ./layout { Layout }
 import ./leveling
-import ./sheet { Page, Sheet, opens_with_its_gaps }
+import ./sheet { Placing, Sheet, opens_with_its_gaps }
 import ./spread
 
 // Every column has its blocks in order, with padding only in the gaps that allow it.
@@ -91,13 +91,13 @@ pub fn pad_from(columns: [List<Block>], links: [Link], highest: [List<Int>]) -> 
   require is_padding(columns, links, highest)
 
   sheet = Sheet(columns)
-  spec page = page_of(sheet, columns, highest)
-  proof page_fits(sheet, columns, highest)
+  spec placing = placing_of(sheet, columns, highest)
+  proof placing_fits(sheet, columns, highest)
   var anchors = List<Int?>.filled(sheet.size(), none)
   for head in sheet.heads { anchors[head] = 0 }
 
   for link in links {
-    invariant is_part_of(anchors, page) and sheet.heads.all(head => anchors[head] == 0)
+    invariant is_part_of(anchors, placing) and sheet.heads.all(head => anchors[head] == 0)
 
     (left, right) = sheet.ends(link)
     anchors[left] = highest[link.column][link.left]

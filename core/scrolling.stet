@@ -1,7 +1,7 @@
 // Scrolls unpadded columns together.
 //
 // The part of each column that can pass the reading line is padded as if for print, and a height on
-// that page is the position that they all share. Each column maps it to an offset of its own. So a
+// that strip is the position that they all share. Each column maps it to an offset of its own. So a
 // column that's too short to scroll still carries its neighbors' links across, and rounding doesn't
 // build up from one column to the next.
 

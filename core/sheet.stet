@@ -1,5 +1,5 @@
 // The columns as they are before any padding, with all their blocks numbered in one list of nodes.
-// Each column begins with an extra node, its head, which stands for the top of the page.
+// Each column begins with an extra node, its head, which stands for the top of the strip.
 
 import ./input { Block, Link }
 
@@ -81,8 +81,8 @@ pub spec fn Sheet.is_open(self) -> Bool {
   }
 }
 
-// Tops for some of the nodes, for claims about all the ways that they could be placed.
-pub spec data Page { tops: List<Int?> }
+// Tops on the strip for some of the nodes, for claims about all the ways that they could be placed.
+pub spec data Placing { tops: List<Int?> }
 
 // It has a node for each of these blocks, with that block's totals.
 pub spec fn Sheet.is_of(self, columns: [List<Block>]) -> Bool {

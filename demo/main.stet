@@ -84,19 +84,19 @@ fn main() {
   columns = passages.map(column => poem.blocks(column))
   links = poem.links()
 
-  page = level.pad(columns, links)
-  for discard in page.discarded {
+  strip = level.pad(columns, links)
+  for discard in strip.discarded {
     Log.line("Link {discard.link} was discarded: {discard.reason}")
   }
 
-  printed = panel("Padded for print", 30, page.height, draw(passages, page, [0, 0, 0]))
+  printed = panel("Padded for print", 30, strip.height, draw(passages, strip, [0, 0, 0]))
 
   // The reader has scrolled the Latin until "Soles occidere" is on the reading line.
   viewport = Viewport { height: 150, reading_line: 60 }
   map = level.scroll(columns, links, viewport)
   offsets = map.offsets(0, map.layout.tops[0][3] - viewport.reading_line)
     else panic("the poem is taller than the viewport")
-  top = page.height + 80
+  top = strip.height + 80
   scrolled = panel("Scrolled together", top, viewport.height, draw(passages, map.layout, offsets))
 
   book = level.paginate(columns, links, page_height)

@@ -204,7 +204,7 @@ test "the reason for discarding a link is true, so none could have been kept as 
 }
 
 // This has to finish within the time that a test is allowed.
-test "an introduction that's held at the top of the page can be linked to every verse of a book" {
+test "an introduction that's held at the top of the strip can be linked to every verse of a book" {
   verses = 50_000
   columns = [column(List.filled(1 + verses, 20)), [fixed(50)]]
   layout = level.pad(columns, List.filled_by(verses, at => Link { left: 1 + at, right: 0 }))

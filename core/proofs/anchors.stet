@@ -90,40 +90,50 @@ spec fn have_no_strays(sheet: Sheet, nodes: [Anchor]) -> Bool {
   }
 }
 
-// The gaps allow this page, and it has the linked anchors level.
-spec fn are_level_on(sheet: Sheet, nodes: [Anchor], page: Page) -> Bool {
-  sheet.fits(page.tops) and nodes.size == page.tops.size and every at, node in nodes {
+// The gaps allow this placing, and it has the linked anchors level.
+spec fn are_level_in(sheet: Sheet, nodes: [Anchor], placing: Placing) -> Bool {
+  sheet.fits(placing.tops) and nodes.size == placing.tops.size and every at, node in nodes {
     if node.right is some(right) {
-      right < nodes.size and page.tops[at] is not none and page.tops[at] == page.tops[right]
+      right < nodes.size
+        and placing.tops[at] is not none
+        and placing.tops[at] == placing.tops[right]
     }
   }
 }
 
-spec fn are_placed_on(nodes: [Anchor], page: Page) -> Bool {
-  nodes.size == page.tops.size
-    and every at, node in nodes { not node.is_member or page.tops[at] is not none }
+spec fn are_placed_in(nodes: [Anchor], placing: Placing) -> Bool {
+  nodes.size == placing.tops.size
+    and every at, node in nodes { not node.is_member or placing.tops[at] is not none }
 }
 
-spec fn are_no_lower(nodes: [Anchor], page: Page) -> Bool {
-  nodes.size == page.tops.size and every at, node in nodes {
-    not node.is_member or (page.tops[at] is some(top) and node.top <= top)
+spec fn are_no_lower(nodes: [Anchor], placing: Placing) -> Bool {
+  nodes.size == placing.tops.size and every at, node in nodes {
+    not node.is_member or (placing.tops[at] is some(top) and node.top <= top)
   }
 }
 
 // Every anchor is as high as it can be.
 spec fn are_highest(sheet: Sheet, nodes: [Anchor]) -> Bool {
-  every page: Page {
-    if are_level_on(sheet, nodes, page) and are_placed_on(nodes, page) { are_no_lower(nodes, page) }
+  every placing: Placing {
+    if are_level_in(sheet, nodes, placing) and are_placed_in(nodes, placing) {
+      are_no_lower(nodes, placing)
+    }
   }
 }
 
-// The page shows that the start and the goal can be leveled as well.
-spec fn is_answer(sheet: Sheet, nodes: [Anchor], start: Size, goal: Size, page: Page) -> Bool {
-  are_level_on(sheet, nodes, page)
-    and are_no_lower(nodes, page)
+// The placing shows that the start and the goal can be leveled as well.
+spec fn is_answer(
+  sheet: Sheet,
+  nodes: [Anchor],
+  start: Size,
+  goal: Size,
+  placing: Placing,
+) -> Bool {
+  are_level_in(sheet, nodes, placing)
+    and are_no_lower(nodes, placing)
     and start < nodes.size
     and goal < nodes.size
-    and page.tops[start] == page.tops[goal]
+    and placing.tops[start] == placing.tops[goal]
 }
 
 // The same nodes are anchors, with the same neighbors.
@@ -176,9 +186,9 @@ spec fn Push.is_under_way(self, sheet: Sheet, nodes: [Anchor]) -> Bool {
     and @start < nodes.size
     and @goal < nodes.size
     and @before[@goal].is_member
-    and (every page: Page {
-      if @has_answer(sheet, page) {
-        not @is_stuck and every at, node in nodes { @is_forced(page, at, node.top) }
+    and (every placing: Placing {
+      if @has_answer(sheet, placing) {
+        not @is_stuck and every at, node in nodes { @is_forced(placing, at, node.top) }
       }
     })
     and @queue.items().all(at => at < nodes.size and nodes[at].is_member)
@@ -197,15 +207,15 @@ spec fn Push.continues(self, earlier: Push) -> Bool {
     and (@is_stuck or not earlier.is_stuck)
 }
 
-spec fn Push.has_answer(self, sheet: Sheet, page: Page) -> Bool {
-  is_answer(sheet, @before, @start, @goal, page)
+spec fn Push.has_answer(self, sheet: Sheet, placing: Placing) -> Bool {
+  is_answer(sheet, @before, @start, @goal, placing)
 }
 
-// A node that moves ends no further below the goal than it is on the page. So the goal itself is
+// A node that moves ends no further below the goal than it is in the placing. So the goal itself is
 // never pushed, and nor is a head.
-spec fn Push.is_forced(self, page: Page, node: Int, top: Int) -> Bool {
+spec fn Push.is_forced(self, placing: Placing, node: Int, top: Int) -> Bool {
   top <= @before[node].top
-    or top - @before[@goal].top <= (page.tops[node] else 0) - (page.tops[@goal] else 0)
+    or top - @before[@goal].top <= (placing.tops[node] else 0) - (placing.tops[@goal] else 0)
 }
 
 // Nothing moves further than the start has to, so the start ends exactly level with the goal.

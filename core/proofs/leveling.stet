@@ -36,7 +36,7 @@ proof fn still_has_room(
 
   own = tangle[sheet.left_of(links[id])]
   drop = if own == tangle[0] { 0 } else { lowest(tops) }
-  page = Page {
+  placing = Placing {
     tops: range_list(0, sheet.count()).map(node => if tangle[node] < own {
       tops[node]
     } else if earlier.tops[node] is some(top) {
@@ -51,8 +51,8 @@ proof fn still_has_room(
     if known is some(top) { top >= sheet.top_of(node) >= 0 }
   }
 
-  prove sheet.fits(page.tops)
-  prove are_level(sheet, links, kept, page.tops) and is_level(sheet, links, id, page.tops)
+  prove sheet.fits(placing.tops)
+  prove are_level(sheet, links, kept, placing.tops) and is_level(sheet, links, id, placing.tops)
 }
 
 spec fn lowest(tops: [Int?]) -> Int {

@@ -1,4 +1,4 @@
-// Why what's true of every page of the sheet is true of every way to pad the columns.
+// Why what's true of every placing of the sheet is true of every way to pad the columns.
 
 part of padding
 
@@ -13,9 +13,9 @@ proof fn lacks_room(sheet: Sheet, columns: [List<Block>], links: [Link], kept: [
       not is_level(links[id], tops)
     }
   } by {
-    page = page_of(sheet, columns, tops)
-    page_fits(sheet, columns, tops)
-    prove leveling.are_level(sheet, links, kept, page.tops)
+    placing = placing_of(sheet, columns, tops)
+    placing_fits(sheet, columns, tops)
+    prove leveling.are_level(sheet, links, kept, placing.tops)
   }
 }
 
@@ -33,15 +33,15 @@ proof fn no_padding_levels_more(sheet: Sheet, columns: [List<Block>], links: [Li
       }
     }
   } by {
-    page_fits(sheet, columns, tops)
-    prove leveling.are_level(sheet, links, other, page_of(sheet, columns, tops).tops)
+    placing_fits(sheet, columns, tops)
+    prove leveling.are_level(sheet, links, other, placing_of(sheet, columns, tops).tops)
   }
 }
 
-spec fn page_of(sheet: Sheet, columns: [List<Block>], tops: [List<Int>]) -> Page {
+spec fn placing_of(sheet: Sheet, columns: [List<Block>], tops: [List<Int>]) -> Placing {
   require sheet.is_of(columns), are_stacked(columns, tops)
 
-  Page {
+  Placing {
     tops: range_list(0, sheet.count()).map(node => {
       column = sheet.column_of(node)
       some(tops[column].get(node - sheet.heads[column] - 1) else 0)
@@ -49,19 +49,21 @@ spec fn page_of(sheet: Sheet, columns: [List<Block>], tops: [List<Int>]) -> Page
   }
 }
 
-// Each of these anchors is where the page has it.
-spec fn is_part_of(anchors: [Int?], page: Page) -> Bool {
-  anchors.size == page.tops.size
-    and every node, top in anchors { top is none or top == page.tops[node] }
+// Each of these anchors is where the placing has it.
+spec fn is_part_of(anchors: [Int?], placing: Placing) -> Bool {
+  anchors.size == placing.tops.size
+    and every node, top in anchors { top is none or top == placing.tops[node] }
 }
 
-proof fn page_fits(sheet: Sheet, columns: [List<Block>], tops: [List<Int>]) {
+proof fn placing_fits(sheet: Sheet, columns: [List<Block>], tops: [List<Int>]) {
   require sheet.is_of(columns), are_stacked(columns, tops)
-  claim sheet.fits(page_of(sheet, columns, tops).tops)
+  claim sheet.fits(placing_of(sheet, columns, tops).tops)
 
-  page = page_of(sheet, columns, tops)
+  placing = placing_of(sheet, columns, tops)
   prove every b in 0..sheet.count() {
-    every a in 0..b { sheet.allows(a, page.tops[a] else 0, b, page.tops[b] else 0) }
+    every a in 0..b {
+      sheet.allows(a, placing.tops[a] else 0, b, placing.tops[b] else 0)
+    }
   } by {
     gaps_add_up(sheet, columns, tops, a, b)
   }
@@ -72,11 +74,11 @@ proof fn gaps_add_up(sheet: Sheet, columns: [List<Block>], tops: [List<Int>], a:
   require sheet.is_of(columns), are_stacked(columns, tops), 0 <= a < b < sheet.count()
   decreases b
 
-  spec page = page_of(sheet, columns, tops)
-  claim sheet.allows(a, page.tops[a] else 0, b, page.tops[b] else 0)
+  spec placing = placing_of(sheet, columns, tops)
+  claim sheet.allows(a, placing.tops[a] else 0, b, placing.tops[b] else 0)
 
   if sheet.column_of(a) == sheet.column_of(b) {
-    prove sheet.allows(b - 1, page.tops[b - 1] else 0, b, page.tops[b] else 0)
+    prove sheet.allows(b - 1, placing.tops[b - 1] else 0, b, placing.tops[b] else 0)
     if a < b - 1 { gaps_add_up(sheet, columns, tops, a, b - 1) }
   }
 }

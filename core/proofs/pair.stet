@@ -1,7 +1,8 @@
 // Why two columns keep the heaviest set that can be level.
 //
-// Links that are level on some page are allowed two at a time, so the search has weighed them. And
-// with two columns, a chain that's allowed is level on some page, so all of its links have room.
+// Links that are level in some placing are allowed two at a time, so the search has weighed them.
+// And with two columns, a chain that's allowed is level in some placing, so all of its links have
+// room.
 
 part of leveling
 
@@ -20,11 +21,11 @@ proof fn keeps_the_best(
   require best.all(id => first_kept.has(id) or has_no_room(sheet, links, first_kept, id))
   claim none_level_outweighs(sheet, links, chains.weight_in(links, kept, 0))
 
-  page = pair_page(sheet, links, best)
-  prove are_level(sheet, links, first_kept, page.tops)
+  placing = pair_placing(sheet, links, best)
+  prove are_level(sheet, links, first_kept, placing.tops)
   chains.a_part_weighs_no_more(links, best, kept, 0)
   prove every other: List<Size> {
-    every each: Page {
+    every each: Placing {
       if chains.are_apart(links, other) and are_level(sheet, links, other, each.tops) {
         chains.weight_in(links, other, 0) <= chains.weight_in(links, best, 0)
       }
@@ -40,7 +41,7 @@ proof fn level_links_are_allowed(sheet: Sheet, links: [Link], ids: [Size], tops:
 }
 
 // Each link is as far below the one before it as the longer of the two columns needs.
-spec fn pair_page(sheet: Sheet, links: [Link], chain: [Size]) -> Page {
+spec fn pair_placing(sheet: Sheet, links: [Link], chain: [Size]) -> Placing {
   require sheet.heads.size == 2,
     chains.is_chain(links, chain),
     fitting.are_allowed(sheet, links, chain)
@@ -49,13 +50,13 @@ spec fn pair_page(sheet: Sheet, links: [Link], chain: [Size]) -> Page {
     top is none or node <= last_anchor(sheet, links, chain, sheet.column_of(node))
   }
 
-  last = chain.last() else return Page {
+  last = chain.last() else return Placing {
     tops: range_list(0, sheet.count())
       .map(node => if sheet.starts_column(node) { some(0) } else { none }),
   }
 
   others = chain[..chain.size - 1]
-  tops = pair_page(sheet, links, others).tops
+  tops = pair_placing(sheet, links, others).tops
   (left, right) = (sheet.left_of(links[last]), sheet.right_of(links[last]))
   (above_left, above_right) =
     (last_anchor(sheet, links, others, 0), last_anchor(sheet, links, others, 1))
@@ -75,7 +76,7 @@ spec fn pair_page(sheet: Sheet, links: [Link], chain: [Size]) -> Page {
     }
   }
 
-  Page { tops: tops.with_item_at(left, top).with_item_at(right, top) }
+  Placing { tops: tops.with_item_at(left, top).with_item_at(right, top) }
 }
 
 // The chain's lowest node in one of the two columns, or else that column's head.

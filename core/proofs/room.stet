@@ -1,6 +1,6 @@
 // Why links that don't cross can all be leveled, if every gap allows padding.
 //
-// They're leveled one at a time. For each, the page is cut from side to side, just above the block
+// They're leveled one at a time. For each, the strip is cut from side to side, just above the block
 // that's too high and just below its partner, and without cutting any other link. Then all that's
 // below the cut moves down.
 
@@ -12,19 +12,19 @@ proof fn has_room(sheet: Sheet, links: [Link], kept: [Size], id: Size) {
   claim if are_clear(links, [id], kept) { not has_no_room(sheet, links, kept, id) }
 
   if are_clear(links, [id], kept) {
-    page = level_page(sheet, links, kept + [id])
-    prove are_level(sheet, links, kept, page.tops) and is_level(sheet, links, id, page.tops)
+    placing = level_placing(sheet, links, kept + [id])
+    prove are_level(sheet, links, kept, placing.tops) and is_level(sheet, links, id, placing.tops)
   }
 }
 
-spec fn level_page(sheet: Sheet, links: [Link], ids: [Size]) -> Page {
+spec fn level_placing(sheet: Sheet, links: [Link], ids: [Size]) -> Placing {
   require sheet.is_open(), links.all(link => sheet.has_link(link)), chains.are_apart(links, ids)
   claim are_level(sheet, links, ids, result.tops) and result.tops.all(top => top is not none)
 
   nodes = range_list(0, sheet.count())
-  last = ids.last() else return Page { tops: nodes.map(node => some(sheet.top_of(node))) }
+  last = ids.last() else return Placing { tops: nodes.map(node => some(sheet.top_of(node))) }
   (link, others) = (links[last], ids[..ids.size - 1])
-  tops = level_page(sheet, links, others).tops
+  tops = level_placing(sheet, links, others).tops
   step = (tops[sheet.right_of(link)] else 0) - (tops[sheet.left_of(link)] else 0)
   cut = if step > 0 {
     Cut { column: link.column, left: link.left, right: link.right + 1 }
@@ -36,7 +36,7 @@ spec fn level_page(sheet: Sheet, links: [Link], ids: [Size]) -> Page {
     cuts_no_link(links, others, cut, id)
   }
 
-  Page {
+  Placing {
     tops: nodes.map(node => {
       column = sheet.column_of(node)
       moves = node > sheet.heads[column] + cut.at(links, others, column)
