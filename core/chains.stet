@@ -5,7 +5,7 @@
 part proofs/chains
 
 import ./input { Link, clash }
-import ./starts { Start, Starts }
+import ./scores { Score, Scoreboard }
 
 // No two of these links cross or share a block, so none is listed twice.
 pub spec fn are_apart(links: [Link], ids: [Size]) -> Bool {
@@ -113,7 +113,7 @@ fn heaviest_in_pair(links: [Link], ordered: [Size]) -> List<Size> {
   }
 
   last_block = ordered.map(id => links[id].right).max() else panic("a pair has a link")
-  var found = Starts(last_block, proof_only(links.map(link => link.right)))
+  var found = Scoreboard(last_block, proof_only(links.map(link => link.right)))
   var next = Map<Size, Size>()
   for at, id in reverse ordered {
     invariant every each in 0..links.size { found.totals[each] is none or ordered[at..].has(each) }
@@ -127,14 +127,14 @@ fn heaviest_in_pair(links: [Link], ordered: [Size]) -> List<Size> {
     }
 
     link = links[id]
-    var start = Start { link: id, weight: link.weight, count: 1 }
+    var score = Score { link: id, weight: link.weight, count: 1 }
     if found.best_from(links, link.right + 1) is some(rest) {
-      start.weight += rest.weight
-      start.count += rest.count
+      score.weight += rest.weight
+      score.count += rest.count
       next[id] = rest.link
     }
 
-    found.add(links, start, link.right)
+    found.add(links, score, link.right)
   }
 
   var chain = List<Size>(), following = found.best_from(links, 0)?.link

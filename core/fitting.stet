@@ -9,13 +9,13 @@ part proofs/fitting
 
 import ./chains
 import ./input { Link, Weight }
+import ./scores { Score, Scoreboard, is_better }
 import ./sheet { Sheet }
-import ./starts { Start, Starts, is_better }
 
 // The gaps allow each of these links below the top of the strip, and below each one that's above
 // it.
 pub spec fn are_allowed(sheet: Sheet, links: [Link], ids: [Size]) -> Bool {
-  ids.all(id => id < links.size and may_start(sheet, links[id])) and every a in ids {
+  ids.all(id => id < links.size and may_be_first(sheet, links[id])) and every a in ids {
     every b in ids {
       if links[a].column == links[b].column and links[a].left < links[b].left {
         may_follow(sheet, links[a], links[b])
@@ -24,7 +24,7 @@ pub spec fn are_allowed(sheet: Sheet, links: [Link], ids: [Size]) -> Bool {
   }
 }
 
-spec fn may_start(sheet: Sheet, link: Link) -> Bool {
+spec fn may_be_first(sheet: Sheet, link: Link) -> Bool {
   sheet.has_link(link)
     and has_room_below(sheet, sheet.heads[link.column], sheet.heads[link.column + 1], link)
 }
@@ -67,7 +67,7 @@ pub fn heaviest(sheet: Sheet, links: [Link]) -> List<Size> {
 
   (found, next) = find_chains(sheet, links)
   var chain = List<Size>()
-  for column, first in best_starts(sheet, links, found) {
+  for column, first in best_firsts(sheet, links, found) {
     invariant chains.is_chain(links, chain) and are_allowed(sheet, links, chain)
     invariant chain.all(id => links[id].column < column)
     invariant every done in 0..column {
@@ -82,7 +82,7 @@ pub fn heaviest(sheet: Sheet, links: [Link]) -> List<Size> {
       invariant if following is some(below) {
         below < links.size
           and links[below].column == column
-          and may_start(sheet, links[below])
+          and may_be_first(sheet, links[below])
           and own.all(each => may_follow(sheet, links[each], links[below]))
           and chains.weight_in(links, own, column) + found[below].weight == total
       } else {
@@ -100,20 +100,20 @@ pub fn heaviest(sheet: Sheet, links: [Link]) -> List<Size> {
 }
 
 // For each column, the best of the chains to the next that the top of the strip leaves room for.
-fn best_starts(sheet: Sheet, links: [Link], found: [Start]) -> List<Start?> {
+fn best_firsts(sheet: Sheet, links: [Link], found: [Score]) -> List<Score?> {
   proved require links.all(link => sheet.has_link(link)), found.size == links.size
-  proved require every id, start in found {
-    start.link == id and is_greatest(sheet, links, found, id)
+  proved require every id, score in found {
+    score.link == id and is_greatest(sheet, links, found, id)
   }
 
   claim result.size == sheet.heads.size
   claim every column, first in result { none_outweighs(sheet, links, column, first?.weight else 0) }
-  claim are_starts(sheet, links, found, result)
+  claim are_firsts(sheet, links, found, result)
 
-  var firsts = List<Start?>.filled(sheet.heads.size, none)
+  var firsts = List<Score?>.filled(sheet.heads.size, none)
   for id, link in links {
     invariant every done in 0..id {
-      if may_start(sheet, links[done]) {
+      if may_be_first(sheet, links[done]) {
         firsts[links[done].column] is some(first) and found[done].weight <= first.weight
       }
     }
@@ -197,7 +197,7 @@ fn Place.key(self, step: Step) -> Order {
 }
 
 // Goes from the bottom up, and returns the best chain that starts at each link, and its next link.
-fn find_chains(sheet: Sheet, links: [Link]) -> (List<Start>, List<Size?>) {
+fn find_chains(sheet: Sheet, links: [Link]) -> (List<Score>, List<Size?>) {
   proved require links.all(link => sheet.has_link(link))
   claim are_reached(sheet, links, result.0, result.1)
   claim every id in 0..links.size { is_greatest(sheet, links, result.0, id) }
@@ -213,7 +213,7 @@ fn find_chains(sheet: Sheet, links: [Link]) -> (List<Start>, List<Size?>) {
 
   ordered = by_stage(places)
   var found =
-    List.filled_by(links.size, id => Start { link: id, weight: links[id].weight, count: 1 })
+    List.filled_by(links.size, id => Score { link: id, weight: links[id].weight, count: 1 })
   var next = List<Size?>.filled(links.size, none)
   var ways = Step.all.map(step => Followers(places, step))
   for at, id in reverse ordered {
@@ -246,11 +246,11 @@ fn best_follower(
   links: [Link],
   places: [Place],
   ordered: [Size],
-  found: [Start],
+  found: [Score],
   at: Size,
-) -> Start? {
+) -> Score? {
   proved require are_ready(ways, places, ordered, found, at + 1)
-  proved require every id, start in found { start.link == id }
+  proved require every id, score in found { score.link == id }
   claim are_ready(ways, places, ordered, found, at + 1)
   claim if result is some(best) {
     best.link < found.size
@@ -264,12 +264,12 @@ fn best_follower(
     }
   }
 
-  var best: Start? = none
+  var best: Score? = none
   for way in 0..ways.size {
     invariant every done in 0..way {
       every id, place in places {
         if leads(Step.all[done], places[ordered[at]], place) {
-          best is some(start) and start.weight >= found[id].weight
+          best is some(score) and score.weight >= found[id].weight
         }
       }
     }
@@ -283,14 +283,19 @@ fn best_follower(
 
 // The chains that one kind of step can lead to, ranked by their keys. The first `waiting` of the
 // ordered links haven't been added yet.
-type Followers { step: Step, ranks: List<Int>, starts: Starts, waiting: Size }
+type Followers { step: Step, ranks: List<Int>, scores: Scoreboard, waiting: Size }
 
 fn Followers.new(places: [Place], step: Step) -> Followers {
   claim result.is_ranked(places) and result.step == step and result.waiting == places.size
-  claim result.starts.totals.all(total => total is none)
+  claim result.scores.totals.all(total => total is none)
 
   ranks = ranks_of(places.map(place => place.key(step)))
-  Followers { step, starts: Starts(places.size, proof_only(ranks)), ranks, waiting: places.size }
+  Followers {
+    step,
+    scores: Scoreboard(places.size, proof_only(ranks)),
+    ranks,
+    waiting: places.size,
+  }
 }
 
 // Adds the chains whose links have a greater stage than the one at `at`, and returns the best of
@@ -300,11 +305,11 @@ fn Followers.best_after(
   links: [Link],
   places: [Place],
   ordered: [Size],
-  found: [Start],
+  found: [Score],
   at: Size,
-) -> Start? {
+) -> Score? {
   proved require @holds(places, ordered, found, at + 1)
-  proved require every id, start in found { start.link == id }
+  proved require every id, score in found { score.link == id }
   claim @holds(places, ordered, found, at + 1) and @step == old @step
   claim if result is some(best) {
     best.link < found.size
@@ -322,11 +327,11 @@ fn Followers.best_after(
   while ordered.get(@waiting - 1) is some(below) and places[below].stage(@step) > stage {
     invariant @holds(places, ordered, found, at + 1) and @step == old @step
 
-    @starts.add(links, found[below], @ranks[below])
+    @scores.add(links, found[below], @ranks[below])
     @waiting -= 1
   }
 
-  @starts.best_from(links, @ranks[ordered[at]] + 1)
+  @scores.best_from(links, @ranks[ordered[at]] + 1)
 }
 
 // Returns small numbers that compare as the keys do.

@@ -46,8 +46,8 @@ spec fn is_ordered(places: [Place], ordered: [Size], step: Step) -> Bool {
 
 spec fn Followers.is_ranked(self, places: [Place]) -> Bool {
   @ranks.size == places.size
-    and @starts.ranks == @ranks
-    and @ranks.all(rank => rank <= @starts.last_rank())
+    and @scores.ranks == @ranks
+    and @ranks.all(rank => rank <= @scores.last_rank())
     and every a in 0..places.size {
       every b in 0..places.size {
         (@ranks[a] < @ranks[b]) == (places[a].key(@step) < places[b].key(@step))
@@ -57,14 +57,14 @@ spec fn Followers.is_ranked(self, places: [Place]) -> Bool {
 
 // It holds the chains of all the links that aren't waiting. They're among those that are done, from
 // `done` on, and have greater stages than all the rest.
-spec fn Followers.holds(self, places: [Place], ordered: [Size], found: [Start], done: Int) -> Bool {
+spec fn Followers.holds(self, places: [Place], ordered: [Size], found: [Score], done: Int) -> Bool {
   is_ordered(places, ordered, @step)
     and @is_ranked(places)
     and found.size == places.size
     and 0 <= done <= @waiting <= ordered.size
-    and (every at in 0..@waiting { @starts.totals[ordered[at]] is none })
+    and (every at in 0..@waiting { @scores.totals[ordered[at]] is none })
     and (every at in @waiting..ordered.size {
-      @starts.totals[ordered[at]] == found[ordered[at]].weight
+      @scores.totals[ordered[at]] == found[ordered[at]].weight
     })
     and (done == 0 or every at in @waiting..ordered.size {
       places[ordered[done - 1]].stage(@step) < places[ordered[at]].stage(@step)
@@ -75,7 +75,7 @@ spec fn are_ready(
   ways: [Followers],
   places: [Place],
   ordered: [Size],
-  found: [Start],
+  found: [Score],
   done: Int,
 ) -> Bool {
   ways.size == Step.all.size
@@ -88,34 +88,34 @@ spec fn are_ready(
 }
 
 // Each is the chain that was found for a link of its column that may come first.
-spec fn are_starts(sheet: Sheet, links: [Link], found: [Start], firsts: [Start?]) -> Bool {
+spec fn are_firsts(sheet: Sheet, links: [Link], found: [Score], firsts: [Score?]) -> Bool {
   every column, first in firsts {
-    if first is some(start) {
-      found.get(start.link) == start
-        and links.get(start.link) is some(link)
+    if first is some(score) {
+      found.get(score.link) == score
+        and links.get(score.link) is some(link)
         and link.column == column
-        and may_start(sheet, link)
+        and may_be_first(sheet, link)
     }
   }
 }
 
 // Following `next` from a link gives a chain that weighs what was found for it.
-spec fn are_reached(sheet: Sheet, links: [Link], found: [Start], next: [Size?]) -> Bool {
-  found.size == links.size == next.size and every id, start in found {
-    start.link == id
-      and start.weight >= links[id].weight
+spec fn are_reached(sheet: Sheet, links: [Link], found: [Score], next: [Size?]) -> Bool {
+  found.size == links.size == next.size and every id, score in found {
+    score.link == id
+      and score.weight >= links[id].weight
       and if next[id] is some(below) {
         below < links.size
           and may_follow(sheet, links[id], links[below])
-          and start.weight == links[id].weight + found[below].weight
+          and score.weight == links[id].weight + found[below].weight
       } else {
-        start.weight == links[id].weight
+        score.weight == links[id].weight
       }
   }
 }
 
 // This link couldn't start a heavier chain by going on to some other link.
-spec fn is_greatest(sheet: Sheet, links: [Link], found: [Start], id: Int) -> Bool {
+spec fn is_greatest(sheet: Sheet, links: [Link], found: [Score], id: Int) -> Bool {
   0 <= id < links.size == found.size
     and found[id].weight >= links[id].weight
     and every below in 0..links.size {
@@ -129,7 +129,7 @@ spec fn is_greatest(sheet: Sheet, links: [Link], found: [Start], id: Int) -> Boo
 proof fn found_limit_sets(
   sheet: Sheet,
   links: [Link],
-  found: [Start],
+  found: [Score],
   ids: [Size],
   column: Int,
   limit: Int,

@@ -1,14 +1,14 @@
-// Keeps the best chains that have been found so far, by the rank of the link that each starts at.
+// Keeps the scores of the best chains so far, by the rank of each one's first link.
 
 import ./input { Link }
 
-// The best chain that begins with a given link.
-pub data Start { link: Size, weight: Int, count: Int }
+// A chain's first link, its total weight and its number of links.
+pub data Score { link: Size, weight: Int, count: Int }
 
 // A Fenwick tree. Its positions count from 1 at the last rank, so the ranks after any rank are a
 // prefix. `ranks` has each link's rank, and `totals` the weight of the chain that was added for it.
-pub type Starts {
-  tree: List<Start?>,
+pub type Scoreboard {
+  tree: List<Score?>,
   pub readonly ranks: ProofOnly<List<Int>>,
   pub readonly totals: ProofOnly<List<Int?>>,
 }
@@ -22,45 +22,49 @@ spec fn reach(at: Size) -> Int {
 }
 
 // The tree only holds chains that were added, each at or after its own position.
-spec fn is_sound(tree: [Start?], ranks: [Int], totals: [Int?]) -> Bool {
+spec fn is_sound(tree: [Score?], ranks: [Int], totals: [Int?]) -> Bool {
   totals.size == ranks.size and every at, held in tree {
-    if held is some(start) {
-      start.link < ranks.size
-        and totals[start.link] == start.weight
-        and tree.size - 1 - ranks[start.link] <= at
+    if held is some(score) {
+      score.link < ranks.size
+        and totals[score.link] == score.weight
+        and tree.size - 1 - ranks[score.link] <= at
     }
   }
 }
 
 // Each position holds the heaviest chain of its range.
-spec fn is_complete(tree: [Start?], ranks: [Int], totals: [Int?]) -> Bool {
+spec fn is_complete(tree: [Score?], ranks: [Int], totals: [Int?]) -> Bool {
   totals.size == ranks.size and every id, known in totals {
     if known is some(total) {
       own = tree.size - 1 - ranks[id]
       own > 0 and every at in 1..tree.size {
-        if at - reach(at) < own <= at { tree[at] is some(start) and start.weight >= total }
+        if at - reach(at) < own <= at { tree[at] is some(score) and score.weight >= total }
       }
     }
   }
 }
 
-pub spec fn Starts.last_rank(self) -> Int { @tree.size - 2 }
+pub spec fn Scoreboard.last_rank(self) -> Int { @tree.size - 2 }
 
-pub fn Starts.new(last_rank: Size, ranks: ProofOnly<List<Int>>) -> Starts {
+pub fn Scoreboard.new(last_rank: Size, ranks: ProofOnly<List<Int>>) -> Scoreboard {
   claim result.last_rank() == last_rank and result.ranks == ranks
   claim result.totals.all(total => total is none)
 
-  Starts { tree: List.filled(last_rank + 2, none), ranks, totals: proof_only(ranks.map(_ => none)) }
+  Scoreboard {
+    tree: List.filled(last_rank + 2, none),
+    ranks,
+    totals: proof_only(ranks.map(_ => none)),
+  }
 }
 
-pub fn Starts.add(edit self, links: [Link], start: Start, rank: Int) {
-  proved require start.link < @ranks.size, @totals[start.link] is none
-  proved require rank == @ranks[start.link] <= @last_rank()
+pub fn Scoreboard.add(edit self, links: [Link], score: Score, rank: Int) {
+  proved require score.link < @ranks.size, @totals[score.link] is none
+  proved require rank == @ranks[score.link] <= @last_rank()
   claim @last_rank() == (old self).last_rank() and @ranks == old @ranks
-  claim @totals == (old @totals).with_item_at(start.link, start.weight)
+  claim @totals == (old @totals).with_item_at(score.link, score.weight)
 
   var at = @position(rank)
-  @totals = proof_only(@totals.with_item_at(start.link, start.weight))
+  @totals = proof_only(@totals.with_item_at(score.link, score.weight))
   spec own = at
   while at < @tree.size {
     invariant own <= at and (at >= @tree.size or at - reach(at) < own)
@@ -70,7 +74,7 @@ pub fn Starts.add(edit self, links: [Link], start: Start, rank: Int) {
 
     invariant every each in 1..@tree.size {
       if each - reach(each) < own <= each < at {
-        @tree[each] is some(now) and now.weight >= start.weight
+        @tree[each] is some(now) and now.weight >= score.weight
       }
     }
 
@@ -80,48 +84,48 @@ pub fn Starts.add(edit self, links: [Link], start: Start, rank: Int) {
         and (later != at + reach(at) or later - reach(later) <= at - reach(at))
     }
 
-    if is_better(links, start, @tree[at]) { @tree[at] = start }
+    if is_better(links, score, @tree[at]) { @tree[at] = score }
     at += at & -at
   }
 }
 
-// Returns the best chain that starts at this rank or a later one.
-pub fn Starts.best_from(self, links: [Link], rank: Int) -> Start? {
-  claim if result is some(start) {
-    start.link < @ranks.size and @totals[start.link] == start.weight and @ranks[start.link] >= rank
+// Returns the score of the best chain whose first link has this rank or a later one.
+pub fn Scoreboard.best_from(self, links: [Link], rank: Int) -> Score? {
+  claim if result is some(score) {
+    score.link < @ranks.size and @totals[score.link] == score.weight and @ranks[score.link] >= rank
   }
 
   claim every id, known in @totals {
     if known is some(total) and @ranks[id] >= rank {
-      result is some(start) and start.weight >= total
+      result is some(score) and score.weight >= total
     }
   }
 
-  var best: Start? = none, at = @position(rank)
+  var best: Score? = none, at = @position(rank)
   while at > 0 {
     invariant at <= @position(rank)
     invariant every id, known in @totals {
       if known is some(total) and rank <= @ranks[id] < @tree.size - 1 - at {
-        best is some(start) and start.weight >= total
+        best is some(score) and score.weight >= total
       }
     }
 
-    if @tree[at] is some(start) and is_better(links, start, best) { best = start }
+    if @tree[at] is some(score) and is_better(links, score, best) { best = score }
     at -= at & -at
   }
 
   best
 }
 
-fn Starts.position(self, rank: Int) -> Int { @tree.size - 1 - rank }
+fn Scoreboard.position(self, rank: Int) -> Int { @tree.size - 1 - rank }
 
 // The heavier chain is better, then the one with more links, and then the one that starts higher.
-pub fn is_better(links: [Link], start: Start, best: Start?) -> Bool {
+pub fn is_better(links: [Link], score: Score, best: Score?) -> Bool {
   other = best else return true
-  merit(links, start) > merit(links, other)
+  merit(links, score) > merit(links, other)
 }
 
-fn merit(links: [Link], start: Start) -> (Int, Int, Int, Int, Int) {
-  link = links[start.link]
-  (start.weight, start.count, -link.left, -link.right, -start.link)
+fn merit(links: [Link], score: Score) -> (Int, Int, Int, Int, Int) {
+  link = links[score.link]
+  (score.weight, score.count, -link.left, -link.right, -score.link)
 }
