@@ -1,7 +1,7 @@
 // Positions for the blocks that links hold level, as the links are added one at a time.
 //
-// An anchor is a column's head or a block with a link. Only anchors have positions, so a long run
-// of blocks without links costs nothing to move. Every anchor is as high as it can be. So the only
+// An anchor is a column's head or a block with a link. Only anchors have positions, so blocks
+// without links cost nothing to move. Every anchor is as high as it can be. So the only
 // way to level two is to push the higher one down, and if that pushes the lower one too, or the top
 // of the strip, they can't be leveled at all.
 

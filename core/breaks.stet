@@ -24,7 +24,7 @@ data Node {
 }
 
 // Says that a node has to be at least `drop` lower on its page than it is in the strip.
-data Push { node: Size, drop: Int }
+data Bound { node: Size, drop: Int }
 
 type Placer { sheet: Sheet, page_height: PageHeight, nodes: List<Node> }
 
@@ -78,7 +78,7 @@ fn Placer.place(edit self, members: [u32]) fails Problem {
   // The tangle that has the heads is held to page 0.
   heads = members.filter(node => @sheet.is_head(node))
   if not heads.is_empty() {
-    @settle(0, heads.map(node => Push { node, drop: 0 }))
+    @settle(0, heads.map(node => Bound { node, drop: 0 }))
   } else {
     firsts = members.filter(node => not @is_tangled_with_next(node - 1))
     page = firsts.map(node => @end(node - 1).page).max() else panic("a tangle has a node")
@@ -95,38 +95,38 @@ fn Placer.place(edit self, members: [u32]) fails Problem {
 
 // The highest that a tangle's first node in a column can be. It loses its gap if it's the first
 // thing on the page.
-fn Placer.entry(self, node: Size, page: Int) -> Push {
+fn Placer.entry(self, node: Size, page: Int) -> Bound {
   above = @end(node - 1)
-  @push_to(node, if above.page == page { above.top + @nodes[node].block.gap } else { 0 })
+  @bound_at(node, if above.page == page { above.top + @nodes[node].block.gap } else { 0 })
 }
 
-// Puts a tangle on a page, with each node as high as these pushes let it be. The strip has every
+// Puts a tangle on a page, with each node as high as these bounds let it be. The strip has every
 // link level and every gap allowed, so no node pushes another further than it has dropped itself.
 // If the greatest drop goes first, each node only has to be placed once, as in Dijkstra's search.
-fn Placer.settle(edit self, page: Int, take entries: List<Push>) {
-  var pushes = Heap.of(entries, is_further)
-  while pushes.pop(is_further) is some(Push { node, drop }) {
+fn Placer.settle(edit self, page: Int, take entries: List<Bound>) {
+  var bounds = Heap.of(entries, is_further)
+  while bounds.pop(is_further) is some(Bound { node, drop }) {
     own = @nodes[node]
     if own.start?.page == page { continue }
     top = own.strip_top + drop
     @nodes[node].start = Place { page, top }
 
-    if own.left is some(left) { pushes.push(@push_to(left, top), is_further) }
-    if own.right is some(right) { pushes.push(@push_to(right, top), is_further) }
+    if own.left is some(left) { bounds.push(@bound_at(left, top), is_further) }
+    if own.right is some(right) { bounds.push(@bound_at(right, top), is_further) }
     if @is_tangled_with_next(node) {
-      pushes.push(@push_to(node + 1, top + @sheet.distance(node, node + 1)), is_further)
+      bounds.push(@bound_at(node + 1, top + @sheet.distance(node, node + 1)), is_further)
     }
 
     if own.block.stretch == 0 {
-      pushes.push(@push_to(node - 1, top - @sheet.distance(node - 1, node)), is_further)
+      bounds.push(@bound_at(node - 1, top - @sheet.distance(node - 1, node)), is_further)
     }
   }
 }
 
-fn is_further(a: Push, b: Push) -> Bool { a.drop > b.drop }
+fn is_further(a: Bound, b: Bound) -> Bool { a.drop > b.drop }
 
-fn Placer.push_to(self, node: Size, top: Int) -> Push {
-  Push { node, drop: top - @nodes[node].strip_top }
+fn Placer.bound_at(self, node: Size, top: Int) -> Bound {
+  Bound { node, drop: top - @nodes[node].strip_top }
 }
 
 // Whether the next node is in the same column and the same tangle.

@@ -173,7 +173,7 @@ pub fn rival(links: [Link], chain: [Size], link: Link) -> Size? {
     chain.all(id => not clash(link, links[id]))
   }
 
-  at = place_of(links, chain, link)
+  at = index_for(links, chain, link)
 
   // If it fits between its two neighbors in the chain, it's clear of all the others.
   if chain.get(at) is some(below) and conflict(link, links[below]) { return below }
@@ -182,7 +182,7 @@ pub fn rival(links: [Link], chain: [Size], link: Link) -> Size? {
 }
 
 // Where this link would go in the chain.
-pub fn place_of(links: [Link], chain: [Size], link: Link) -> Size {
+pub fn index_for(links: [Link], chain: [Size], link: Link) -> Size {
   chain.partition_point(id => (links[id].column, links[id].left) < (link.column, link.left))
 }
 

@@ -140,59 +140,59 @@ fn best_firsts(sheet: Sheet, links: [Link], found: [Score]) -> List<Score?> {
   firsts
 }
 
-// Where a link is among the gaps. A run is blocks of a column with only closed gaps between them,
-// and it's named by the stretch of all the gaps above it.
-data Place {
+// Where a link is among the gaps. A stanza is blocks of a column with only closed gaps between
+// them, and it's named by the stretch of all the gaps above it.
+data Site {
   column: Size,
   left: Int,
   right: Int,
-  left_run: Weight,
-  right_run: Weight,
+  left_stanza: Weight,
+  right_stanza: Weight,
   shift: Shift,
 }
 
 // It's one length less another, so it can be negated.
 type Shift = Int where it > Int.min_value()
 
-fn Place.new(sheet: Sheet, link: Link) -> Place {
-  claim if sheet.has_link(link) { is_place(sheet, link, result) }
+fn Site.new(sheet: Sheet, link: Link) -> Site {
+  claim if sheet.has_link(link) { is_site(sheet, link, result) }
 
   (left_head, right_head) = (sheet.heads[link.column], sheet.heads[link.column + 1])
   (left, right) = sheet.ends(link)
-  Place {
+  Site {
     column: link.column,
     left: link.left,
     right: link.right,
-    left_run: sheet.stretch(left_head, left),
-    right_run: sheet.stretch(right_head, right),
+    left_stanza: sheet.stretch(left_head, left),
+    right_stanza: sheet.stretch(right_head, right),
     shift: sheet.distance(right_head, right) - sheet.distance(left_head, left),
   }
 }
 
 // The ways to get from one link to the next. One link may follow another just if, for one of these
 // steps, it has both a greater stage and a greater key.
-type Step = new_left_run | new_right_run | same_runs
+type Step = new_left_stanza | new_right_stanza | same_stanzas
 
 type Order = (Int, Int, Int, Int, Int)
 
 // Each stage begins with the one before it, so sorting by the last sorts by them all.
-fn Place.stage(self, step: Step) -> Order {
+fn Site.stage(self, step: Step) -> Order {
   match step {
-    :new_left_run => (@column, @left_run, 0, 0, 0)
-    :new_right_run => (@column, @left_run, @right_run, 0, 0)
-    :same_runs => (@column, @left_run, @right_run, @shift, @left)
+    :new_left_stanza => (@column, @left_stanza, 0, 0, 0)
+    :new_right_stanza => (@column, @left_stanza, @right_stanza, 0, 0)
+    :same_stanzas => (@column, @left_stanza, @right_stanza, @shift, @left)
   }
 }
 
 // A key begins by negating what the step mustn't change, so that can't rise in both key and stage.
 // It ends with a block, since blocks with no height can have one shift in either order.
-fn Place.key(self, step: Step) -> Order {
+fn Site.key(self, step: Step) -> Order {
   match step {
-    // The shift can rise, or do anything if the right run is new too.
-    :new_left_run => (-@column, @right_run, @shift, @right, 0)
-    // In the same left run, it can only fall.
-    :new_right_run => (-@column, -@left_run, -@shift, @left, 0)
-    :same_runs => (-@column, -@left_run, -@right_run, -@shift, @right)
+    // The shift can rise, or do anything if the right stanza is new too.
+    :new_left_stanza => (-@column, @right_stanza, @shift, @right, 0)
+    // In the same left stanza, it can only fall.
+    :new_right_stanza => (-@column, -@left_stanza, -@shift, @left, 0)
+    :same_stanzas => (-@column, -@left_stanza, -@right_stanza, -@shift, @right)
   }
 }
 
@@ -202,29 +202,29 @@ fn find_chains(sheet: Sheet, links: [Link]) -> (List<Score>, List<Size?>) {
   claim are_reached(sheet, links, result.0, result.1)
   claim every id in 0..links.size { is_greatest(sheet, links, result.0, id) }
 
-  places = links.map(link => Place(sheet, link))
+  sites = links.map(link => Site(sheet, link))
   prove every a in 0..links.size {
     every b in 0..links.size {
-      may_follow(sheet, links[a], links[b]) == some_step_leads(places[a], places[b])
+      may_follow(sheet, links[a], links[b]) == some_step_leads(sites[a], sites[b])
     }
   } by {
-    steps_match_gaps(sheet, links[a], links[b], places[a], places[b])
+    steps_match_gaps(sheet, links[a], links[b], sites[a], sites[b])
   }
 
-  ordered = by_stage(places)
+  ordered = by_stage(sites)
   var found =
     List.filled_by(links.size, id => Score { link: id, weight: links[id].weight, count: 1 })
   var next = List<Size?>.filled(links.size, none)
-  var ways = Step.all.map(step => Followers(places, step))
+  var ways = Step.all.map(step => Followers(sites, step))
   for at, id in reverse ordered {
-    invariant are_ready(ways, places, ordered, found, at)
+    invariant are_ready(ways, sites, ordered, found, at)
     invariant are_reached(sheet, links, found, next)
     invariant every waiting in 0..at { next[ordered[waiting]] is none }
     invariant every done in at..ordered.size { is_greatest(sheet, links, found, ordered[done]) }
 
     prove every done in at..ordered.size { not may_follow(sheet, links[ordered[done]], links[id]) }
     prove next.all(below => below != id)
-    if best_follower(edit ways, links, places, ordered, found, at) is some(rest) {
+    if best_follower(edit ways, links, sites, ordered, found, at) is some(rest) {
       found[id].weight += rest.weight
       found[id].count += rest.count
       next[id] = rest.link
@@ -234,32 +234,32 @@ fn find_chains(sheet: Sheet, links: [Link]) -> (List<Score>, List<Size?>) {
   (found, next)
 }
 
-fn by_stage(places: [Place]) -> List<Size> {
-  claim every step: Step { is_ordered(places, result, step) }
+fn by_stage(sites: [Site]) -> List<Size> {
+  claim every step: Step { is_ordered(sites, result, step) }
 
-  List<Size>.filled_by(places.size, id => id).sorted_by(id => places[id].stage(:same_runs))
+  List<Size>.filled_by(sites.size, id => id).sorted_by(id => sites[id].stage(:same_stanzas))
 }
 
 // The best chain that any step leads to from the link that's at `at` in the order.
 fn best_follower(
   edit ways: List<Followers>,
   links: [Link],
-  places: [Place],
+  sites: [Site],
   ordered: [Size],
   found: [Score],
   at: Size,
 ) -> Score? {
-  proved require are_ready(ways, places, ordered, found, at + 1)
+  proved require are_ready(ways, sites, ordered, found, at + 1)
   proved require every id, score in found { score.link == id }
-  claim are_ready(ways, places, ordered, found, at + 1)
+  claim are_ready(ways, sites, ordered, found, at + 1)
   claim if result is some(best) {
     best.link < found.size
       and best.weight == found[best.link].weight
-      and some_step_leads(places[ordered[at]], places[best.link])
+      and some_step_leads(sites[ordered[at]], sites[best.link])
   }
 
-  claim every id, place in places {
-    if some_step_leads(places[ordered[at]], place) {
+  claim every id, site in sites {
+    if some_step_leads(sites[ordered[at]], site) {
       result is some(best) and best.weight >= found[id].weight
     }
   }
@@ -267,14 +267,14 @@ fn best_follower(
   var best: Score? = none
   for way in 0..ways.size {
     invariant every done in 0..way {
-      every id, place in places {
-        if leads(Step.all[done], places[ordered[at]], place) {
+      every id, site in sites {
+        if leads(Step.all[done], sites[ordered[at]], site) {
           best is some(score) and score.weight >= found[id].weight
         }
       }
     }
 
-    rest = ways[way].best_after(links, places, ordered, found, at) else continue
+    rest = ways[way].best_after(links, sites, ordered, found, at) else continue
     if is_better(links, rest, best) { best = rest }
   }
 
@@ -285,17 +285,12 @@ fn best_follower(
 // ordered links haven't been added yet.
 type Followers { step: Step, ranks: List<Int>, scores: Scoreboard, waiting: Size }
 
-fn Followers.new(places: [Place], step: Step) -> Followers {
-  claim result.is_ranked(places) and result.step == step and result.waiting == places.size
+fn Followers.new(sites: [Site], step: Step) -> Followers {
+  claim result.is_ranked(sites) and result.step == step and result.waiting == sites.size
   claim result.scores.totals.all(total => total is none)
 
-  ranks = ranks_of(places.map(place => place.key(step)))
-  Followers {
-    step,
-    scores: Scoreboard(places.size, proof_only(ranks)),
-    ranks,
-    waiting: places.size,
-  }
+  ranks = ranks_of(sites.map(site => site.key(step)))
+  Followers { step, scores: Scoreboard(sites.size, proof_only(ranks)), ranks, waiting: sites.size }
 }
 
 // Adds the chains whose links have a greater stage than the one at `at`, and returns the best of
@@ -303,29 +298,29 @@ fn Followers.new(places: [Place], step: Step) -> Followers {
 fn Followers.best_after(
   edit self,
   links: [Link],
-  places: [Place],
+  sites: [Site],
   ordered: [Size],
   found: [Score],
   at: Size,
 ) -> Score? {
-  proved require @holds(places, ordered, found, at + 1)
+  proved require @holds(sites, ordered, found, at + 1)
   proved require every id, score in found { score.link == id }
-  claim @holds(places, ordered, found, at + 1) and @step == old @step
+  claim @holds(sites, ordered, found, at + 1) and @step == old @step
   claim if result is some(best) {
     best.link < found.size
       and best.weight == found[best.link].weight
-      and leads(@step, places[ordered[at]], places[best.link])
+      and leads(@step, sites[ordered[at]], sites[best.link])
   }
 
-  claim every id, place in places {
-    if leads(@step, places[ordered[at]], place) {
+  claim every id, site in sites {
+    if leads(@step, sites[ordered[at]], site) {
       result is some(best) and best.weight >= found[id].weight
     }
   }
 
-  stage = places[ordered[at]].stage(@step)
-  while ordered.get(@waiting - 1) is some(below) and places[below].stage(@step) > stage {
-    invariant @holds(places, ordered, found, at + 1) and @step == old @step
+  stage = sites[ordered[at]].stage(@step)
+  while ordered.get(@waiting - 1) is some(below) and sites[below].stage(@step) > stage {
+    invariant @holds(sites, ordered, found, at + 1) and @step == old @step
 
     @scores.add(links, found[below], @ranks[below])
     @waiting -= 1

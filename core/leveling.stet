@@ -54,7 +54,7 @@ pub spec fn none_level_outweighs(sheet: Sheet, links: [Link], weight: Int) -> Bo
 
 // The first round offers what each pair of columns would keep by itself. If all of that has room,
 // as it does with two columns or open gaps, it's the only round. Otherwise a link that only lost to
-// one with no room is still open, and each later round offers the heaviest set of those.
+// one with no room is still pending, and each later round offers the heaviest set of those.
 pub fn level(sheet: Sheet, links: [Link]) -> Leveled {
   proved require links.all(link => sheet.has_link(link))
   claim chains.is_chain(links, result.kept) and are_level(sheet, links, result.kept, result.tops)
@@ -74,18 +74,18 @@ pub fn level(sheet: Sheet, links: [Link]) -> Leveled {
   all = List<Size>.filled_by(links.size, id => id)
   best = first_choice(sheet, links, all)
   var leveled = offer(sheet, links, unlinked, best)
-  var open = still_open(sheet, links, all, best, leveled.kept)
+  var pending = still_pending(sheet, links, all, best, leveled.kept)
   spec first_kept = leveled.kept
-  while not open.is_empty() {
+  while not pending.is_empty() {
     // Later rounds only add links, so they can't lose any weight.
     invariant first_kept.all(id => leveled.kept.has(id))
     invariant every id in 0..links.size {
-      open.has(id) or is_settled(sheet, links, leveled.kept, id)
+      pending.has(id) or is_settled(sheet, links, leveled.kept, id)
     }
 
-    offered = chains.heaviest(links, open)
+    offered = chains.heaviest(links, pending)
     leveled = offer(sheet, links, leveled, offered)
-    open = still_open(sheet, links, open, offered, leveled.kept)
+    pending = still_pending(sheet, links, pending, offered, leveled.kept)
   }
 
   prove if sheet.is_open() { chains.is_heaviest(links, leveled.kept) } by {
@@ -129,24 +129,24 @@ fn first_choice(sheet: Sheet, links: [Link], all: [Size]) -> List<Size> {
   if sheet.has_closed_gap() { fitting.heaviest(sheet, links) } else { chains.heaviest(links, all) }
 }
 
-// The open links that haven't had their turn, and that no kept link is in the way of. Those that
+// The pending links that haven't had their turn, and that no kept link is in the way of. Those that
 // plainly have no room go too, or all the links on one block could each take a round to fail.
-fn still_open(
+fn still_pending(
   sheet: Sheet,
   links: [Link],
-  open: [Size],
+  pending: [Size],
   offered: [Size],
   kept: [Size],
 ) -> List<Size> {
-  proved require chains.are_candidates(links, open), chains.is_chain(links, kept)
+  proved require chains.are_candidates(links, pending), chains.is_chain(links, kept)
   proved require links.all(link => sheet.has_link(link))
   claim chains.are_candidates(links, result) and are_clear(links, result, kept)
-  claim open.all(id => result.has(id) or offered.has(id) or is_settled(sheet, links, kept, id))
+  claim pending.all(id => result.has(id) or offered.has(id) or is_settled(sheet, links, kept, id))
 
   tried = BitSet.of(offered)
   var untried = List<Size>()
-  for at, id in open {
-    invariant untried.all(each => open[..at].has(each))
+  for at, id in pending {
+    invariant untried.all(each => pending[..at].has(each))
 
     if tried.has(id) or chains.rival(links, kept, links[id]) is not none { continue }
     if fits_in_pair(sheet, links, kept, id) { untried.push(id) }
@@ -163,7 +163,7 @@ fn fits_in_pair(sheet: Sheet, links: [Link], kept: [Size], id: Size) -> Bool {
   claim result or has_no_room(sheet, links, kept, id)
 
   link = links[id]
-  at = chains.place_of(links, kept, link)
+  at = chains.index_for(links, kept, link)
   above = if kept.get(at - 1) is some(other) and links[other].column == link.column {
     sheet.ends(links[other])
   } else {

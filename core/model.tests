@@ -95,27 +95,27 @@ fn worth(links: [Link], ids: [Size]) -> (Int, Int) { (ids.sum(id => links[id].we
 // Whether print keeps just these links if it gives them their turns as NOTES.md says. That leaves a
 // choice between links of one weight if neither is above the other, so either may go first.
 pub fn may_keep(columns: [List<Block>], links: [Link], kept: [Size]) -> Bool {
-  var leveled = List<Link>(), open = List<Size>.filled_by(links.size, id => id)
-  var waiting = best_allowed_sets(columns, links)
-  while not open.is_empty() {
-    open.retain(id => not waiting.has(id))
-    while not waiting.is_empty() {
-      next = waiting.find_where(id => {
-        not waiting.any(other => goes_before(links[other], links[id]))
+  var leveled = List<Link>(), pending = List<Size>.filled_by(links.size, id => id)
+  var offered = best_allowed_sets(columns, links)
+  while not pending.is_empty() {
+    pending.retain(id => not offered.has(id))
+    while not offered.is_empty() {
+      next = offered.find_where(id => {
+        not offered.any(other => goes_before(links[other], links[id]))
           and kept.has(id) == (highest_tops(columns, leveled + [links[id]]) is not none)
       })
 
-      id = waiting.remove(next else return false)
+      id = offered.remove(next else return false)
       if kept.has(id) { leveled.push(links[id]) }
     }
 
-    open.retain(id => {
+    pending.retain(id => {
       pair = leveled.filter(link => link.column == links[id].column)
       not pair.any(link => clash(link, links[id]))
         and highest_tops(columns, pair + [links[id]]) is not none
     })
 
-    waiting = best_set(links, open)
+    offered = best_set(links, pending)
   }
 
   leveled.size == kept.size

@@ -1,6 +1,6 @@
 // Shares padding among springs, by moving the joints between them.
 //
-// A route is a run of springs from one pinned joint down to another, and its rate is its padding
+// A route is a path of springs from one pinned joint down to another, and its rate is its padding
 // for each unit of stretch. The route with the lowest rate shares its padding by stretch, which
 // pins its joints. Then the lowest of those that are left does, and so on. So the least padded
 // spring gets as much as it can, and the answer doesn't depend on how joints or springs are
@@ -35,7 +35,7 @@ pub fn share(take springs: List<Spring>, is_pinned: [Bool]) -> List<Int> {
   for region in sharer.regions() { sharer.pin_up_to(highest_rate, region) }
 
   var drops = sharer.joints.map(joint => joint.drop else panic("every loose joint is on a route"))
-  sharer.round_runs(loose, edit drops)
+  sharer.round_series(loose, edit drops)
   drops
 }
 
@@ -178,19 +178,19 @@ fn Route.share_for(self, stretch: Int) -> Int {
 
 // Deals the padding out again wherever springs follow each other with no fork, so that each share
 // is rounded down, and what's left over goes to the lower ones.
-fn Sharer.round_runs(self, loose: [Size], edit drops: [Int]) {
+fn Sharer.round_series(self, loose: [Size], edit drops: [Int]) {
   unforked = loose.filter_map(joint => {
     ([up], [down]) = (@ups.out_edges(joint), @downs.out_edges(joint)) else return none
     (@springs[up], @springs[down])
   })
 
-  // This is the rest of the run below each joint.
+  // This is the rest of the series below each joint.
   var rests = drops.map(drop => Route { padding: drop, stretch: 0 })
   for (_, down) in reverse unforked { rests[down.above] = rests[down.below].plus(down) }
 
   for (up, _) in unforked {
-    run = rests[up.below].plus(up)
-    due = Route { ..run, padding: run.padding - drops[up.above] }.share_for(up.stretch)
+    series = rests[up.below].plus(up)
+    due = Route { ..series, padding: series.padding - drops[up.above] }.share_for(up.stretch)
     drops[up.below] = drops[up.above] + due - up.padding
   }
 }

@@ -6,84 +6,83 @@
 
 part of fitting
 
-spec fn is_place(sheet: Sheet, link: Link, place: Place) -> Bool {
+spec fn is_site(sheet: Sheet, link: Link, site: Site) -> Bool {
   sheet.has_link(link)
-    and place.column == link.column
-    and place.left == link.left
-    and place.right == link.right
-    and place.left_run == sheet.stretch_to(sheet.left_of(link))
-    and place.right_run == sheet.stretch_to(sheet.right_of(link))
-    and place.shift == sheet.top_of(sheet.right_of(link)) - sheet.top_of(sheet.left_of(link))
+    and site.column == link.column
+    and site.left == link.left
+    and site.right == link.right
+    and site.left_stanza == sheet.stretch_to(sheet.left_of(link))
+    and site.right_stanza == sheet.stretch_to(sheet.right_of(link))
+    and site.shift == sheet.top_of(sheet.right_of(link)) - sheet.top_of(sheet.left_of(link))
 }
 
-spec fn leads(step: Step, above: Place, below: Place) -> Bool {
+spec fn leads(step: Step, above: Site, below: Site) -> Bool {
   above.stage(step) < below.stage(step) and above.key(step) < below.key(step)
 }
 
-spec fn some_step_leads(above: Place, below: Place) -> Bool {
-  leads(:new_left_run, above, below)
-    or leads(:new_right_run, above, below)
-    or leads(:same_runs, above, below)
+spec fn some_step_leads(above: Site, below: Site) -> Bool {
+  leads(:new_left_stanza, above, below)
+    or leads(:new_right_stanza, above, below)
+    or leads(:same_stanzas, above, below)
 }
 
-proof fn steps_match_gaps(sheet: Sheet, a: Link, b: Link, above: Place, below: Place) {
-  require is_place(sheet, a, above), is_place(sheet, b, below)
+proof fn steps_match_gaps(sheet: Sheet, a: Link, b: Link, above: Site, below: Site) {
+  require is_site(sheet, a, above), is_site(sheet, b, below)
   claim may_follow(sheet, a, b) == some_step_leads(above, below)
 }
 
 // Each link is listed once, and no stage falls.
-spec fn is_ordered(places: [Place], ordered: [Size], step: Step) -> Bool {
-  ordered.size == places.size
-    and ordered.all(id => id < places.size)
-    and (every id in 0..places.size { ordered.has(id) })
+spec fn is_ordered(sites: [Site], ordered: [Size], step: Step) -> Bool {
+  ordered.size == sites.size
+    and ordered.all(id => id < sites.size)
+    and (every id in 0..sites.size { ordered.has(id) })
     and every j in 0..ordered.size {
       every i in 0..j {
-        ordered[i] != ordered[j]
-          and places[ordered[i]].stage(step) <= places[ordered[j]].stage(step)
+        ordered[i] != ordered[j] and sites[ordered[i]].stage(step) <= sites[ordered[j]].stage(step)
       }
     }
 }
 
-spec fn Followers.is_ranked(self, places: [Place]) -> Bool {
-  @ranks.size == places.size
+spec fn Followers.is_ranked(self, sites: [Site]) -> Bool {
+  @ranks.size == sites.size
     and @scores.ranks == @ranks
     and @ranks.all(rank => rank <= @scores.last_rank())
-    and every a in 0..places.size {
-      every b in 0..places.size {
-        (@ranks[a] < @ranks[b]) == (places[a].key(@step) < places[b].key(@step))
+    and every a in 0..sites.size {
+      every b in 0..sites.size {
+        (@ranks[a] < @ranks[b]) == (sites[a].key(@step) < sites[b].key(@step))
       }
     }
 }
 
 // It holds the chains of all the links that aren't waiting. They're among those that are done, from
 // `done` on, and have greater stages than all the rest.
-spec fn Followers.holds(self, places: [Place], ordered: [Size], found: [Score], done: Int) -> Bool {
-  is_ordered(places, ordered, @step)
-    and @is_ranked(places)
-    and found.size == places.size
+spec fn Followers.holds(self, sites: [Site], ordered: [Size], found: [Score], done: Int) -> Bool {
+  is_ordered(sites, ordered, @step)
+    and @is_ranked(sites)
+    and found.size == sites.size
     and 0 <= done <= @waiting <= ordered.size
     and (every at in 0..@waiting { @scores.totals[ordered[at]] is none })
     and (every at in @waiting..ordered.size {
       @scores.totals[ordered[at]] == found[ordered[at]].weight
     })
     and (done == 0 or every at in @waiting..ordered.size {
-      places[ordered[done - 1]].stage(@step) < places[ordered[at]].stage(@step)
+      sites[ordered[done - 1]].stage(@step) < sites[ordered[at]].stage(@step)
     })
 }
 
 spec fn are_ready(
   ways: [Followers],
-  places: [Place],
+  sites: [Site],
   ordered: [Size],
   found: [Score],
   done: Int,
 ) -> Bool {
   ways.size == Step.all.size
     and done <= ordered.size
-    and ordered.size == places.size == found.size
-    and ordered.all(id => id < places.size)
+    and ordered.size == sites.size == found.size
+    and ordered.all(id => id < sites.size)
     and every way, followers in ways {
-      followers.step == Step.all[way] and followers.holds(places, ordered, found, done)
+      followers.step == Step.all[way] and followers.holds(sites, ordered, found, done)
     }
 }
 
