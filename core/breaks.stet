@@ -136,10 +136,15 @@ fn Placer.is_tangled_with_next(self, node: Size) -> Bool {
 
 // A block that's tangled with the next one can't be cut, since that one starts on the same page.
 fn Placer.fits(self, node: Size) -> Bool {
-  var block = @nodes[node].block
-  if @is_tangled_with_next(node) { block.line_height = 0 }
-  cutting.can_start(block, @start(node).top, @page_height)
-    and (not @nodes[node].is_marked or @is_first_on_page(node))
+  own = @nodes[node]
+  top = @start(node).top
+  has_room = if @is_tangled_with_next(node) {
+    cutting.fits_whole(own.block, top, @page_height)
+  } else {
+    cutting.can_start(own.block, top, @page_height)
+  }
+
+  has_room and (not own.is_marked or @is_first_on_page(node))
 }
 
 // If the block above is in the same tangle, it's on this page, and may not fit or have an end.

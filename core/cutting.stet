@@ -34,13 +34,16 @@ spec fn may_cut(block: Block, depth: Int) -> Bool {
   line > 0 and depth % line == 0 and 2 * line <= depth <= block.height - 2 * line
 }
 
+pub fn fits_whole(block: Block, top: Int, page_height: PageHeight) -> Bool {
+  top >= 0 and block.height <= page_height - top
+}
+
 // Whether the block fits below `top`, or can be cut so that each of its pieces does.
 pub fn can_start(block: Block, top: Int, page_height: PageHeight) -> Bool {
   if top < 0 { return false }
-  room = page_height - top
-  if block.height <= room { return true }
+  if fits_whole(block, top, page_height) { return true }
   last_cut = lowest_cut(block, block.height) else return false
-  lowest_cut(block, room) is not none and block.height - last_cut <= page_height
+  lowest_cut(block, page_height - top) is not none and block.height - last_cut <= page_height
 }
 
 // The lowest place where the block may be cut, no further than `reach` from its top.
