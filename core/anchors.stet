@@ -1,9 +1,9 @@
 // Positions for the blocks that links hold level, as the links are added one at a time.
 //
 // An anchor is a column's head or a block with a link. Only anchors have positions, so blocks
-// without links cost nothing to move. Every anchor is as high as it can be. So the only
-// way to level two is to push the higher one down, and if that pushes the lower one too, or the top
-// of the strip, they can't be leveled at all.
+// without links cost nothing to move. Every anchor is as high as it can be. So the only way to
+// level two is to push the higher one down, and if that pushes the lower one too, or the top of the
+// strip, they can't be leveled at all.
 
 part proofs/anchors
 
@@ -179,7 +179,8 @@ fn Anchors.remove_if_unlinked(edit self, sheet: Sheet, node: Size) {
 
 data Move { node: Size, top: Int }
 
-// One attempt to level two anchors. `moved` has the tops that anchors had before they moved.
+// One attempt to level two anchors. `queue` has the anchors that have moved and haven't yet pushed
+// their neighbors, and `moved` has the tops that anchors had before they moved.
 type Push {
   goal: Size,
   start: ProofOnly<Size>,
@@ -189,9 +190,7 @@ type Push {
   is_stuck: Bool = false,
 }
 
-// Pushes an anchor down to the level of the goal, along with all that has to follow it. The search
-// is breadth first, since whatever makes that impossible is usually close by. But that can move the
-// same anchors over and over, so it changes order once it has made two moves for every node.
+// Pushes an anchor down to the level of the goal, along with all that has to follow it.
 fn Anchors.push_down(edit self, sheet: Sheet, start: Size, goal: Size) -> Bool {
   proved require are_at_rest(sheet, @nodes), start < sheet.count(), goal < sheet.count()
   proved require @nodes[start].is_member,
@@ -207,22 +206,9 @@ fn Anchors.push_down(edit self, sheet: Sheet, start: Size, goal: Size) -> Bool {
   }
 
   var push = Push { goal, start: proof_only(start), before: proof_only(@nodes) }
-  var is_finished = false
   @lower(sheet, edit push, start, @nodes[goal].top)
-  while push.queue.pop_front() is some(node) {
-    invariant push.is_under_way(sheet, @nodes)
-    invariant push.is_stuck or @nodes[start].top >= @nodes[goal].top
-    invariant push.is_stuck or every at, each in @nodes {
-      not each.is_member or each.is_queued or pushes_nothing(sheet, @nodes, at)
-    }
-
-    @nodes[node].is_queued = false
-    if not push.is_stuck { @lower_neighbors(sheet, edit push, node) }
-    if push.moved.size > 2 * @nodes.size and not is_finished {
-      @finish_furthest_first(sheet, edit push)
-      is_finished = true
-    }
-  }
+  @push_nearest_first(sheet, edit push)
+  if not push.queue.is_empty() { @push_furthest_first(sheet, edit push) }
 
   if push.is_stuck {
     @undo(push.moved)
@@ -235,29 +221,57 @@ fn Anchors.push_down(edit self, sheet: Sheet, start: Size, goal: Size) -> Bool {
   not push.is_stuck
 }
 
-// No anchor pushes another further than it has dropped itself. So if the one that has dropped the
-// furthest goes first, each only has one turn, as in Dijkstra's search. They're left in the queue,
-// with nothing more to push.
-fn Anchors.finish_furthest_first(edit self, sheet: Sheet, edit push: Push) {
-  proved require push.is_under_way(sheet, @nodes)
+// Searches breadth first, since whatever stops a push is usually close by. But that can move the
+// same anchors over and over. So after two moves for every node, it leaves the rest in the queue.
+fn Anchors.push_nearest_first(edit self, sheet: Sheet, edit push: Push) {
+  proved require push.is_under_way(sheet, @nodes), push.has_queued_all(sheet, @nodes)
   claim identical(@members, old @members) and push.continues(old push)
-  claim push.is_under_way(sheet, @nodes) and are_queued_if_moved(@nodes, old @nodes)
+  claim push.is_under_way(sheet, @nodes) and push.has_queued_all(sheet, @nodes)
+  claim have_not_risen(@nodes, old @nodes)
+
+  while push.moved.size <= 2 * @nodes.size and push.queue.pop_front() is some(node) {
+    invariant push.is_under_way(sheet, @nodes) and push.has_queued_all(sheet, @nodes)
+    invariant have_not_risen(@nodes, old @nodes)
+
+    @nodes[node].is_queued = false
+    if not push.is_stuck { @lower_neighbors(sheet, edit push, node) }
+  }
+}
+
+// Finishes a push. No anchor pushes another further than it has dropped itself. So if the one that
+// has dropped the furthest goes first, each only has one turn, as in Dijkstra's search.
+fn Anchors.push_furthest_first(edit self, sheet: Sheet, edit push: Push) {
+  proved require push.is_under_way(sheet, @nodes), push.has_queued_all(sheet, @nodes)
+  claim identical(@members, old @members) and push.continues(old push)
+  claim push.is_under_way(sheet, @nodes) and push.has_queued_all(sheet, @nodes)
+  claim have_not_risen(@nodes, old @nodes) and push.queue.is_empty()
 
   var origins = @nodes.map(anchor => anchor.top)
   for move in reverse push.moved { origins[move.node] = move.top }
 
-  var drops = Heap.of(push.queue.map(node => (@nodes[node].top - origins[node], node)), is_further)
-  while not push.is_stuck and drops.pop(is_further) is some((drop, next)) {
-    if not @nodes[next].is_queued or drop < @nodes[next].top - origins[next] { continue }
-    done = push.moved.size
-    @lower_neighbors(sheet, edit push, next)
-    for Move { node, .. } in push.moved[done..] {
-      drops.push((@nodes[node].top - origins[node], node), is_further)
+  var turns = Heap<Turn>()
+  loop {
+    invariant push.is_under_way(sheet, @nodes) and have_not_risen(@nodes, old @nodes)
+    invariant push.is_stuck or await_turns(sheet, @nodes, origins, turns.items())
+    invariant every turn in turns.items() {
+      turn.node < @nodes.size and @nodes[turn.node].is_member
+    }
+
+    if push.queue.pop_front() is some(node) {
+      @nodes[node].is_queued = false
+      turns.push(Turn { node, drop: @nodes[node].top - origins[node] }, is_further)
+    } else if not push.is_stuck and turns.pop(is_further) is some(Turn { node, drop }) {
+      // An anchor that has dropped further since then has had its turn.
+      if drop == @nodes[node].top - origins[node] { @lower_neighbors(sheet, edit push, node) }
+    } else {
+      return
     }
   }
 }
 
-fn is_further(a: (Int, Size), b: (Int, Size)) -> Bool { a.0 > b.0 }
+data Turn { node: Size, drop: Int }
+
+fn is_further(a: Turn, b: Turn) -> Bool { a.drop > b.drop }
 
 fn Anchors.undo(edit self, moved: [Move]) {
   claim identical(@members, old @members) and have_one_shape(@nodes, old @nodes)

@@ -200,6 +200,27 @@ spec fn Push.is_under_way(self, sheet: Sheet, nodes: [Anchor]) -> Bool {
     }
 }
 
+// Each anchor that still has something to push is queued, unless the push is stuck.
+spec fn Push.has_queued_all(self, sheet: Sheet, nodes: [Anchor]) -> Bool {
+  @is_stuck or every at, node in nodes {
+    not node.is_member or node.is_queued or pushes_nothing(sheet, nodes, at)
+  }
+}
+
+// Each anchor that still has something to push is queued, or has a turn for how far it has dropped.
+spec fn await_turns(sheet: Sheet, nodes: [Anchor], origins: [Int], turns: [Turn]) -> Bool {
+  origins.size == nodes.size and every at, node in nodes {
+    not node.is_member
+      or node.is_queued
+      or pushes_nothing(sheet, nodes, at)
+      or turns.has(Turn { node: at, drop: node.top - origins[at] })
+  }
+}
+
+spec fn have_not_risen(nodes: [Anchor], before: [Anchor]) -> Bool {
+  nodes.size == before.size and every at, node in nodes { node.top >= before[at].top }
+}
+
 spec fn Push.continues(self, earlier: Push) -> Bool {
   @goal == earlier.goal
     and @start == earlier.start
