@@ -4,6 +4,7 @@ import ./breaks
 import ./chains
 import ./cutting { Piece, Place }
 import ./flow
+import ./galley { Galley }
 import ./input { Block, BlockId, Link, PageHeight, Problem }
 import ./layout { Discard, Layout, Span }
 import ./marks
@@ -82,27 +83,26 @@ pub fn bind(columns: [List<Block>], links: [Link], strip: Layout, page_height: P
     result.has_flowed(columns, page_height) and result.page_count <= 1_000_000
   }
 
-  kept = strip.bands.map(band => links[band.link])
-  marked = marks.pass_on(columns, kept)
-  earliest = breaks.earliest_starts(columns, links, strip, marked, page_height)
+  galley = Galley(columns, links, strip)
+  earliest = breaks.earliest_starts(galley, page_height)
   page_count = count_pages(columns, earliest, page_height)
   if page_count > max_pages { fail :too_many_pages }
 
-  starts = runs.pad_pages(columns, kept, earliest, page_height)
+  starts = runs.pad_pages(galley, earliest, page_height)
 
   // The search for the starts isn't proved, so what's made from them is checked.
   var pieces = List<List<List<Piece>>>()
   for column, blocks in columns {
     invariant pieces.size == column
-    invariant every done in 0..column { flow.keeps_marks(marked[done], pieces[done]) }
+    invariant every done in 0..column { flow.keeps_marks(galley.marked[done], pieces[done]) }
 
-    pieces.push(cut_column(blocks, marked[column], starts[column], page_height, page_count))
+    pieces.push(cut_column(blocks, galley.marked[column], starts[column], page_height, page_count))
   }
 
   bands = strip.bands.map(band => band_for(band.link, links[band.link], pieces))
 
   // Marks were passed along the links that the book reports. The proof is far slower without this.
-  prove bands.map(band => links[band.link]) == kept
+  prove bands.map(band => links[band.link]) == galley.kept
   Book { page_count, pieces, bands, discarded: strip.discarded }
 }
 

@@ -6,8 +6,8 @@
 // or less above a marked block.
 
 import ./cutting { Place }
-import ./input { Block, BlockId, Link, PageHeight, Problem }
-import ./layout { Layout }
+import ./galley { Galley }
+import ./input { Block, BlockId, PageHeight, Problem }
 import ./sheet { Sheet }
 import ./tangles
 
@@ -28,20 +28,12 @@ data Bound { node: Size, drop: Int }
 
 type Placer { sheet: Sheet, page_height: PageHeight, nodes: List<Node> }
 
-// `strip` is the layout of these columns and links without pages. `marked` says which blocks have
-// to start a page, by their own marks or through links.
-pub fn earliest_starts(
-  columns: [List<Block>],
-  links: [Link],
-  strip: Layout,
-  marked: [List<Bool>],
-  page_height: PageHeight,
-) -> List<List<Place>> fails Problem {
-  proved require input.is_valid(columns, links), strip.has_true_bands(columns, links)
+pub fn earliest_starts(galley: Galley, page_height: PageHeight) -> List<List<Place>> fails Problem {
+  proved require galley.is_valid()
 
+  Galley { columns, kept, tops, marked } = galley
   sheet = Sheet(columns)
-  kept = strip.bands.map(band => band.link)
-  tangled = tangles.tangles(sheet, links, kept)
+  tangled = tangles.tangles(sheet, kept, List<Size>.filled_by(kept.size, id => id))
   var nodes = List<Node>()
   for column, blocks in columns {
     nodes.push(Node {
@@ -54,14 +46,14 @@ pub fn earliest_starts(
       nodes.push(Node {
         block,
         is_marked: marked[column][at],
-        strip_top: strip.tops[column][at],
+        strip_top: tops[column][at],
         tangle: tangled.labels[nodes.size],
       })
     }
   }
 
-  for id in kept {
-    (left, right) = sheet.ends(links[id])
+  for link in kept {
+    (left, right) = sheet.ends(link)
     nodes[left].right = right
     nodes[right].left = left
   }

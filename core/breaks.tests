@@ -1,12 +1,10 @@
-import ./marks
-import ./padding
+import ./input { Link }
 import ./page_model
 import ./samples { Sample, column, fixed, sample, verse_sample }
 
 fn starts(columns: [List<Block>], links: [Link], page_height: Int) -> List<List<(Int, Int)>> {
-  input.check(columns, links)
-  unmarked = columns.map(blocks => blocks.map(_ => false))
-  found = earliest_starts(columns, links, padding.lay_out(columns, links), unmarked, page_height)
+  strip = Sample { columns, links }.strip()
+  found = earliest_starts(Galley(columns, links, strip), page_height)
   found.map(each => each.map(start => (start.page, start.top)))
 }
 
@@ -37,17 +35,15 @@ test "blocks start as early as the model says, and there's a problem just if it 
   for seed in 0..u64(1000) {
     for drawn in [sample(seed), verse_sample(seed, 3)] {
       lined = drawn.with_lines(seed)
-      Sample { columns, links } = if has_marks { lined.with_marks(seed) } else { lined }
+      document = if has_marks { lined.with_marks(seed) } else { lined }
+      strip = document.strip()
+      galley = Galley(document.columns, document.links, strip)
       page_height = 10 + Int(seed % 70)
-      input.check(columns, links)
-      strip = padding.lay_out(columns, links)
-      kept = strip.bands.map(band => links[band.link])
-      marked = marks.pass_on(columns, kept)
-      if page_model.earliest_starts(columns, kept, page_height) is some(expected) {
-        expect earliest_starts(columns, links, strip, marked, page_height) == expected
+      if page_model.earliest_starts(galley.columns, galley.kept, page_height) is some(expected) {
+        expect earliest_starts(galley, page_height) == expected
         if expected.flatten().any(start => start.page > 0) { laid_out += 1 }
       } else {
-        expect earliest_starts(columns, links, strip, marked, page_height) fails :does_not_fit(_)
+        expect earliest_starts(galley, page_height) fails :does_not_fit(_)
         refused += 1
       }
     }

@@ -1,4 +1,3 @@
-import ./padding
 import ./page_model
 import ./samples { Sample, chapter, column, kept_links, sample, verse_sample }
 
@@ -19,9 +18,9 @@ test "marks reach just the blocks that the model says" {
   var passed_on = 0
   for seed in 0..u64(500) {
     for drawn in [sample(seed), verse_sample(seed, 5)] {
-      Sample { columns, links } = drawn.with_marks(seed)
-      input.check(columns, links)
-      kept = kept_links(padding.lay_out(columns, links), links)
+      document = drawn.with_marks(seed)
+      Sample { columns, links } = document
+      kept = kept_links(document.strip(), links)
       expected = page_model.with_joined_marks(columns, kept)
       expect pass_on(columns, kept) == expected.map(own => own.map(block => block.starts_page))
       if expected != columns { passed_on += 1 }

@@ -5,6 +5,7 @@
 // alone, and a page on which no block starts costs nothing.
 
 import ./cutting { Place }
+import ./galley { Galley }
 import ./input { Block, Link, PageHeight }
 import ./padding
 
@@ -12,26 +13,25 @@ import ./padding
 // highest that each can be.
 data Run { page: Int, column: Size, first: Size, blocks: List<Block>, tops: List<Int> }
 
-// Returns where each block starts once its page is padded. `earliest` has all the links level.
+// Returns where each block starts once its page is padded. `earliest` has the kept links level.
 pub fn pad_pages(
-  columns: [List<Block>],
-  links: [Link],
+  galley: Galley,
   earliest: [List<Place>],
   page_height: PageHeight,
 ) -> List<List<Place>> {
   var runs = List<Run>()
-  for column, blocks in columns {
+  for column, blocks in galley.columns {
     runs.append(split(column, blocks, earliest[column], page_height))
   }
 
   runs.sort_by(run => run.page)
 
   // This is the run that each block starts in. A later run may have its continuation.
-  var homes = columns.map(_ => List<Size>())
+  var homes = galley.columns.map(_ => List<Size>())
   for home, run in runs { homes[run.column].grow_to(run.first + run.blocks.size, home) }
 
   // A link's two blocks are on one page, so their runs are neighbors.
-  within = links.map(link => {
+  within = galley.kept.map(link => {
     home = homes[link.column][link.left]
     Link {
       column: home,

@@ -1,5 +1,4 @@
 import ./breaks
-import ./marks
 import ./page_model
 import ./samples { Sample, sample, verse_sample }
 
@@ -10,25 +9,20 @@ test "each page is padded as a strip of its own pieces and links is" {
   for seed in 0..u64(count) {
     for drawn in [sample(seed), verse_sample(seed, 4)] {
       lined = drawn.with_lines(seed)
-      Sample { columns, links } = if has_marks { lined.with_marks(seed) } else { lined }
+      document = if has_marks { lined.with_marks(seed) } else { lined }
+      strip = document.strip()
+      galley = Galley(document.columns, document.links, strip)
       page_height = 20 + Int(seed % 90)
-      input.check(columns, links)
-      strip = padding.lay_out(columns, links)
-      kept = strip.bands.map(band => links[band.link])
-      marked = marks.pass_on(columns, kept)
-      earliest = breaks.earliest_starts(columns, links, strip, marked, page_height) catch _ {
-        continue
-      }
-
-      starts = pad_pages(columns, kept, earliest, page_height)
+      earliest = breaks.earliest_starts(galley, page_height) catch _ { continue }
+      starts = pad_pages(galley, earliest, page_height)
+      Galley { columns, kept, .. } = galley
       pieces = List.filled_by(columns.size, column => List.filled_by(columns[column].size, at => {
         cutting.cut(columns[column][at], starts[column][at], page_height)
       }))
 
       for page in Set.of(pieces.flatten().flatten().map(piece => piece.page)) {
         alone = page_model.excerpt(columns, kept, pieces, page)
-        input.check(alone.columns, alone.links)
-        expect padding.lay_out(alone.columns, alone.links).tops
+        expect Sample { columns: alone.columns, links: alone.links }.strip().tops
           == alone.on_page.map(own => own.map(piece => piece.top))
       }
 

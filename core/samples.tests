@@ -3,6 +3,7 @@
 import random
 import ./input { Block, Link }
 import ./layout { Layout }
+import ./padding
 
 pub data Sample { columns: List<List<Block>>, links: List<Link> }
 
@@ -87,6 +88,11 @@ pub fn verse_sample(seed: u64, column_count: Int) -> Sample {
 
   rng.shuffle(edit links)
   Sample { columns, links }
+}
+
+pub fn Sample.strip(self) -> Layout {
+  input.check(@columns, @links)
+  padding.lay_out(@columns, @links)
 }
 
 // The same document, with line heights for most of its blocks, and a few of those much taller.
