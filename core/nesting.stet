@@ -4,7 +4,8 @@
 // they first move as one tangle. Then the note is pinned, and the verses share the padding inside
 // it.
 
-import graph { Components, Graph }
+import graph { Components }
+import ./graphs { Edge, graph_of }
 import ./sharing { Spring }
 
 // The tops of a body's highest and lowest anchors.
@@ -36,15 +37,14 @@ pub fn share(
 // Groups the bodies that can all push each other, and numbers the groups from the top. A pinned
 // body passes no push on, so it's alone.
 fn loose_tangles(springs: [Spring], is_pinned: [Bool]) -> Components {
-  var edges = List<(Int, Int)>()
+  var edges = List<Edge>()
   for spring in springs {
     if not is_pinned[spring.above] and not is_pinned[spring.below] {
       edges.push((spring.below, spring.above))
     }
   }
 
-  pushers = Graph.from_edges(is_pinned.size, edges) else panic("too many blocks for one graph")
-  pushers.strongly_connected_components()
+  graph_of(is_pinned.size, edges).strongly_connected_components()
 }
 
 fn share_by_tangle(springs: [Spring], is_pinned: [Bool], tangled: Components) -> List<Int> {

@@ -7,6 +7,7 @@
 // numbered.
 
 import graph { Network }
+import ./graphs { Edge, network_of }
 
 // The gaps of a column between two joints, and the padding that they have before those move.
 pub data Spring { above: Size, below: Size, padding: Int, stretch: Int }
@@ -69,8 +70,8 @@ fn merged(joint_count: Size, take springs: List<Spring>) -> List<Spring> {
 }
 
 fn network(joint_count: Size, springs: [Spring]) -> Network {
-  edges: List<(Int, Int)> = springs.map(spring => (spring.above, spring.below))
-  Network.from_edges(joint_count, edges) else panic("too many blocks for one graph")
+  edges: List<Edge> = springs.map(spring => (spring.above, spring.below))
+  network_of(joint_count, edges)
 }
 
 fn Sharer.is_loose(self, joint: Size) -> Bool { @joints[joint].drop is none }

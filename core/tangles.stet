@@ -1,6 +1,7 @@
 // Sorts the nodes of a sheet by which can push which down.
 
-import graph { Components, Graph }
+import graph { Components }
+import ./graphs { Edge, graph_of }
 import ./input { Link }
 import ./sheet { Sheet }
 
@@ -20,12 +21,8 @@ pub fn tangles(sheet: Sheet, links: [Link], chain: [Size]) -> Components {
 fn search(sheet: Sheet, links: [Link], chain: [Size]) -> Components {
   claim result.labels.size == sheet.count()
 
-  var edges = row_edges(sheet, links, chain)
-  for node in 0..sheet.size() {
-    if not sheet.is_head(node) and sheet.is_rigid(node - 1, node) { edges.push((node - 1, node)) }
-  }
-
-  graph_of(sheet, edges).strongly_connected_components()
+  edges = stacking_edges(sheet) + level_edges(sheet, links, chain) + closed_edges(sheet)
+  graph_of(sheet.size(), edges).strongly_connected_components()
 }
 
 // Labels never fall down a column, and don't change across closed gaps. The heads share one.
@@ -122,36 +119,32 @@ pub fn bodies(sheet: Sheet, links: [Link], chain: [Size]) -> Components {
   proved require chain.all(id => id < links.size and sheet.has_link(links[id]))
   claim are_held(sheet, result.labels) and are_joined(sheet, links, chain, result.labels)
 
-  var edges: List<(Int, Int)> = chain.map(id => sheet.ends(links[id]))
-  for node in 0..sheet.size() {
-    if sheet.is_head(node) {
-      edges.push((0, node))
-    } else if sheet.is_rigid(node - 1, node) {
-      edges.push((node - 1, node))
-    }
-  }
-
-  found = graph_of(sheet, edges).connected_components()
+  edges = level_edges(sheet, links, chain) + closed_edges(sheet)
+  found = graph_of(sheet.size(), edges).connected_components()
   if not check_held(sheet, links, chain, found.labels) { panic("an edge stays in its component") }
   found
 }
 
 // A row is a set of nodes that the chain's links join. Rows are numbered from the top too.
 pub fn rows(sheet: Sheet, links: [Link], chain: [Size]) -> Components {
-  graph_of(sheet, row_edges(sheet, links, chain)).strongly_connected_components()
+  edges = stacking_edges(sheet) + level_edges(sheet, links, chain)
+  graph_of(sheet.size(), edges).strongly_connected_components()
 }
 
-// Each edge goes from a node to one that can push it.
-fn row_edges(sheet: Sheet, links: [Link], chain: [Size]) -> List<(Int, Int)> {
-  var edges = List<(Int, Int)>()
+// An edge goes from a node to one that can take it down. A block is pushed by the node above it.
+fn stacking_edges(sheet: Sheet) -> List<Edge> {
+  var edges = List<Edge>()
   for node in 0..sheet.size() {
-    if sheet.is_head(node) {
-      edges.extend([(0, node), (node, 0)])
-    } else {
-      edges.push((node, node - 1))
-    }
+    if not sheet.is_head(node) { edges.push((node, node - 1)) }
   }
 
+  edges
+}
+
+// The heads are held level with each other, and so are the two blocks of a link.
+fn level_edges(sheet: Sheet, links: [Link], chain: [Size]) -> List<Edge> {
+  var edges = List<Edge>()
+  for head in sheet.heads { edges.extend([(0, head), (head, 0)]) }
   for id in chain {
     (left, right) = sheet.ends(links[id])
     edges.extend([(left, right), (right, left)])
@@ -160,6 +153,12 @@ fn row_edges(sheet: Sheet, links: [Link], chain: [Size]) -> List<(Int, Int)> {
   edges
 }
 
-fn graph_of(sheet: Sheet, edges: [(Int, Int)]) -> Graph {
-  Graph.from_edges(sheet.size(), edges) else panic("too many blocks for one graph")
+// The node above a closed gap is pulled by the block below it.
+fn closed_edges(sheet: Sheet) -> List<Edge> {
+  var edges = List<Edge>()
+  for node in 0..sheet.size() {
+    if not sheet.is_head(node) and sheet.is_rigid(node - 1, node) { edges.push((node - 1, node)) }
+  }
+
+  edges
 }
