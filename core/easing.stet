@@ -5,33 +5,11 @@
 // after the last verse. So anchors with room below them are moved down by their share of it.
 // Bodies move as a whole, and no column gets longer.
 
-part proofs/easing
-
 import ./input { Link }
 import ./nesting { Extent }
-import ./sharing { Spring }
 import ./sheet { Sheet }
+import ./springs { Spring, absorbs, are_springs, find_springs, is_moved_from, moved }
 import ./tangles
-
-// The same nodes are anchors, the gaps allow them, and the chain's links that were level still are.
-pub spec fn is_moved_from(
-  sheet: Sheet,
-  links: [Link],
-  chain: [Size],
-  before: [Int?],
-  tops: [Int?],
-) -> Bool {
-  sheet.fits(tops)
-    and before.size == tops.size
-    and (every node, top in tops { (top is none) == (before[node] is none) })
-    and every id in chain {
-      links.get(id) is some(link)
-        and sheet.has_link(link)
-        and if before[sheet.left_of(link)] == before[sheet.right_of(link)] {
-          tops[sheet.left_of(link)] == tops[sheet.right_of(link)]
-        }
-    }
-}
 
 // Returns the new top of each anchor. In `tops`, each is as high as it can be.
 pub fn ease(sheet: Sheet, links: [Link], chain: [Size], tops: [Int?]) -> List<Int?> {
@@ -39,98 +17,27 @@ pub fn ease(sheet: Sheet, links: [Link], chain: [Size], tops: [Int?]) -> List<In
   claim is_moved_from(sheet, links, chain, tops, result)
 
   bodies = tangles.bodies(sheet, links, chain)
-  (springs, is_pinned) = find_springs(sheet, tops, bodies.labels, bodies.count)
+  springs = find_springs(sheet, tops, bodies.labels, proof_only(bodies.count))
+  is_pinned = find_pinned(sheet, tops, bodies.labels, bodies.count)
   extents = find_extents(tops, bodies.labels, bodies.count)
   wanted = nesting.share(springs, is_pinned, extents)
   moved(sheet, tops, bodies.labels, springs, hold_back(springs, is_pinned, extents, wanted))
 }
 
-// Moves each tangle up until it meets the anchors above it, as it can once others are taken out.
-pub fn raise(sheet: Sheet, links: [Link], chain: [Size], tops: [Int?]) -> List<Int?> {
-  proved require sheet.fits(tops), chain.all(id => id < links.size and sheet.has_link(links[id]))
-  claim is_moved_from(sheet, links, chain, tops, result)
+// A body is pinned if it has a column's head or its last anchor, so that no column gets longer.
+fn find_pinned(sheet: Sheet, tops: [Int?], body: [u32], count: Size) -> List<Bool> {
+  proved require body.size == sheet.count()
+  claim result.size == count and sheet.heads.all(head => result.get(body[head]) == true)
 
-  tangled = tangles.tangles(sheet, links, chain)
-  (springs, _) = find_springs(sheet, tops, tangled.labels, tangled.count)
-  from_top = springs.sorted_by(spring => spring.below)
-  var drops = List.filled(tangled.count, 0)
-  for at, spring in from_top {
-    invariant drops.size == tangled.count and from_top[..at].all(done => absorbs(done, drops))
-
-    pushed = drops[spring.above] - spring.padding
-    is_first = from_top.get(at - 1)?.below != spring.below
-    if is_first or pushed > drops[spring.below] { drops[spring.below] = pushed }
-  }
-
-  moved(sheet, tops, tangled.labels, springs, drops)
-}
-
-// `group` has each node's body or tangle, and `drops` has how far each of those moves down.
-fn moved(sheet: Sheet, tops: [Int?], group: [u32], springs: [Spring], drops: [Int]) -> List<Int?> {
-  proved require sheet.fits(tops), tangles.are_held(sheet, group)
-  proved require has_springs(sheet, tops, group, springs, sheet.count())
-  proved require group.all(label => label < drops.size),
-    springs.all(spring => absorbs(spring, drops))
-  proved require sheet.heads.all(head => drops[group[head]] == 0)
-  claim sheet.fits(result) and every node, top in result {
-    if tops[node] is some(before) { top == before + drops[group[node]] } else { top is none }
-  }
-
-  after = List.filled_by(sheet.size(), node => tops[node].map(top => top + drops[group[node]]))
-  prove every b in 0..after.size {
-    every a in 0..b {
-      if after[a] is some(above) and after[b] is some(below) { sheet.allows(a, above, b, below) }
-    }
-  } by {
-    if sheet.column_of(a) == sheet.column_of(b) {
-      drops_add_up(sheet, tops, group, springs, drops, a, b)
-    }
-  }
-
-  after
-}
-
-// Returns the springs, and the groups that are pinned, since they hold a column's head or its last
-// anchor.
-fn find_springs(
-  sheet: Sheet,
-  tops: [Int?],
-  group: [u32],
-  count: Size,
-) -> (List<Spring>, List<Bool>) {
-  proved require sheet.fits(tops), tangles.are_held(sheet, group), group.all(label => label < count)
-  claim has_springs(sheet, tops, group, result.0, sheet.count()) and are_springs(result.0, count)
-  claim if tangles.are_in_order(sheet, group) { lead_down(result.0, group.first() else 0) }
-  claim result.1.size == count and sheet.heads.all(head => result.1[group[head]])
-
-  var springs = List<Spring>(), is_pinned = List.filled(count, false)
+  var is_pinned = List.filled(count, false)
   for column, head in sheet.heads {
-    is_pinned[group[head]] = true
-    var above = head, above_top = 0
-    for node in head + 1..sheet.end(column) {
-      invariant has_springs(sheet, tops, group, springs, node)
-      invariant are_springs(springs, count)
-      invariant if tangles.are_in_order(sheet, group) { lead_down(springs, group.first() else 0) }
-      invariant head <= above < node and tops[above] == above_top
-      invariant every between in above + 1..node { tops[between] is none }
-
-      top = tops[node] else continue
-      if group[above] != group[node] {
-        springs.push(Spring {
-          above: group[above],
-          below: group[node],
-          padding: top - above_top - sheet.distance(above, node),
-          stretch: sheet.stretch(above, node),
-        })
-      }
-
-      (above, above_top) = (node, top)
-    }
-
-    is_pinned[group[above]] = true
+    last = tops[..sheet.end(column)].find_last_where(top => top is not none)
+      else panic("a head is an anchor")
+    is_pinned[body[head]] = true
+    is_pinned[body[last]] = true
   }
 
-  (springs, is_pinned)
+  is_pinned
 }
 
 // A body with no anchors has no springs either, so its extent is never used.

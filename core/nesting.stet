@@ -6,7 +6,8 @@
 
 import graph { Components }
 import ./graphs { Edge, graph_of }
-import ./sharing { Spring }
+import ./sharing
+import ./springs { Spring }
 
 // The tops of a body's highest and lowest anchors.
 pub data Extent { top: Int, bottom: Int }

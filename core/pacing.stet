@@ -6,6 +6,8 @@ import ./easing
 import ./input { Link }
 import ./leveling { Leveled }
 import ./sheet { Sheet }
+import ./springs { absorbs, find_springs, is_moved_from, moved }
+import ./tangles
 
 // The node is a foot, or its column can bring it to the reading line before its end.
 spec fn is_in_reach(sheet: Sheet, node: Int) -> Bool {
@@ -42,7 +44,28 @@ pub fn find_positions(sheet: Sheet, links: [Link], leveled: Leveled) -> List<Int
     }
   })
 
-  easing.ease(sheet, links, leveled.kept, easing.raise(sheet, links, leveled.kept, tops))
+  easing.ease(sheet, links, leveled.kept, raise(sheet, links, leveled.kept, tops))
+}
+
+// Moves each body up until it meets the anchors above it, as it can once others are taken out.
+// Every gap of this sheet is open, so its tangles are just its bodies, numbered from the top.
+fn raise(sheet: Sheet, links: [Link], chain: [Size], tops: [Int?]) -> List<Int?> {
+  proved require sheet.fits(tops), chain.all(id => id < links.size and sheet.has_link(links[id]))
+  claim is_moved_from(sheet, links, chain, tops, result)
+
+  bodies = tangles.tangles(sheet, links, chain)
+  springs = find_springs(sheet, tops, bodies.labels, proof_only(bodies.count))
+  from_top = springs.sorted_by(spring => spring.below)
+  var drops = List.filled(bodies.count, 0)
+  for at, spring in from_top {
+    invariant drops.size == bodies.count and from_top[..at].all(done => absorbs(done, drops))
+
+    pushed = drops[spring.above] - spring.padding
+    is_first = from_top.get(at - 1)?.below != spring.below
+    if is_first or pushed > drops[spring.below] { drops[spring.below] = pushed }
+  }
+
+  moved(sheet, tops, bodies.labels, springs, drops)
 }
 
 fn find_in_reach(sheet: Sheet) -> List<Bool> {

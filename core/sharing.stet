@@ -8,9 +8,7 @@
 
 import graph { Network }
 import ./graphs { Edge, network_of }
-
-// The gaps of a column between two joints, and the padding that they have before those move.
-pub data Spring { above: Size, below: Size, padding: Int, stretch: Int }
+import ./springs { Spring }
 
 // The totals of some springs in a row. It also stands for their rate.
 data Route { padding: Int, stretch: Int }
