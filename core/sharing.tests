@@ -9,12 +9,12 @@ test "the route with the least padding for its stretch goes first" {
   expect share(springs, [true, false, false, true]) == [0, 10, 50, 0]
 }
 
-test "springs between the same joints have the least of their paddings and the most stretch" {
+test "springs between the same bodies have the least of their paddings and the most stretch" {
   springs = [spring(0, 1, 0), spring(0, 1, 50, 3), spring(1, 2, 80)]
   expect share(springs, [true, false, true]) == [0, 60, 0]
 }
 
-test "no joint could move to give more to the least padded of its springs" {
+test "no body could move to give more to the least padded of its springs" {
   for seed in 0..u64(1000) {
     var rng = random.new(seed), springs = List<Spring>()
     count = 3 + rng.below(30)
@@ -31,14 +31,14 @@ test "no joint could move to give more to the least padded of its springs" {
       (each, (each.padding + drops[each.below] - drops[each.above]) / each.stretch)
     })
 
-    for joint in 0..count {
-      if is_pinned[joint] {
-        expect drops[joint] == 0
+    for body in 0..count {
+      if is_pinned[body] {
+        expect drops[body] == 0
         continue
       }
 
-      above = rates.filter(each => each.0.below == joint).map(each => each.1).min()
-      below = rates.filter(each => each.0.above == joint).map(each => each.1).min()
+      above = rates.filter(each => each.0.below == body).map(each => each.1).min()
+      below = rates.filter(each => each.0.above == body).map(each => each.1).min()
       expect above is some(a) and below is some(b) and (a - b).abs() <= 2
     }
   }
