@@ -3,7 +3,17 @@
 // A text and its translation may be linked verse by verse, beside a long note that's linked only at
 // its ends. With every anchor as high as it can be, all the padding for the note lands in one gap,
 // after the last verse. So anchors with room below them are moved down by their share of it.
-// Bodies move as a whole, and no column gets longer.
+//
+// What moves is always a body: the nodes that links and closed gaps hold a fixed distance apart. A
+// pinned body stays where it is, and any other is loose. These are the stages:
+// 1. tangles.stet finds the bodies, and springs.stet the open gaps between them.
+// 2. nesting.stet says how far each body should drop. Bodies that can all push each other are a
+//    tangle, which it treats as one body at first. In each of its rounds, sharing.stet works out
+//    the shares.
+// 3. `hold_back` shortens any drop that the springs don't allow, and springs.stet moves the bodies.
+//
+// The proofs only rest on the first stage and the last. Afterward, spread.stet places the blocks
+// between the anchors for print, or scrolling.stet makes the anchors into stops.
 
 import ./input { Link }
 import ./nesting { Extent }
@@ -61,13 +71,22 @@ fn hold_back(springs: [Spring], is_pinned: [Bool], extents: [Extent], wanted: [I
 
   var drops =
     List.filled_by(is_pinned.size, at => if is_pinned[at] { 0 } else { max(wanted[at], 0) })
-  while springs.any(spring => drops[spring.above] - drops[spring.below] > spring.padding) {
+  if are_absorbed(springs, drops) { return drops }
+
+  // A shorter drop holds back the bodies above it, so going from the bottom up takes few passes.
+  // Any order gives the same drops.
+  from_bottom = springs.sorted_by(spring => -extents[spring.above].top)
+  while not are_absorbed(springs, drops) {
     invariant every at, drop in drops { drop == 0 or (drop > 0 and not is_pinned[at]) }
 
-    for spring in springs.sorted_by(each => -extents[each.above].top) {
+    for spring in from_bottom {
       drops[spring.above] = min(drops[spring.above], drops[spring.below] + spring.padding)
     }
   }
 
   drops
+}
+
+fn are_absorbed(springs: [Spring], drops: [Int]) -> Bool {
+  springs.all(spring => drops[spring.above] - drops[spring.below] <= spring.padding)
 }

@@ -1,8 +1,9 @@
-// Shares padding from the outside in, where closed gaps span other linked rows.
+// Shares padding from the outside in, where closed gaps span other linked rows. easing.stet says
+// where this fits in.
 //
 // A note that's closed between its two links pushes the verses beside it down, and they push it. So
-// they first move as one tangle. Then the note is pinned, and the verses share the padding inside
-// it.
+// they're a tangle, and first move as one body. Then the note is pinned, and in the next round the
+// verses share the padding inside it. With every gap open, there's only one round.
 
 import graph { Components }
 import ./graphs { Edge, graph_of }
@@ -35,8 +36,7 @@ pub fn share(
   }
 }
 
-// Groups the bodies that can all push each other, and numbers the groups from the top. A pinned
-// body passes no push on, so it's alone.
+// Numbers the tangles from the top. A pinned body passes no push on, so it's alone in its own.
 fn loose_tangles(springs: [Spring], is_pinned: [Bool]) -> Components {
   var edges = List<Edge>()
   for spring in springs {
@@ -48,6 +48,7 @@ fn loose_tangles(springs: [Spring], is_pinned: [Bool]) -> Components {
   graph_of(is_pinned.size, edges).strongly_connected_components()
 }
 
+// Returns how far each body drops if each tangle moves as one body.
 fn share_by_tangle(springs: [Spring], is_pinned: [Bool], tangled: Components) -> List<Int> {
   tangle = tangled.labels
   var between = springs.map(spring => Spring {

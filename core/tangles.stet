@@ -1,4 +1,7 @@
-// Sorts the nodes of a sheet by which can push which down.
+// Sorts the nodes of a sheet into rows, bodies and tangles.
+//
+// Links hold the nodes of a row level. Closed gaps join rows into a body, which can only move as a
+// whole. Bodies that can all push each other down are a tangle.
 
 import graph { Components }
 import ./graphs { Edge, graph_of }
