@@ -3,7 +3,7 @@
 // Links hold the nodes of a row level. Closed gaps join rows into a body, which can only move as a
 // whole. Bodies that can all push each other down are a tangle.
 
-import graph { Components }
+import graph { Components, UnionFind }
 import ./graphs { Edge, graph_of }
 import ./input { Link }
 import ./sheet { Sheet }
@@ -16,12 +16,12 @@ pub fn tangles(sheet: Sheet, links: [Link], chain: [Size]) -> Components {
   claim are_in_order(sheet, result.labels) and are_joined(sheet, links, chain, result.labels)
 
   // The graph library's search isn't proved, so its answer is checked.
-  found = search(sheet, links, chain)
+  found = search_tangles(sheet, links, chain)
   if not check(sheet, links, chain, found.labels) { panic("components are numbered from the top") }
   found
 }
 
-fn search(sheet: Sheet, links: [Link], chain: [Size]) -> Components {
+fn search_tangles(sheet: Sheet, links: [Link], chain: [Size]) -> Components {
   claim result.labels.size == sheet.count()
 
   edges = stacking_edges(sheet) + level_edges(sheet, links, chain) + closed_edges(sheet)
@@ -116,16 +116,38 @@ fn check_held(sheet: Sheet, links: [Link], chain: [Size], labels: [u32]) -> Bool
   })
 }
 
+// `labels` has the number of each node's body, which is less than `count`.
+pub data Bodies { labels: List<u32>, count: Size } where labels.all(label => label < count)
+
 // A body is a set of nodes that the chain's links and closed gaps hold a fixed distance apart. All
-// the heads are in one.
-pub fn bodies(sheet: Sheet, links: [Link], chain: [Size]) -> Components {
+// the heads are in body 0. Nodes that are held to no link have no anchor to move, so they're put
+// there too, which leaves far fewer bodies where links are sparse.
+pub fn bodies(sheet: Sheet, links: [Link], chain: [Size]) -> Bodies {
   proved require chain.all(id => id < links.size and sheet.has_link(links[id]))
   claim are_held(sheet, result.labels) and are_joined(sheet, links, chain, result.labels)
 
-  edges = level_edges(sheet, links, chain) + closed_edges(sheet)
-  found = graph_of(sheet.size(), edges).connected_components()
-  if not check_held(sheet, links, chain, found.labels) { panic("an edge stays in its component") }
+  found = search_bodies(sheet, links, chain)
+  if not check_held(sheet, links, chain, found.labels) { panic("an edge stays in its body") }
   found
+}
+
+fn search_bodies(sheet: Sheet, links: [Link], chain: [Size]) -> Bodies {
+  claim result.labels.size == sheet.count()
+
+  var held = UnionFind()
+  for (a, b) in level_edges(sheet, links, chain) + closed_edges(sheet) { _ = held.union(a, b) }
+
+  // A set's root is its least node, so that of the heads is 0.
+  roots = held.labels(sheet.size())
+  var labels = List.filled(sheet.size(), u32(0)), count = 1
+  for id in chain {
+    root = roots[sheet.ends(links[id]).0]
+    if root == 0 or labels[root] != 0 { continue }
+    labels[root] = u32(count)
+    count += 1
+  }
+
+  Bodies { labels: roots.map(root => labels[root]), count }
 }
 
 // A row is a set of nodes that the chain's links join. Rows are numbered from the top too.
