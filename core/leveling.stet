@@ -68,7 +68,8 @@ pub fn level(sheet: Sheet, links: [Link]) -> Leveled {
     none_level_outweighs(sheet, links, chains.weight_in(links, result.kept, 0))
   }
 
-  unlinked = Leveled { kept: [], tops: Anchors(sheet).tops() }
+  heads = List.filled_by(sheet.size(), node => if sheet.is_head(node) { some(0) } else { none })
+  unlinked = Leveled { kept: [], tops: heads }
   if links.is_empty() { return unlinked }
 
   all = List<Size>.filled_by(links.size, id => id)
@@ -250,7 +251,9 @@ fn in_turn(
   }
 
   chain = earlier + offered
-  row = tangles.rows(sheet, links, chain).labels
+
+  // Only closed gaps can put several rows in a tangle.
+  row = if sheet.has_closed_gap() { tangles.rows(sheet, links, chain).labels } else { tangle }
   is_earlier = BitSet.of(earlier)
   chain.sorted_by(id => {
     (node, _) = sheet.ends(links[id])

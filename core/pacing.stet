@@ -54,14 +54,14 @@ fn raise(sheet: Sheet, links: [Link], chain: [Size], tops: [Int?]) -> List<Int?>
   claim is_moved_from(sheet, links, chain, tops, result)
 
   bodies = tangles.tangles(sheet, links, chain)
-  springs = find_springs(sheet, tops, bodies.labels, proof_only(bodies.count))
-  from_top = springs.sorted_by(spring => spring.below)
+  var springs = find_springs(sheet, tops, bodies.labels, proof_only(bodies.count))
+  springs.sort_by_int(spring => spring.below)
   var drops = List.filled(bodies.count, 0)
-  for at, spring in from_top {
-    invariant drops.size == bodies.count and from_top[..at].all(done => absorbs(done, drops))
+  for at, spring in springs {
+    invariant drops.size == bodies.count and springs[..at].all(done => absorbs(done, drops))
 
     pushed = drops[spring.above] - spring.padding
-    is_first = from_top.get(at - 1)?.below != spring.below
+    is_first = springs.get(at - 1)?.below != spring.below
     if is_first or pushed > drops[spring.below] { drops[spring.below] = pushed }
   }
 

@@ -24,7 +24,10 @@ pub fn tangles(sheet: Sheet, links: [Link], chain: [Size]) -> Components {
 fn search_tangles(sheet: Sheet, links: [Link], chain: [Size]) -> Components {
   claim result.labels.size == sheet.count()
 
-  edges = stacking_edges(sheet) + level_edges(sheet, links, chain) + closed_edges(sheet)
+  var edges = List<Edge>()
+  add_stacking_edges(edit edges, sheet)
+  add_level_edges(edit edges, sheet, links, chain)
+  add_closed_edges(edit edges, sheet)
   graph_of(sheet.size(), edges).strongly_connected_components()
 }
 
@@ -134,8 +137,10 @@ pub fn bodies(sheet: Sheet, links: [Link], chain: [Size]) -> Bodies {
 fn search_bodies(sheet: Sheet, links: [Link], chain: [Size]) -> Bodies {
   claim result.labels.size == sheet.count()
 
-  var held = UnionFind()
-  for (a, b) in level_edges(sheet, links, chain) + closed_edges(sheet) { _ = held.union(a, b) }
+  var edges = List<Edge>(), held = UnionFind()
+  add_level_edges(edit edges, sheet, links, chain)
+  add_closed_edges(edit edges, sheet)
+  for (a, b) in edges { _ = held.union(a, b) }
 
   // A set's root is its least node, so that of the heads is 0.
   roots = held.labels(sheet.size())
@@ -152,38 +157,31 @@ fn search_bodies(sheet: Sheet, links: [Link], chain: [Size]) -> Bodies {
 
 // A row is a set of nodes that the chain's links join. Rows are numbered from the top too.
 pub fn rows(sheet: Sheet, links: [Link], chain: [Size]) -> Components {
-  edges = stacking_edges(sheet) + level_edges(sheet, links, chain)
+  var edges = List<Edge>()
+  add_stacking_edges(edit edges, sheet)
+  add_level_edges(edit edges, sheet, links, chain)
   graph_of(sheet.size(), edges).strongly_connected_components()
 }
 
 // An edge goes from a node to one that can take it down. A block is pushed by the node above it.
-fn stacking_edges(sheet: Sheet) -> List<Edge> {
-  var edges = List<Edge>()
+fn add_stacking_edges(edit edges: List<Edge>, sheet: Sheet) {
   for node in 0..sheet.size() {
     if not sheet.is_head(node) { edges.push((node, node - 1)) }
   }
-
-  edges
 }
 
 // The heads are held level with each other, and so are the two blocks of a link.
-fn level_edges(sheet: Sheet, links: [Link], chain: [Size]) -> List<Edge> {
-  var edges = List<Edge>()
+fn add_level_edges(edit edges: List<Edge>, sheet: Sheet, links: [Link], chain: [Size]) {
   for head in sheet.heads { edges.extend([(0, head), (head, 0)]) }
   for id in chain {
     (left, right) = sheet.ends(links[id])
     edges.extend([(left, right), (right, left)])
   }
-
-  edges
 }
 
 // The node above a closed gap is pulled by the block below it.
-fn closed_edges(sheet: Sheet) -> List<Edge> {
-  var edges = List<Edge>()
+fn add_closed_edges(edit edges: List<Edge>, sheet: Sheet) {
   for node in 0..sheet.size() {
     if not sheet.is_head(node) and sheet.is_rigid(node - 1, node) { edges.push((node - 1, node)) }
   }
-
-  edges
 }
