@@ -1,35 +1,43 @@
 // Runs documents of several books' size through the package, in the shapes that are hardest for it.
 
-import level { Block, Link, Viewport }
+import level { Block, Layout, Link, Viewport }
 import random { Rng }
+import ./documents { links_for, links_with_fans, novel, opened, text, with_chapters, wrapped_lines }
 
-fn text(edit rng: Rng, size: Int, tallest: Int, percent_closed: Int) -> List<Block> {
-  List.filled_by(size, _ => {
-    stretch = if rng.below(100) < percent_closed { 0 } else { 1 }
-    Block { height: 1 + rng.below(tallest), gap: 4, stretch }
-  })
+fn main() {
+  var rng = random.new(1)
+  size = 30_000
+  check_four_columns_pad_and_scroll(edit rng, size)
+  check_a_closed_column_pads_and_scrolls(edit rng, size)
+  check_fully_linked_columns_pad_and_scroll(edit rng, 500)
+
+  check_fans_pad_fast(edit rng, 10_000)
+  check_closed_pairs_pad_fast(edit rng, size)
+  check_couplets_pad_fast(edit rng, size)
+
+  check_books_paginate_fast(edit rng, size)
+  check_chapters_paginate_fast(edit rng, size)
+  check_cut_blocks_obey_the_page_limit()
+  check_marks_obey_the_page_limit()
+
+  check_mixed_poems_are_at_most_quadratic(edit rng, 4000)
+  check_a_long_poem_keeps_its_links_in_time(edit rng)
+  check_a_glossed_poem_is_at_most_quadratic(edit rng)
+
+  check_notes_share_padding_fast(edit rng, size)
 }
 
-// Each block is linked to the one beside it, and to `strays` others nearby.
-fn links_for(edit rng: Rng, columns: [List<Block>], heaviest: Int, strays: Int) -> List<Link> {
-  var links = List<Link>()
-  for column in 0..columns.size - 1 {
-    size = columns[column].size
-    for left in 0..size {
-      links.push(Link { column, left, right: left, weight: 1 + rng.below(heaviest) })
-      for _ in 0..strays {
-        right = (left + rng.below(21) - 10).floor_mod(size)
-        links.push(Link { column, left, right, weight: 1 + rng.below(heaviest) })
-      }
-    }
-  }
-
-  links
-}
-
-fn run(name: Str, columns: [List<Block>], links: [Link]) {
+fn timed_pad(columns: [List<Block>], links: [Link]) -> (Layout, Duration) {
   start = Clock.monotonic()
-  padded = level.pad(columns, links)
+  layout = level.pad(columns, links)
+  (layout, Clock.monotonic() - start)
+}
+
+fn time_to_pad(columns: [List<Block>], links: [Link]) -> Duration { timed_pad(columns, links).1 }
+
+// Print keeps some links, and on a screen the columns only go forward, and end together.
+fn expect_to_pad_and_scroll(name: Str, columns: [List<Block>], links: [Link]) {
+  (padded, pad_time) = timed_pad(columns, links)
   padded_at = Clock.monotonic()
   map = level.scroll(columns, links, Viewport { height: 800, reading_line: 200 })
   mapped_at = Clock.monotonic()
@@ -48,53 +56,49 @@ fn run(name: Str, columns: [List<Block>], links: [Link]) {
   if padded.bands.is_empty() { panic("{name}: no link was kept") }
   Console.print("{name}: kept {padded.bands.size} of {links.size} links")
   Console.print(
-    "  pad {padded_at - start}, scroll {mapped_at - padded_at}, 100,000 lookups {Clock.monotonic() - mapped_at}"
+    "  pad {pad_time}, scroll {mapped_at - padded_at}, 100,000 lookups {Clock.monotonic() - mapped_at}"
   )
 }
 
-// A few heavy links, and a few blocks that are each linked to all of the other column's.
-fn links_with_fans(edit rng: Rng, size: Int) -> List<Link> {
-  var links = List<Link>()
-  for at in 0..size {
-    if rng.below(size) < 5 { links.push(Link { left: at, right: at, weight: 10_000 }) }
-  }
-
-  for _ in 0..4 {
-    (hub, is_left, heaviest) = (rng.below(size), rng.below(2) == 0, 1 + rng.below(2) * 1000)
-    for at in 0..size {
-      (left, right) = if is_left { (hub, at) } else { (at, hub) }
-      links.push(Link { left, right, weight: 1 + rng.below(heaviest) })
-    }
-  }
-
-  links
-}
-
-fn time_to_pad(columns: [List<Block>], links: [Link]) -> Duration {
-  start = Clock.monotonic()
-  _ = level.pad(columns, links)
-  Clock.monotonic() - start
-}
-
-// However many links on one block have no room, they should cost about as much as if they had.
-fn run_fans(edit rng: Rng, size: Int) {
-  for left_closed in [0, 90, 100] {
-    for right_closed in [0, 90, 100] {
-      for _ in 0..4 {
-        columns = [text(edit rng, size, 100, left_closed), text(edit rng, size, 100, right_closed)]
-        name = "fans with {left_closed}% and {right_closed}% of gaps closed"
-        check_pace(name, columns, links_with_fans(edit rng, size))
-      }
+fn check_four_columns_pad_and_scroll(edit rng: Rng, size: Int) {
+  for percent_closed in [0, 10, 50, 90] {
+    columns = List.filled_by(4, _ => text(edit rng, size, 100, percent_closed))
+    for heaviest in [1, 1000] {
+      name = "four columns, {percent_closed}% of gaps closed, weights up to {heaviest}"
+      expect_to_pad_and_scroll(name, columns, links_for(edit rng, columns, heaviest, 2))
     }
   }
 }
 
-fn opened(columns: [List<Block>]) -> List<List<Block>> {
-  columns.map(blocks => blocks.map(block => Block { ..block, stretch: 1 }))
+fn check_a_closed_column_pads_and_scrolls(edit rng: Rng, size: Int) {
+  for tallest in [50, 100, 200] {
+    columns = [text(edit rng, size, 100, 100), text(edit rng, size, tallest, 0)]
+    for heaviest in [1, 1000] {
+      name = "a closed column beside blocks up to {tallest} tall, weights up to {heaviest}"
+      expect_to_pad_and_scroll(name, columns, links_for(edit rng, columns, heaviest, 2))
+    }
+  }
+}
+
+fn check_fully_linked_columns_pad_and_scroll(edit rng: Rng, size: Int) {
+  for percent_closed in [0, 10, 100] {
+    columns = List.filled_by(2, _ => text(edit rng, size, 100, percent_closed))
+    links = List.filled_by(size * size, at => Link {
+      left: at / size,
+      right: at % size,
+      weight: rng.below(1000),
+    })
+
+    expect_to_pad_and_scroll(
+      "every block linked to every other, {percent_closed}% of gaps closed",
+      columns,
+      links,
+    )
+  }
 }
 
 // Two columns should cost about as much as they would with every gap open.
-fn check_pace(name: Str, columns: [List<Block>], links: [Link]) {
+fn expect_as_fast_as_open(name: Str, columns: [List<Block>], links: [Link]) {
   (usual, taken) = (time_to_pad(opened(columns), links), time_to_pad(columns, links))
   if taken > usual * 20 + 1s {
     Log.line("{name}: {taken}, not {usual}")
@@ -102,43 +106,115 @@ fn check_pace(name: Str, columns: [List<Block>], links: [Link]) {
   }
 }
 
-fn run_pairs(edit rng: Rng, size: Int) {
+// However many links on one block have no room, they should cost about as much as if they had.
+fn check_fans_pad_fast(edit rng: Rng, size: Int) {
+  for left_closed in [0, 90, 100] {
+    for right_closed in [0, 90, 100] {
+      for _ in 0..4 {
+        columns = [text(edit rng, size, 100, left_closed), text(edit rng, size, 100, right_closed)]
+        name = "fans with {left_closed}% and {right_closed}% of gaps closed"
+        expect_as_fast_as_open(name, columns, links_with_fans(edit rng, size))
+      }
+    }
+  }
+}
+
+fn check_closed_pairs_pad_fast(edit rng: Rng, size: Int) {
   for left_closed in [1, 50, 90, 100] {
     for right_closed in [0, 50, 99, 100] {
       columns = [text(edit rng, size, 3, left_closed), text(edit rng, size, 3, right_closed)]
       links = links_for(edit rng, columns, 1000, 2)
-      check_pace("{left_closed}% and {right_closed}% of gaps closed", columns, links)
+      expect_as_fast_as_open("{left_closed}% and {right_closed}% of gaps closed", columns, links)
     }
   }
 }
 
 // Each column is in couplets, and the right one's start a line later. So every line can be level,
 // and each is tied to the next by a closed gap on one side.
-fn run_couplets(edit rng: Rng, size: Int) {
+fn check_couplets_pad_fast(edit rng: Rng, size: Int) {
   columns = [0, 1].map(start => List.filled_by(size, at => {
     if at % 2 == start { Block { height: 20 } } else { Block { height: 10, stretch: 0 } }
   }))
 
   links = links_for(edit rng, columns, 1000, 2)
-  check_pace("couplets", columns, links)
+  expect_as_fast_as_open("couplets", columns, links)
   rising = links.map(link => Link { ..link, weight: link.left })
-  check_pace("couplets with rising weights", columns, rising)
+  expect_as_fast_as_open("couplets with rising weights", columns, rising)
 }
 
-// Lines that wrap at every `period`th. `stretch` is for all but the first, so 0 makes it a poem
-// that may only be padded at the top.
-fn wrapped_lines(size: Int, period: Int, stretch: Int) -> List<Block> {
-  List.filled_by(size, at => Block {
-    height: if at % period == 0 { 28 } else { 14 },
-    stretch: if at == 0 { 1 } else { stretch },
-  })
-}
-
-fn run_poem(edit rng: Rng) {
-  columns = [wrapped_lines(8000, 7, 0), wrapped_lines(8000, 11, 1), wrapped_lines(8000, 5, 1)]
+fn expect_fast_paging(name: Str, columns: [List<Block>], links: [Link], page_height: Int) {
+  strip = time_to_pad(columns, links)
   start = Clock.monotonic()
-  layout = level.pad(columns, links_for(edit rng, columns, 1, 0))
+  book = level.paginate(columns, links, page_height)
   taken = Clock.monotonic() - start
+  Console.print("{name}: {book.page_count} pages in {taken}, of which the strip is {strip}")
+  if taken > strip * 3 + 2s { panic("paging was slow") }
+}
+
+fn check_books_paginate_fast(edit rng: Rng, size: Int) {
+  for period in [size + 1, 10, 3] {
+    columns = List.filled_by(3, _ => novel(edit rng, size, period))
+    links = links_for(edit rng, columns, 1000, 0)
+    for page_height in [700, 1 << 40] {
+      expect_fast_paging("one gap in {period} closed", columns, links, page_height)
+    }
+  }
+
+  open = List.filled_by(3, _ => novel(edit rng, size, size + 1))
+  expect_fast_paging("three lines to a page", open, links_for(edit rng, open, 1, 0), 42)
+
+  // The outer columns are stanzas that take turns at the middle one's blocks, so the whole document
+  // is one tangle. It has to go over to page 1 as well, after a preface.
+  stanza = [Block { height: 40 }] + List.filled(size - 1, Block { height: 40, stretch: 0 })
+  tangled = [[Block { height: 40 * size }] + stanza, text(edit rng, 2 * size, 10, 0), stanza]
+  turns = List.filled_by(size, at => Link { left: 1 + at, right: 2 * at })
+    + List.filled_by(size, at => Link { column: 1, left: 2 * at + 1, right: at })
+  expect_fast_paging("one tangle", tangled, turns, 41 * size)
+
+  wide = List.filled_by(500, _ => novel(edit rng, 100, 101))
+  expect_fast_paging("500 columns", wide, links_for(edit rng, wide, 1, 0), 200)
+}
+
+// Only an outer column is marked, so the marks have as far to go as they can.
+fn check_chapters_paginate_fast(edit rng: Rng, size: Int) {
+  for count in [3, 500] {
+    unmarked = List.filled_by(count, _ => novel(edit rng, 3 * size / count, size + 1))
+    var links = links_for(edit rng, unmarked, 1, 0)
+    rng.shuffle(edit links)
+    for (column, period) in [(0, 50), (0, 1), (count - 1, 1)] {
+      var columns = copy unmarked
+      columns[column] = with_chapters(columns[column], period)
+      expect_fast_paging(
+        "one block in {period} marked in column {column} of {count}",
+        columns,
+        links,
+        700,
+      )
+    }
+  }
+}
+
+fn check_cut_blocks_obey_the_page_limit() {
+  longest = Block { height: 2_000_000, line_height: 1 }
+  expect_fast_paging("the most pages", List.filled(3, [longest]), [Link { left: 0, right: 0 }], 2)
+
+  // Making the other columns' pieces first would take 24 GB.
+  too_long = List<List<Block>>.filled(1000, [longest]) + [[Block { ..longest, height: 1 << 59 }]]
+  _ = level.paginate(too_long, [], 2) catch :too_many_pages { return }
+  panic("too many pages were allowed")
+}
+
+fn check_marks_obey_the_page_limit() {
+  blank = Block { height: 0, starts_page: true }
+  longest = level.paginate([List.filled(1_000_000, blank)], [], 700)
+  if longest.page_count != 1_000_000 { panic("a mark didn't get just one page") }
+  _ = level.paginate([List.filled(1_000_001, blank)], [], 700) catch :too_many_pages { return }
+  panic("too many marked pages were allowed")
+}
+
+fn check_a_long_poem_keeps_its_links_in_time(edit rng: Rng) {
+  columns = [wrapped_lines(8000, 7, 0), wrapped_lines(8000, 11, 1), wrapped_lines(8000, 5, 1)]
+  (layout, taken) = timed_pad(columns, links_for(edit rng, columns, 1, 0))
   Console.print("a poem beside two open columns: {taken}")
   if layout.bands.size != 8010 { panic("the poem kept other links") }
   if taken > 10s { panic("the poem was slow") }
@@ -146,7 +222,7 @@ fn run_poem(edit rng: Rng) {
 
 // However poems and open columns are mixed, the time should be no worse than quadratic: each line
 // may cost a fraction of what the whole document would with every gap open.
-fn run_poems(edit rng: Rng, size: Int) {
+fn check_mixed_poems_are_at_most_quadratic(edit rng: Rng, size: Int) {
   for count in [3, 4] {
     for mix in 0..1 << count {
       stretches = List.filled_by(count, column => (mix >> column) & 1)
@@ -167,14 +243,14 @@ fn time_glossed_poem(edit rng: Rng, size: Int) -> Duration {
 }
 
 // Four times the lines take 16 times as long if the time is quadratic, and 64 if it's cubic.
-fn run_glossed_poem(edit rng: Rng) {
+fn check_a_glossed_poem_is_at_most_quadratic(edit rng: Rng) {
   (short, long) = (time_glossed_poem(edit rng, 1000), time_glossed_poem(edit rng, 4000))
   Console.print("a poem with a gloss: {short} for 1,000 lines, and {long} for 4,000")
   if long > short * 32 + 5s { panic("a poem with a gloss took more than quadratic time") }
 }
 
 // A long note gives every linked block room to move, and sparse links make their shares all differ.
-fn run_notes(edit rng: Rng, size: Int) {
+fn check_notes_share_padding_fast(edit rng: Rng, size: Int) {
   for percent_closed in [0, 30, 70] {
     var columns = List.filled_by(4, _ => text(edit rng, size, 100, percent_closed))
     var links = links_for(edit rng, columns, 1, 0).filter(_ => rng.below(3) == 0)
@@ -191,125 +267,4 @@ fn run_notes(edit rng: Rng, size: Int) {
       if taken > usual * 10 + 1s { panic("sharing a note's padding was slow") }
     }
   }
-}
-
-fn check_paging(name: Str, columns: [List<Block>], links: [Link], page_height: Int) {
-  strip = time_to_pad(columns, links)
-  start = Clock.monotonic()
-  book = level.paginate(columns, links, page_height)
-  taken = Clock.monotonic() - start
-  Console.print("{name}: {book.page_count} pages in {taken}, of which the strip is {strip}")
-  if taken > strip * 3 + 2s { panic("paging was slow") }
-}
-
-// Prose with a line height, and a closed gap above every `period`th block.
-fn novel(edit rng: Rng, size: Int, period: Int) -> List<Block> {
-  List.filled_by(size, at => Block {
-    height: 14 * (1 + rng.below(8)),
-    gap: 4,
-    stretch: if at % period == period - 1 { 0 } else { 1 },
-    line_height: 14,
-  })
-}
-
-fn run_books(edit rng: Rng, size: Int) {
-  for period in [size + 1, 10, 3] {
-    columns = List.filled_by(3, _ => novel(edit rng, size, period))
-    links = links_for(edit rng, columns, 1000, 0)
-    for page_height in [700, 1 << 40] {
-      check_paging("one gap in {period} closed", columns, links, page_height)
-    }
-  }
-
-  open = List.filled_by(3, _ => novel(edit rng, size, size + 1))
-  check_paging("three lines to a page", open, links_for(edit rng, open, 1, 0), 42)
-
-  // The outer columns are stanzas that take turns at the middle one's blocks, so the whole document
-  // is one tangle. It has to go over to page 1 as well, after a preface.
-  stanza = [Block { height: 40 }] + List.filled(size - 1, Block { height: 40, stretch: 0 })
-  tangled = [[Block { height: 40 * size }] + stanza, text(edit rng, 2 * size, 10, 0), stanza]
-  turns = List.filled_by(size, at => Link { left: 1 + at, right: 2 * at })
-    + List.filled_by(size, at => Link { column: 1, left: 2 * at + 1, right: at })
-  check_paging("one tangle", tangled, turns, 41 * size)
-
-  wide = List.filled_by(500, _ => novel(edit rng, 100, 101))
-  check_paging("500 columns", wide, links_for(edit rng, wide, 1, 0), 200)
-
-  longest = Block { height: 2_000_000, line_height: 1 }
-  check_paging("the most pages", List.filled(3, [longest]), [Link { left: 0, right: 0 }], 2)
-
-  // Making the other columns' pieces first would take 24 GB.
-  too_long = List<List<Block>>.filled(1000, [longest]) + [[Block { ..longest, height: 1 << 59 }]]
-  _ = level.paginate(too_long, [], 2) catch :too_many_pages { return }
-  panic("too many pages were allowed")
-}
-
-fn with_chapters(blocks: [Block], period: Int) -> List<Block> {
-  List.filled_by(blocks.size, at => Block { ..blocks[at], starts_page: at % period == 0 })
-}
-
-// Only an outer column is marked, so the marks have as far to go as they can.
-fn run_chapters(edit rng: Rng, size: Int) {
-  for count in [3, 500] {
-    unmarked = List.filled_by(count, _ => novel(edit rng, 3 * size / count, size + 1))
-    var links = links_for(edit rng, unmarked, 1, 0)
-    rng.shuffle(edit links)
-    for (column, period) in [(0, 50), (0, 1), (count - 1, 1)] {
-      var columns = copy unmarked
-      columns[column] = with_chapters(columns[column], period)
-      check_paging(
-        "one block in {period} marked in column {column} of {count}",
-        columns,
-        links,
-        700,
-      )
-    }
-  }
-
-  blank = Block { height: 0, starts_page: true }
-  longest = level.paginate([List.filled(1_000_000, blank)], [], 700)
-  if longest.page_count != 1_000_000 { panic("a mark didn't get just one page") }
-  _ = level.paginate([List.filled(1_000_001, blank)], [], 700) catch :too_many_pages { return }
-  panic("too many marked pages were allowed")
-}
-
-fn main() {
-  var rng = random.new(1)
-  size = 30_000
-  for percent_closed in [0, 10, 50, 90] {
-    columns = List.filled_by(4, _ => text(edit rng, size, 100, percent_closed))
-    for heaviest in [1, 1000] {
-      name = "four columns, {percent_closed}% of gaps closed, weights up to {heaviest}"
-      run(name, columns, links_for(edit rng, columns, heaviest, 2))
-    }
-  }
-
-  for tallest in [50, 100, 200] {
-    columns = [text(edit rng, size, 100, 100), text(edit rng, size, tallest, 0)]
-    for heaviest in [1, 1000] {
-      name = "a closed column beside blocks up to {tallest} tall, weights up to {heaviest}"
-      run(name, columns, links_for(edit rng, columns, heaviest, 2))
-    }
-  }
-
-  for percent_closed in [0, 10, 100] {
-    columns = List.filled_by(2, _ => text(edit rng, 500, 100, percent_closed))
-    links = List.filled_by(500 * 500, at => Link {
-      left: at / 500,
-      right: at % 500,
-      weight: rng.below(1000),
-    })
-
-    run("every block linked to every other, {percent_closed}% of gaps closed", columns, links)
-  }
-
-  run_fans(edit rng, 10_000)
-  run_pairs(edit rng, size)
-  run_couplets(edit rng, size)
-  run_books(edit rng, size)
-  run_chapters(edit rng, size)
-  run_poems(edit rng, 4000)
-  run_poem(edit rng)
-  run_glossed_poem(edit rng)
-  run_notes(edit rng, size)
 }
