@@ -68,8 +68,7 @@ pub fn level(sheet: Sheet, links: [Link]) -> Leveled {
     none_level_outweighs(sheet, links, chains.weight_in(links, result.kept, 0))
   }
 
-  heads = List.filled_by(sheet.size(), node => if sheet.is_head(node) { some(0) } else { none })
-  unlinked = Leveled { kept: [], tops: heads }
+  unlinked = Leveled { kept: [], tops: Anchors(sheet).tops() }
   if links.is_empty() { return unlinked }
 
   all = List<Size>.filled_by(links.size, id => id)
