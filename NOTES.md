@@ -22,14 +22,20 @@
 - Of two links of the same weight in a round, the higher goes first. If they're between different pairs of columns and neither is below the other in a column that they share, it may be either.
 - The gap above a column's first block takes its share of padding like any other. Nothing is padded below a column's last link, so printed columns needn't end together.
 - The space between two neighboring rows of linked blocks gets its share of padding by the column with the most stretch there. Where no column skips a row, each share is rounded down, so what's left over goes to the lower ones. Otherwise the rows' tops are rounded down.
+- Where links overlap, the route down the columns and across their links with the least padding for its stretch shares that by stretch. Its blocks then stay put, and the next does the same. Say that paragraphs of 150, 41 and 41 each span two linked verses of 20, beside a note of 600. The tall paragraph and the last four verses get 74 each, and the first two verses get 92.
+- If closed gaps of two columns overlap, with neither inside the other, they keep the distance that they have when every block is as high as it can be.
 - Scrolling ignores `stretch`, so it never discards a link for lack of room.
-- A column whose linked block starts on or above the reading line waits at its start until the partner gets to the line. If the reader scrolls the waiting column, its first step takes the others that far.
+- If the reader scrolls a column that's waiting at its start for a partner to get to the reading line, its first step takes the others that far.
 - A column with more left to scroll makes it up evenly after the last link that both can bring to the reading line. So beside a column with an appendix, the last passage drifts out of level from its first line.
 - If blocks with no height put several linked blocks at one offset, scrolling that column to it levels the first of them.
-- An offset past a column's start or end counts as that start or end. A column that fits in the viewport stays at 0.
+- An offset past a column's start or end counts as that start or end. One column may still be at its start after another has left.
+- The shared scroll bar is no longer than the columns' `ends` put together, so its length is 0 if they all fit. `position_of` is none just when `offsets` is.
+- Each page is padded as a strip of its own pieces and links would be, where a continuation is a closed first block with no gap. So unused space stays at the foot.
+- A column's first block starts at its gap on page 0 if that gap is closed.
 - The two lines on each side of a cut are the block's, and not the piece's. So where a page holds fewer than four lines, a middle piece may be a single line.
-- A block's height needn't be a whole number of lines. What's left over goes with its last piece, and if that can't fit on a page, the block is too tall.
+- A cut is a whole number of lines from the block's top, though its height needn't be a whole number of lines. What's left over goes with its last piece, and if that can't fit on a page, the block is too tall.
 - A block with no height has one piece, which may be at the very foot of a page. At the top of one it counts as the first thing there, so the next block keeps its gap.
-- A page is counted even if nothing is on it, which can only happen to page 0.
+- A page is counted even if nothing is on it, which can only happen to page 0. A book with no blocks has no pages.
 - If several blocks that are held to one page run off it, or count as marked and can't be first on it, the problem names the highest of them in the leftmost column.
+- A mark doesn't move a block that's first on its page anyway, or stop it from being cut. The last piece of a cut block counts as something above it. The space that a marked block leaves on the page before stays empty, and a column that the mark doesn't reach carries on down its page.
 - A closed gap passes no mark on. The partners of a paragraph that's tied under a marked heading start on the heading's page, but needn't be first there.
