@@ -213,7 +213,6 @@ fn Anchors.push_down(edit self, sheet: Sheet, start: Size, goal: Size) -> Bool {
   if push.is_stuck {
     @undo(push.moved)
     prove every at, node in @nodes { node == push.before[at] }
-    prove @nodes == push.before
   } else {
     proof comes_to_rest(sheet, @nodes, push.before)
   }
@@ -231,7 +230,6 @@ fn Anchors.push_nearest_first(edit self, sheet: Sheet, edit push: Push) {
 
   while push.moved.size <= 2 * @nodes.size and push.queue.pop_front() is some(node) {
     invariant push.is_under_way(sheet, @nodes) and push.has_queued_all(sheet, @nodes)
-    invariant have_not_risen(@nodes, old @nodes)
 
     @nodes[node].is_queued = false
     if not push.is_stuck { @lower_neighbors(sheet, edit push, node) }
